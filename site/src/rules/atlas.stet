@@ -1,0 +1,122 @@
+// The quickest way from every junction to every other. It depends only on which roads are open, so
+// one atlas serves for any number of policies.
+import ./network { Network }
+
+// A signpost says how far away a goal is, and which stretch to take. The goal's own has no stretch.
+pub data Sign { seconds: Int, stretch: Size? } where seconds >= 0
+
+// `signs[goal][junction]` is none if there's no way from that junction to that goal.
+pub type Atlas { pub readonly network: Network, signs: List<List<Sign?>> }
+  claim @signs.size == @network.junction_count
+  claim every goal in 0..@signs.size { are_right(@network, goal, @signs[goal]) }
+
+pub fn Atlas.new(network: Network) -> Atlas {
+  claim result.network == network
+
+  Atlas { network, signs: List.filled_by(network.junction_count, goal => signs_to(network, goal)) }
+}
+
+// How long the quickest drive takes, or none if the open roads don't connect the two.
+pub fn Atlas.seconds(self, start: Size, goal: Size) -> Int? {
+  require start < @network.junction_count and goal < @network.junction_count
+
+  @signs[goal][start]?.seconds
+}
+
+// The first stretch of the quickest drive.
+pub fn Atlas.next_stretch(self, start: Size, goal: Size) -> Size {
+  require start < @network.junction_count and goal < @network.junction_count
+  proved require start != goal and @seconds(start, goal) is not none
+  claim result < @network.stretches.size
+  claim @network.joins(result, start, @network.stretches[result].other_end(start))
+  claim @seconds(@network.stretches[result].other_end(start), goal) is some(rest)
+    and @seconds(start, goal) == rest + @network.stretches[result].drive_seconds
+  claim never panics
+
+  @signs[goal][start]?.stretch else panic("every sign but the goal's names a stretch")
+}
+
+// If there's any way from one junction to another, the atlas knows one that's at least as quick.
+pub proof fn no_route_is_quicker(atlas: Atlas, start: Size, goal: Size, route: [Size]) {
+  require start < atlas.network.junction_count and goal < atlas.network.junction_count
+  require atlas.network.is_route(start, goal, route)
+  claim atlas.seconds(start, goal) is some(best) and best <= atlas.network.drive_seconds(route)
+
+  if route.first() is some(first) {
+    no_route_is_quicker(atlas, atlas.network.stretches[first].other_end(start), goal, route[1..])
+  }
+}
+
+// This is Bellman and Ford's method: take shortcuts until there are none left.
+fn signs_to(network: Network, goal: Size) -> List<Sign?> {
+  require goal < network.junction_count
+  claim are_right(network, goal, result)
+
+  var signs = List<Sign?>.filled(network.junction_count, none)
+  signs[goal] = Sign { seconds: 0, stretch: none }
+  loop {
+    invariant lead_to(network, goal, signs)
+
+    var has_changed = false
+    for id, stretch in network.stretches {
+      invariant lead_to(network, goal, signs)
+      invariant has_changed or every done in 0..id { is_settled(network, signs, done) }
+
+      if shortcut(network, signs, id, stretch.from) is some(sign) {
+        signs[stretch.from] = sign
+        has_changed = true
+      } else if shortcut(network, signs, id, stretch.to) is some(sign) {
+        signs[stretch.to] = sign
+        has_changed = true
+      }
+    }
+
+    if not has_changed { return signs }
+  }
+}
+
+// A better sign for a junction, if leaving it by stretch `id` beats the one that it has.
+fn shortcut(network: Network, signs: [Sign?], id: Size, junction: Size) -> Sign? {
+  stretch = network.stretches[id]
+  if not stretch.is_open { return none }
+  beyond = try signs[stretch.other_end(junction)]
+  seconds = beyond.seconds + stretch.drive_seconds
+  if signs[junction] is some(sign) and sign.seconds <= seconds { return none }
+  Sign { seconds, stretch: id }
+}
+
+spec fn are_right(network: Network, goal: Int, signs: [Sign?]) -> Bool {
+  lead_to(network, goal, signs)
+    and every id in 0..network.stretches.size { is_settled(network, signs, id) }
+}
+
+// Whoever follows the signs gets to the goal, in no more time than they say.
+spec fn lead_to(network: Network, goal: Int, signs: [Sign?]) -> Bool {
+  signs.size == network.junction_count
+    and 0 <= goal < signs.size
+    and signs[goal]?.seconds == 0
+    and every junction in 0..signs.size {
+      junction == goal or points_nearer(network, signs, junction)
+    }
+}
+
+spec fn points_nearer(network: Network, signs: [Sign?], junction: Size) -> Bool {
+  sign = signs[junction] else return true
+  id = sign.stretch else return false
+  stretch = network.stretches.get(id) else return false
+  next = stretch.other_end(junction)
+  network.joins(id, junction, next)
+    and signs[next] is some(beyond)
+    and beyond.seconds + stretch.drive_seconds <= sign.seconds
+}
+
+// The stretch is no shortcut from either of its ends.
+spec fn is_settled(network: Network, signs: [Sign?], id: Int) -> Bool {
+  stretch = network.stretches[id]
+  if not stretch.is_open { return true }
+  match (signs[stretch.from], signs[stretch.to]) {
+    (some(a), some(b)) => (a.seconds - b.seconds).abs() <= stretch.drive_seconds
+    (none, none) => true
+    else => false
+  }
+}
