@@ -23,6 +23,17 @@ pub fn Atlas.seconds(self, start: Size, goal: Size) -> Int? {
   @signs[goal][start]?.seconds
 }
 
+// Whether the open roads connect a junction with the yard.
+pub fn Atlas.reaches(self, junction: Size) -> Bool {
+  junction < @network.junction_count and @seconds(junction, @network.yard) is not none
+}
+
+// Whether a plow can get to stretch `id` and drive along it.
+pub fn Atlas.can_clear(self, id: Size) -> Bool {
+  stretch = @network.stretches.get(id) else return false
+  stretch.is_open and @reaches(stretch.from) and @reaches(stretch.to)
+}
+
 // The first stretch of the quickest drive.
 pub fn Atlas.next_stretch(self, start: Size, goal: Size) -> Size {
   require start < @network.junction_count and goal < @network.junction_count
@@ -44,6 +55,37 @@ pub proof fn no_route_is_quicker(atlas: Atlas, start: Size, goal: Size, route: [
 
   if route.first() is some(first) {
     no_route_is_quicker(atlas, atlas.network.stretches[first].other_end(start), goal, route[1..])
+  }
+}
+
+// An open stretch can be cleared if there's any way at all between the yard and one of its ends.
+pub proof fn no_way_is_overlooked(atlas: Atlas, id: Size, end: Size, route: [Size]) {
+  require atlas.network.stretches.get(id) is some(stretch)
+    and stretch.is_open
+    and stretch.touches(end)
+  require atlas.network.is_route(end, atlas.network.yard, route)
+  claim atlas.can_clear(id)
+
+  no_route_is_quicker(atlas, end, atlas.network.yard, route)
+}
+
+// Two junctions that are connected with the yard are connected with each other.
+pub proof fn are_connected(atlas: Atlas, start: Size, goal: Size) {
+  require atlas.reaches(start) and atlas.reaches(goal)
+  claim atlas.seconds(start, goal) is not none
+
+  goes_where_the_yard_does(atlas, goal, goal)
+  goes_where_the_yard_does(atlas, start, goal)
+}
+
+proof fn goes_where_the_yard_does(atlas: Atlas, start: Size, goal: Size) {
+  require atlas.reaches(start) and goal < atlas.network.junction_count
+  claim (atlas.seconds(start, goal) is none) == (atlas.seconds(atlas.network.yard, goal) is none)
+  decreases atlas.seconds(start, atlas.network.yard) else 0
+
+  if start != atlas.network.yard {
+    stretch = atlas.network.stretches[atlas.next_stretch(start, atlas.network.yard)]
+    goes_where_the_yard_does(atlas, stretch.other_end(start), goal)
   }
 }
 

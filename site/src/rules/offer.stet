@@ -1,0 +1,149 @@
+// How a free plow chooses its next stretch, and then goes and clears it.
+import ./atlas { Atlas, are_connected }
+import ./network { Seconds }
+import ./plow { Plow, Stop, reload_seconds }
+
+// What a stretch is worth under some policy.
+pub type Points = Int where it >= 0
+
+// What one stretch would earn a plow, and cost it. `entry` is the end that it would start from, and
+// `seconds` counts any trip for salt, the drive there and the plowing.
+pub data Offer {
+  stretch: Size,
+  is_hospital_access: Bool,
+  points: Points,
+  entry: Size,
+  needs_salt: Bool,
+  seconds: Seconds,
+}
+
+// How long a plow would take from `now` to finish stretch `id`, if it came in at `entry`.
+pub spec fn job_seconds(atlas: Atlas, now: Stop, id: Size, entry: Size) -> Int {
+  (stretch, yard) = (atlas.network.stretches[id], atlas.network.yard)
+  getting_there = if stretch.salt <= now.salt {
+    atlas.seconds(now.junction, entry) else 0
+  } else {
+    (atlas.seconds(now.junction, yard) else 0)
+      + reload_seconds
+      + (atlas.seconds(yard, entry) else 0)
+  }
+
+  getting_there + stretch.plow_seconds
+}
+
+pub spec fn least_job_seconds(atlas: Atlas, now: Stop, id: Size) -> Int {
+  stretch = atlas.network.stretches[id]
+  min(job_seconds(atlas, now, id, stretch.from), job_seconds(atlas, now, id, stretch.to))
+}
+
+// The offer describes its stretch truly, and comes in at whichever end is quicker.
+pub spec fn Offer.is_accurate(self, atlas: Atlas, now: Stop) -> Bool {
+  stretch = atlas.network.stretches.get(@stretch) else return false
+  now.junction < atlas.network.junction_count
+    and @is_hospital_access == stretch.is_hospital_access
+    and @needs_salt == (stretch.salt > now.salt)
+    and stretch.touches(@entry)
+    and @seconds == job_seconds(atlas, now, @stretch, @entry)
+    and @seconds == least_job_seconds(atlas, now, @stretch)
+}
+
+pub fn offer_for(atlas: Atlas, now: Stop, id: Size, points: Points) -> Offer {
+  claim result.stretch == id and result.points == points and result.is_accurate(atlas, now)
+
+  stretch = atlas.network.stretches[id]
+  yard = atlas.network.yard
+  needs_salt = stretch.salt > now.salt
+  fetching = if needs_salt { drive(atlas, now.junction, yard) + reload_seconds } else { 0 }
+  origin = if needs_salt { yard } else { now.junction }
+  (one_way, other_way) = (drive(atlas, origin, stretch.from), drive(atlas, origin, stretch.to))
+
+  Offer {
+    stretch: id,
+    is_hospital_access: stretch.is_hospital_access,
+    points,
+    entry: if one_way <= other_way { stretch.from } else { stretch.to },
+    needs_salt,
+    seconds: fetching + min(one_way, other_way) + stretch.plow_seconds,
+  }
+}
+
+fn drive(atlas: Atlas, start: Size, goal: Size) -> Int {
+  atlas.seconds(start, goal) else panic("plows are only offered stretches that they can reach")
+}
+
+// Hospital access comes first, and then the most points a minute. The rates are cross-multiplied,
+// so nothing is rounded. Of two equal rates the quicker job wins, so that a plow with nothing of
+// value left works on what's near it.
+fn Offer.beats(self, other: Offer) -> Bool {
+  if @is_hospital_access != other.is_hospital_access { return @is_hospital_access }
+  (mine, theirs) = (@points * other.seconds, other.points * @seconds)
+  mine > theirs or (mine == theirs and @seconds < other.seconds)
+}
+
+// Stretch `id` has no better right to be next. Hospital access goes before any other road, and
+// between two of the same kind, `id` has no more points a minute.
+pub spec fn Offer.is_as_good_as(self, id: Size, atlas: Atlas, points: [Points], now: Stop) -> Bool {
+  other = atlas.network.stretches[id]
+  if @is_hospital_access != other.is_hospital_access { return @is_hospital_access }
+  @points * least_job_seconds(atlas, now, id) >= points[id] * @seconds
+}
+
+// The best offer among the stretches that are waiting. In a dead heat, it's the first of them.
+pub fn best_offer(atlas: Atlas, points: [Points], now: Stop, waiting: [Size]) -> Offer {
+  require not waiting.is_empty()
+  claim waiting.has(result.stretch)
+  claim result.is_accurate(atlas, now) and result.points == points[result.stretch]
+  claim every id in waiting { result.is_as_good_as(id, atlas, points, now) }
+
+  var best = offer_for(atlas, now, waiting[0], points[waiting[0]])
+  for at, id in waiting {
+    invariant every i in 0..at { best.is_as_good_as(waiting[i], atlas, points, now) }
+
+    offer = offer_for(atlas, now, id, points[id])
+    if offer.beats(best) {
+      prove every i in 0..at { offer.is_as_good_as(waiting[i], atlas, points, now) } by {
+        rates_are_transitive(
+          offer,
+          best,
+          points[waiting[i]],
+          least_job_seconds(atlas, now, waiting[i]),
+        )
+      }
+
+      best = offer
+    }
+  }
+
+  best
+}
+
+proof fn rates_are_transitive(a: Offer, b: Offer, points: Int, seconds: Int) {
+  claim if a.points * b.seconds >= b.points * a.seconds
+      and b.points * seconds >= points * b.seconds
+      and seconds >= 0 {
+    a.points * seconds >= points * a.seconds
+  }
+}
+
+// The plow does the job, and it takes exactly as long as the offer said.
+pub fn carry_out(edit plow: Plow, atlas: Atlas, offer: Offer) {
+  proved require plow.keeps_to(atlas.network) and atlas.reaches(plow.now.junction)
+  proved require atlas.can_clear(offer.stretch)
+  proved require offer.is_accurate(atlas, plow.now)
+  claim plow.keeps_to(atlas.network) and atlas.reaches(plow.now.junction)
+  claim plow.goes_on_from(old plow)
+  claim plow.now.time == old plow.now.time + offer.seconds
+  claim plow.legs.last()?.work == :clear(offer.stretch)
+  claim every id: Size {
+    plow.passes(id) == (old plow).passes(id) + if id == offer.stretch { 1 } else { 0 }
+  }
+
+  if offer.needs_salt {
+    plow.drive_to(atlas, atlas.network.yard)
+    plow.reload(atlas.network)
+  }
+
+  proof are_connected(atlas, plow.now.junction, offer.entry)
+  plow.drive_to(atlas, offer.entry)
+  plow.clear(atlas.network, offer.stretch)
+}
