@@ -1,0 +1,70 @@
+// Cuts the county's roads into numbered stretches, and works out what each takes to plow.
+import ../rules/network { Network, Stretch }
+import ./courses { Point, course, units_per_mile, yard }
+import ./roads { Road, hospital_access }
+
+// One stretch, as people know it. It's the `part`th of its road, counting from 1, and its length is
+// in hundredths of a mile.
+pub data Section { road: Road, part: Int, name: Text, from: Point, to: Point, length: Int }
+
+// A section has the same number here as its stretch has in the network.
+pub const sections: List<Section> = Road.all.flat_map(road => sections_of(road))
+pub const junctions: List<Point> = list_junctions()
+
+fn sections_of(road: Road) -> List<Section> {
+  points = course(road)
+  List.filled_by(points.size - 1, at => {
+    (from, to, part) = (points[at], points[at + 1], at + 1)
+    name = if points.size == 2 { "{road.label}" } else { "{road.label} #{part}" }
+    Section { road, part, name, from, to, length: length_between(from, to) }
+  })
+}
+
+fn length_between(from: Point, to: Point) -> Int {
+  units = F64((to.x - from.x).pow(2) + (to.y - from.y).pow(2)).sqrt()
+  (units * 100.0 / F64(units_per_mile)).round().to_int() else panic("the map is finite")
+}
+
+fn list_junctions() -> List<Point> {
+  var found = List<Point>()
+  for point in Road.all.flat_map(road => course(road)) {
+    if not found.has(point) { found.push(point) }
+  }
+
+  found
+}
+
+fn junction_at(point: Point) -> Size { junctions.find(point) else panic("no road passes there") }
+
+pub fn section_named(name: Str) -> Size {
+  sections.find_where(section => section.name == name) else panic("no stretch has that name")
+}
+
+pub fn Section.is_hospital_access(self) -> Bool { hospital_access.has(@road) }
+
+// The network with these stretches closed.
+pub fn network_without(closed: [Size]) -> Network {
+  stretches = List.filled_by(sections.size, id => sections[id].stretch(is_open: not closed.has(id)))
+  Network { junction_count: junctions.size, yard: junction_at(yard), stretches }
+}
+
+fn Section.stretch(self, is_open: Bool = true) -> Stretch {
+  (drive_mph, plow_mph) = speeds(@road)
+  pounds_a_mile = 500 + 50 * @road.grade
+  Stretch {
+    from: junction_at(@from),
+    to: junction_at(@to),
+    drive_seconds: @seconds_at(drive_mph),
+    plow_seconds: @seconds_at(plow_mph),
+    salt: @length * pounds_a_mile / 100,
+    is_hospital_access: @is_hospital_access(),
+    is_open,
+  }
+}
+
+fn Section.seconds_at(self, mph: Int) -> Int { @length * 3600 / (100 * mph) }
+
+// Miles an hour with the blade up, and with it down.
+fn speeds(road: Road) -> (Int, Int) {
+  if road.grade >= 7 { (20, 10) } else if road.vehicles >= 5000 { (40, 20) } else { (30, 15) }
+}

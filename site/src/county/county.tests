@@ -1,0 +1,28 @@
+import ../rules/atlas { Atlas }
+import ./roads { Village }
+
+test "with nothing closed, a plow can reach every stretch" {
+  atlas = Atlas(network_without([]))
+  for id in 0..sections.size { expect atlas.can_clear(id) }
+}
+
+test "a steep stretch is slow, and takes more salt" {
+  // It's 37 by 47 units, or 0.75 miles, at 14%.
+  stretch = sections[section_named("Tower Road")].stretch()
+  expect (stretch.drive_seconds, stretch.plow_seconds, stretch.salt) == (135, 270, 900)
+}
+
+test "a highway is quick" {
+  // It's 52 by 4 units, or 0.65 miles, at 1%.
+  stretch = sections[section_named("Main Street #2")].stretch()
+  expect (stretch.drive_seconds, stretch.plow_seconds, stretch.salt) == (58, 117, 357)
+  expect stretch.is_hospital_access
+}
+
+test "no two stretches share a name, or both their ends" {
+  expect Set.of(sections.map(section => section.name)).size == sections.size
+  ends = network_without([]).stretches.map(it => (min(it.from, it.to), max(it.from, it.to)))
+  expect Set.of(ends).size == sections.size
+}
+
+expect Village.all.all(village => Road.all.any(road => road.village == village and road.homes > 0))
