@@ -1,0 +1,14 @@
+// How the page writes its times.
+
+// A moment belongs to the first whole minute by which it has happened.
+pub fn minute_of(seconds: Int) -> Int { seconds.ceil_div(60) }
+
+pub fn span(minutes: Int) -> Text {
+  if minutes < 60 { "{minutes}m" } else { "{minutes / 60}h {(minutes % 60).zero_pad(2)}m" }
+}
+
+// A moment in the shift.
+pub fn moment(seconds: Int) -> Text { span(minute_of(seconds)) }
+
+expect [span(0), span(59), span(60), span(125)] == ["0m", "59m", "1h 00m", "2h 05m"]
+expect [moment(60), moment(61)] == ["1m", "2m"]

@@ -1,0 +1,41 @@
+.map {
+  overflow: hidden;
+  border-radius: 14px;
+  background: var(--night);
+  color: #e8eefc;
+}
+
+.county { display: block; width: 100%; }
+.county path { fill: none; stroke-linecap: round; }
+
+.road { stroke: var(--shade); stroke-width: 5; transition: stroke 0.25s; }
+.road.highway { stroke-width: 8; }
+.hospital-access { stroke: var(--hospital); stroke-width: 16; }
+.unreachable .road { stroke: var(--unreachable); stroke-width: 4; stroke-dasharray: 0.1 9; }
+
+.legend {
+  display: flex;
+  flex-wrap: wrap;
+  gap: 0.5rem 1.5rem;
+  padding: 0.5rem 1rem 0.75rem;
+  font-size: 0.75rem;
+  color: #b9c6e2;
+}
+
+.ramp, .marks { display: flex; margin: 0; padding: 0; list-style: none; }
+.ramp { flex: 1 1 21rem; gap: 2px; }
+.marks { gap: 1rem; }
+.legend li { margin: 0; text-align: center; }
+.ramp li { flex: 1; }
+
+.legend li::before {
+  content: "";
+  display: block;
+  height: 8px;
+  margin-bottom: 3px;
+  border-radius: 4px;
+  background: var(--shade);
+}
+
+.mark-hospital::before { box-shadow: inset 0 0 0 2px var(--hospital); }
+.mark-unreachable { --shade: radial-gradient(circle, var(--unreachable) 1.5px, #0000 2px) 0 0 / 8px 8px; }
