@@ -6,6 +6,8 @@ pub const units_per_mile = 80
 pub data Point { x: Int, y: Int }
 
 pub const yard = Point { x: 352, y: 228 }
+pub const hospital = Point { x: 472, y: 432 }
+pub const school = Point { x: 760, y: 150 }
 
 // A road's junctions, in order. Two roads meet wherever they have the same point.
 pub fn course(road: Road) -> List<Point> {

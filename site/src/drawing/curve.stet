@@ -8,6 +8,8 @@ pub fn Spot.of(point: Point) -> Spot { Spot { x: F64(point.x), y: F64(point.y) }
 
 pub fn Spot.written(self) -> Text { "{@x.to_fixed(1)} {@y.to_fixed(1)}" }
 
+pub fn Spot.distance_to(self, other: Spot) -> F64 { (other.x - @x).hypot(other.y - @y) }
+
 fn Spot.toward(self, other: Spot, part: F64) -> Spot {
   Spot { x: @x + (other.x - @x) * part, y: @y + (other.y - @y) * part }
 }
@@ -53,6 +55,13 @@ pub fn Curve.up_to(self, part: F64) -> Curve {
 }
 
 pub fn Curve.middle(self) -> Spot { @up_to(0.5).end }
+
+// The spot that's `distance` to the right of the curve, `part` of the way along.
+pub fn Curve.beside(self, part: F64, distance: F64) -> Spot {
+  (behind, here) = (@up_to(part).arriving, @up_to(part).end)
+  scale = distance / behind.distance_to(here)
+  Spot { x: here.x - (here.y - behind.y) * scale, y: here.y + (here.x - behind.x) * scale }
+}
 
 pub fn Curve.path(self) -> Text {
   "M{@start.written()}C{@leaving.written()} {@arriving.written()} {@end.written()}"

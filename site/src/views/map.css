@@ -10,6 +10,7 @@
 
 .road { stroke: var(--shade); stroke-width: 5; transition: stroke 0.25s; }
 .road.highway { stroke-width: 8; }
+.junction { fill: var(--night); pointer-events: none; }
 .hospital-access { stroke: var(--hospital); stroke-width: 16; }
 .unreachable .road { stroke: var(--unreachable); stroke-width: 4; stroke-dasharray: 0.1 9; }
 

@@ -1,19 +1,25 @@
 // The county's roads, colored by when they're cleared.
 import extra/zoomable { Zoomable }
-import ../county/county { sections }
+import ../county/county { junctions, sections }
 import ../drawing/bands { band_count }
 import ../drawing/curve { curves }
 import ../drawing/words { minute_of }
 import ../state/desk
+import ./landscape { Land, Names }
 
 pub view CountyMap() {
   <section class="map dark" aria-label="Map">
     <Zoomable label="Map of Tamarack County" most={4.0}>
       <svg class="county" viewBox="0 0 1000 660" role="img" aria-label="The county's roads">
+        <Land/>
         for id, section in sections key id {
           if section.is_hospital_access() { <path class="hospital-access" d={curves[id].path()}/> }
         }
         for id in 0..sections.size { <RoadLine id={id}/> }
+        for id, point in junctions key id {
+          <circle class="junction" cx={point.x} cy={point.y} r="1.6"/>
+        }
+        <Names/>
       </svg>
     </Zoomable>
     <Legend/>
