@@ -5,6 +5,8 @@
 :root {
   --font-heading: "Iowan Old Style", Charter, Georgia, serif;
   --night: #0f1a33;
+  --dusk: #172546;
+  --mist: #b9c6e2;
   --hospital: #17a9c4;
   --unreachable: #a9b6d3;
 }
@@ -17,8 +19,54 @@
 [data-band="4"] { --shade: #c843b4; }
 [data-band="5"] { --shade: #7455ee; }
 
+[data-factor="traffic"] { --factor: light-dark(#3556c9, #8ea6ff); }
+[data-factor="buses"] { --factor: light-dark(#a86a00, #f2b633); }
+[data-factor="homes"] { --factor: light-dark(#b5338a, #f08ccf); }
+[data-factor="hills"] { --factor: light-dark(#2f7d45, #6fcf8b); }
+
+body { background: light-dark(#edf2fa, #080d1a); }
 main { max-width: 100rem; margin-inline: auto; padding: 1rem 1.5rem 3rem; }
 
 .masthead { display: flex; flex-wrap: wrap; align-items: baseline; gap: 0.25rem 1.25rem; margin-bottom: 1rem; }
 .masthead h1 { margin: 0; font-size: 1.9rem; }
 .masthead p { margin: 0; color: var(--muted-foreground); }
+
+.layout {
+  display: grid;
+  grid-template: "controls map side" auto "controls reports reports" 1fr / 16.5rem minmax(0, 1fr) 18.5rem;
+  align-items: start;
+  gap: 1rem;
+}
+
+.controls { grid-area: controls; display: grid; gap: 1rem; }
+.map { grid-area: map; }
+.aside { grid-area: side; display: grid; align-self: stretch; }
+
+/* The sliders stay in reach of the reports, where the window is tall enough to hold them. */
+@media (min-width: 46.01rem) and (min-height: 46rem) {
+  .controls { position: sticky; top: 1rem; }
+}
+
+@media (max-width: 72rem) {
+  .layout { grid-template: "controls map" "controls side" "controls reports" 1fr / 15rem minmax(0, 1fr); }
+}
+
+@media (max-width: 46rem) {
+  main { padding-inline: 0.75rem; }
+  .layout { grid-template: "map" "controls" "side" "reports" / minmax(0, 1fr); }
+}
+
+.panel {
+  display: grid;
+  grid-template-columns: minmax(0, 1fr);
+  align-content: start;
+  gap: 0.7rem;
+  padding: 1rem;
+  border: 1px solid var(--border);
+  border-radius: 14px;
+  background: var(--card);
+}
+
+.panel :is(h2, h3, p) { margin: 0; }
+.panel h2 { font-size: 1.25rem; }
+.note { color: var(--muted-foreground); font-size: 0.8rem; }

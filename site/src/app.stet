@@ -1,4 +1,6 @@
+import ./views/controls { Controls }
 import ./views/map { CountyMap }
+import ./views/waits { Waits }
 
 view Page() {
   <main>
@@ -8,6 +10,10 @@ view Page() {
         "The snow has stopped in Tamarack County. Say what matters most, and see who waits for it."
       </p>
     </header>
-    <CountyMap/>
+    <div class="layout">
+      <Controls/>
+      <CountyMap/>
+      <div class="aside"><Waits/></div>
+    </div>
   </main>
 }

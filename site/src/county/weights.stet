@@ -3,11 +3,11 @@ import json { Json }
 import ../rules/offer { Points }
 import ./county { Section, sections }
 
-pub table Factor | label: Str     | hint: Str {
-  traffic        | "Traffic"      | "Miles driven on it each day"
-  buses          | "School buses" | "Miles of bus route along it"
-  homes          | "Homes"        | "Homes that front on it"
-  hills          | "Steep hills"  | "Feet that it climbs"
+pub table Factor | label: Str {
+  traffic        | "Traffic"
+  buses          | "School buses"
+  homes          | "Homes"
+  hills          | "Steep hills"
 }
 
 pub const max_weight = 10

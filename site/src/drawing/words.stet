@@ -1,4 +1,5 @@
 // How the page writes its times.
+import ../rules/wait { Wait }
 
 // A moment belongs to the first whole minute by which it has happened.
 pub fn minute_of(seconds: Int) -> Int { seconds.ceil_div(60) }
@@ -9,6 +10,8 @@ pub fn span(minutes: Int) -> Text {
 
 // A moment in the shift.
 pub fn moment(seconds: Int) -> Text { span(minute_of(seconds)) }
+
+pub fn wait_text(wait: Wait) -> Text { wait.minutes.map(span) else "cut off" }
 
 expect [span(0), span(59), span(60), span(125)] == ["0m", "59m", "1h 00m", "2h 05m"]
 expect [moment(60), moment(61)] == ["1m", "2m"]

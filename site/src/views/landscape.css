@@ -8,7 +8,7 @@
 .names { pointer-events: none; user-select: none; }
 
 text {
-  fill: #b9c6e2;
+  fill: var(--mist);
   font-size: 15px;
   text-anchor: middle;
 }

@@ -20,7 +20,7 @@
   gap: 0.5rem 1.5rem;
   padding: 0.5rem 1rem 0.75rem;
   font-size: 0.75rem;
-  color: #b9c6e2;
+  color: var(--mist);
 }
 
 .ramp, .marks { display: flex; margin: 0; padding: 0; list-style: none; }

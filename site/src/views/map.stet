@@ -6,9 +6,11 @@ import ../drawing/curve { curves }
 import ../drawing/words { minute_of }
 import ../state/desk
 import ./landscape { Land, Names }
+import ./totals { Totals }
 
 pub view CountyMap() {
   <section class="map dark" aria-label="Map">
+    <Totals/>
     <Zoomable label="Map of Tamarack County" most={4.0}>
       <svg class="county" viewBox="0 0 1000 660" role="img" aria-label="The county's roads">
         <Land/>

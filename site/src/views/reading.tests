@@ -8,3 +8,19 @@ pub fn stretch(name: Str) -> Text { css(".stretch[data-name='{name}']") }
 pub fn band_counts(tab: BrowserTab) -> List<Int> {
   List.filled_by(6, band => Int(tab.count(css(".stretch[data-band='{band}']"))))
 }
+
+pub fn set_weights(tab: BrowserTab, traffic: Int, buses: Int, homes: Int, hills: Int) {
+  tab.type("Traffic", "{traffic}")
+  tab.type("School buses", "{buses}")
+  tab.type("Homes", "{homes}")
+  tab.type("Steep hills", "{hills}")
+}
+
+// The text of every element that matches, in one line.
+pub fn listed(tab: BrowserTab, selector: Str) -> Text { tab.texts(css(selector)).join(", ") }
+
+// Millbrook, Tollgate, Fox Run, Highledge, Barley Flats, Loon Lake and Crow Hollow.
+pub fn waits(tab: BrowserTab) -> Text { listed(tab, ".waits .minutes") }
+
+// Hospital access, the average home, the last stretch and the trips for salt.
+pub fn totals(tab: BrowserTab) -> Text { listed(tab, ".totals dd") }

@@ -1,0 +1,6 @@
+.slider { gap: 0; }
+.slider input { width: 100%; margin: 0; accent-color: var(--factor, var(--muted-foreground)); }
+
+.caption { display: flex; align-items: center; gap: 0.5rem; }
+.caption :global(svg) { color: var(--factor, var(--muted-foreground)); }
+.caption b { margin-inline-start: auto; font-variant-numeric: tabular-nums; }

@@ -1,0 +1,11 @@
+.totals {
+  display: grid;
+  grid-template-columns: repeat(auto-fit, minmax(8rem, 1fr));
+  gap: 0.5rem;
+  margin: 0;
+  padding: 0.75rem 1rem;
+  background: var(--dusk);
+}
+
+dt { color: var(--mist); font-size: 0.75rem; font-weight: 400; }
+dd { margin: 0; font-size: 1.25rem; font-weight: 650; font-variant-numeric: tabular-nums; }

@@ -1,0 +1,26 @@
+// The storm in four figures.
+import ../drawing/words { moment, wait_text }
+import ../state/desk
+
+pub view Totals() {
+  outcome = desk.outcome
+
+  <dl class="totals">
+    <div>
+      <dt>"Hospital access clear"</dt>
+      if outcome.hospital_cleared_at() is some(time) {
+        <dd>{moment(time)}</dd>
+      } else {
+        <dd class="danger">"blocked"</dd>
+      }
+    </div>
+    <div><dt>"Average home waits"</dt><dd>{wait_text(outcome.county_wait())}</dd></div>
+    <div>
+      <dt>"Last stretch cleared"</dt>
+      <dd>
+        if outcome.plan.order.is_empty() { "none" } else { {moment(outcome.finish)} }
+      </dd>
+    </div>
+    <div><dt>"Trips back for salt"</dt><dd>"{outcome.salt_trips()}"</dd></div>
+  </dl>
+}
