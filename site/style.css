@@ -70,3 +70,8 @@ main { max-width: 100rem; margin-inline: auto; padding: 1rem 1.5rem 3rem; }
 .panel :is(h2, h3, p) { margin: 0; }
 .panel h2 { font-size: 1.25rem; }
 .note { color: var(--muted-foreground); font-size: 0.8rem; }
+
+/* Orange always means a longer wait, and teal a shorter one. */
+.longer { --tone: light-dark(#c2470a, #ff9a5c); }
+.shorter { --tone: light-dark(#0a7785, #4fd1de); }
+.change { color: var(--tone, var(--muted-foreground)); font-size: 0.8rem; font-weight: 600; white-space: nowrap; }

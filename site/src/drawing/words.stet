@@ -13,5 +13,10 @@ pub fn moment(seconds: Int) -> Text { span(minute_of(seconds)) }
 
 pub fn wait_text(wait: Wait) -> Text { wait.minutes.map(span) else "cut off" }
 
+pub fn change_text(minutes: Int) -> Text {
+  if minutes == 0 { "same" } else if minutes > 0 { "+{span(minutes)}" } else { "−{span(-minutes)}" }
+}
+
+expect [change_text(-61), change_text(0), change_text(5)] == ["−1h 01m", "same", "+5m"]
 expect [span(0), span(59), span(60), span(125)] == ["0m", "59m", "1h 00m", "2h 05m"]
 expect [moment(60), moment(61)] == ["1m", "2m"]

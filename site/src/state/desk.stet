@@ -1,6 +1,7 @@
 // What the dispatcher has set, and the storm that follows from it.
 import ../county/county { network_without, section_named }
 import ../county/outcome { Outcome }
+import ../county/policy { even_handed }
 import ../county/weights { Factor, Weight, Weights }
 import ../drawing/bands { Bands }
 import ../drawing/words { minute_of }
@@ -14,9 +15,7 @@ pub const max_tons = 10
 pub type Plows = Int where 1 <= it <= max_plows
 pub type Tons = Int where 1 <= it <= max_tons
 
-const even_weights = Weights { traffic: 5, buses: 5, homes: 5, hills: 5 }
-
-pub var weights = even_weights
+pub var weights = even_handed.weights
 pub var plows: Plows = 3
 pub var tons: Tons = 4
 
@@ -28,9 +27,11 @@ pub live atlas = Atlas(network_without(@closed))
 pub live outcome = Outcome(@atlas, @fleet, @weights)
 
 // These don't depend on the weights, so a color keeps its meaning while a slider is dragged.
-pub live bands = Bands.for_shift(minute_of(Outcome(@atlas, @fleet, even_weights).finish))
+pub live bands = Bands.for_shift(minute_of(Outcome(@atlas, @fleet, even_handed.weights).finish))
 
 pub fn set_weight(factor: Factor, weight: Weight) { @weights = @weights.setting(factor, weight) }
+
+pub fn set_weights(chosen: Weights) { @weights = chosen }
 
 pub fn set_plows(count: Plows) { @plows = count }
 

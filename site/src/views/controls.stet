@@ -1,5 +1,6 @@
 // The sliders for the weights and the fleet.
 import icons { Icon }
+import ../county/policy { presets }
 import ../county/weights { Factor, max_weight }
 import ../state/desk
 
@@ -20,6 +21,7 @@ pub view Controls() {
           "Nothing has any value, so after the hospital roads each plow takes the quickest job."
         </p>
       }
+      <Presets/>
     </section>
     <FleetSliders/>
   </aside>
@@ -39,6 +41,20 @@ view WeightSlider(factor: Factor) {
       on.input={desk.set_weight(factor, value)}
     />
   </label>
+}
+
+view Presets() {
+  <div class="presets" role="group" aria-label="Ready-made policies">
+    for preset in presets key preset.name {
+      <button
+        class="small"
+        aria-pressed={desk.weights == preset.weights}
+        on.click={desk.set_weights(preset.weights)}
+      >
+        {preset.name}
+      </button>
+    }
+  </div>
 }
 
 view FleetSliders() {

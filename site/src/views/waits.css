@@ -6,4 +6,9 @@
 .minutes { min-width: 3.2rem; text-align: end; }
 
 .track { position: relative; height: 8px; margin-top: 3px; border-radius: 4px; background: var(--muted); }
-.bar { height: 100%; border-radius: 4px; background: var(--muted-foreground); transition: width 0.25s; }
+.bar { height: 100%; border-radius: 4px; background: var(--tone, var(--muted-foreground)); transition: width 0.25s; }
+.tick { position: absolute; inset-block: -3px; width: 2px; background: var(--foreground); transition: left 0.25s; }
+
+.baseline { display: flex; align-items: center; gap: 0.5rem; white-space: nowrap; font-weight: 400; }
+.baseline select { flex: 1; min-width: 0; }
+.verdict { min-height: 2lh; font-weight: 600; }

@@ -1,36 +1,71 @@
-// Each village's wait under the weights that are on the sliders.
+// Each village's wait under the weights that are on the sliders, beside its wait under the
+// baseline.
 import ../county/roads { Village }
-import ../drawing/words { minute_of, wait_text }
+import ../drawing/words { span, wait_text }
 import ../state/desk
+import ../state/policies
+import ./change { Change }
 
-// How many minutes a full bar stands for.
-live full_scale = max(minute_of(desk.outcome.finish), 1)
+// How many minutes a full bar stands for. It goes up by whole hours, so the bars seldom rescale.
+live full_scale = {
+  longest =
+    max(desk.outcome.longest_wait()?.1 else 0, policies.baseline_outcome.longest_wait()?.1 else 0)
+  (longest / 60 + 1) * 60
+}
 
 fn percent(minutes: Int) -> Int { 100 * minutes / @full_scale }
+
+fn change_in(village: Village) -> Int? {
+  desk.outcome.wait_in(village).beyond(policies.baseline_outcome.wait_in(village))
+}
 
 pub view Waits() {
   <section class="panel">
     <h2>"Who waits?"</h2>
+    <label class="baseline">
+      "Compared with"
+      <select value={policies.baseline.name} on.change={policies.compare_with(value)}>
+        for at, policy in policies.all key at { <option value={policy.name}>{policy.name}</option> }
+      </select>
+    </label>
+    <p class="verdict" role="status">{verdict()}</p>
     <ul class="waits">
       for village in Village.all { <VillageWait village={village}/> }
     </ul>
     <p class="note">
-      "A wait is the time until a home's own road is cleared, averaged over the homes that plows can reach."
+      "A bar is the average time until a reachable home's own road is cleared. "
+      "The tick marks “{policies.baseline.name}”."
     </p>
   </section>
 }
 
+fn verdict() -> Text {
+  losers = Village.all.map(village => (village, change_in(village) else 0)).filter(it => it.1 > 0)
+  (worst, minutes) =
+    losers.max_by(it => it.1) else return "No village waits longer with these weights."
+  if losers.size == 1 {
+    return "Only {worst.label} waits longer, by {span(minutes)}."
+  }
+
+  "{losers.size} villages wait longer. {worst.label} loses the most, at {span(minutes)}."
+}
+
 view VillageWait(village: Village) {
   live wait = desk.outcome.wait_in(village)
+  live change = change_in(village)
 
   <li data-village={village.name}>
     <div class="line">
       <span class="name">{village.label}</span>
+      <Change minutes={@change}/>
       <b class="minutes">{wait_text(@wait)}</b>
     </div>
-    <div class="track" aria-hidden="true">
+    <div class="track" class.longer={(@change else 0) > 0} class.shorter={(@change else 0) < 0}>
       if @wait.minutes is some(minutes) {
         <div class="bar" style.width="{percent(minutes)}%"></div>
+      }
+      if policies.baseline_outcome.wait_in(village).minutes is some(minutes) {
+        <div class="tick" style.left="{percent(minutes)}%"></div>
       }
     </div>
     if @wait.cut_off > 0 {
