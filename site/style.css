@@ -39,6 +39,7 @@ main { max-width: 100rem; margin-inline: auto; padding: 1rem 1.5rem 3rem; }
 }
 
 .controls { grid-area: controls; display: grid; gap: 1rem; }
+.reports { grid-area: reports; }
 .map { grid-area: map; }
 .aside { grid-area: side; display: grid; align-self: stretch; }
 

@@ -1,3 +1,4 @@
+import ./views/comparison { Comparison }
 import ./views/controls { Controls }
 import ./views/map { CountyMap }
 import ./views/waits { Waits }
@@ -14,6 +15,7 @@ view Page() {
       <Controls/>
       <CountyMap/>
       <div class="aside"><Waits/></div>
+      <section class="reports panel"><Comparison/></section>
     </div>
   </main>
 }
