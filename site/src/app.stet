@@ -1,3 +1,4 @@
+import widgets/toasts
 import ./views/comparison { Comparison }
 import ./views/controls { Controls }
 import ./views/map { CountyMap }
@@ -17,5 +18,6 @@ view Page() {
       <div class="aside"><Waits/></div>
       <section class="reports panel"><Comparison/></section>
     </div>
+    <toasts.ToastList/>
   </main>
 }

@@ -1,7 +1,10 @@
 // Weights that have a name.
+import json { Json }
 import ./weights { Weights }
 
 pub data Policy { name: Text, weights: Weights }
+
+pub Policy is Json
 
 pub const even_handed = Policy {
   name: "Even-handed",

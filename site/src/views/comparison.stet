@@ -12,7 +12,7 @@ import ../state/policies
 import ./change { Change }
 import ./controls { icon_of }
 
-type Origin = sliders | preset
+type Origin = sliders | preset | saved
 
 // A table sorts by the fields of its rows, so each village has one.
 data Waits {
@@ -54,8 +54,9 @@ pub view Comparison() {
   // These are kept apart, so that moving a slider plays out one storm and not all of them.
   live current = row_for(:sliders, Policy { name: "On the sliders", weights: desk.weights })
   live ready_made = presets.map(policy => row_for(:preset, policy))
+  live saved = policies.saved.map(policy => row_for(:saved, policy))
 
-  live rows: List<Row> = [@current] + @ready_made
+  live rows: List<Row> = [@current] + @ready_made + @saved
   live columns = [data_table.column("name", "Policy", cell_class: "wrap")] + List.filled_by(
     places.size,
     at => data_table.column(wait_fields[at], places[at], numeric: true),
@@ -92,6 +93,15 @@ view PolicyCell(row: Row) {
       on.click={desk.set_weights(row.weights)}
     >
       {row.name}
+    </button>
+  }
+  if row.origin == :saved {
+    <button
+      class="plain delete"
+      aria-label="Delete {row.name}"
+      on.click={policies.delete(Policy { name: row.name, weights: row.weights })}
+    >
+      <Icon name={icons.trash_2}/>
     </button>
   }
   <span class="weights">

@@ -3,6 +3,7 @@ import icons { Icon }
 import ../county/policy { presets }
 import ../county/weights { Factor, max_weight }
 import ../state/desk
+import ./save_form { SaveForm }
 
 pub table icon_of(factor: Factor) -> icons.Drawing {
   :traffic => icons.car
@@ -22,6 +23,7 @@ pub view Controls() {
         </p>
       }
       <Presets/>
+      <SaveForm/>
     </section>
     <FleetSliders/>
   </aside>

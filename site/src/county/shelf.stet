@@ -1,0 +1,35 @@
+// The policies that a dispatcher has saved.
+import json { Json }
+import unicode
+import ./policy { Policy, presets }
+
+pub const max_name_length = 40
+
+pub table Refusal | message: Str {
+  blank           | "Give the policy a name first."
+  too_long        | "That name is too long."
+  taken           | "There's already a policy with that name."
+  not_stored      | "This browser wouldn't store it."
+}
+
+pub data Shelf { policies: List<Policy> = [] }
+
+pub Shelf is Json
+
+// Saving never replaces or changes a policy that's already there.
+pub fn Shelf.save(edit self, policy: Policy) {
+  claim @policies == if fails { old @policies } else { old @policies + [policy] }
+  claim if (old @policies).any(other => other.name == policy.name) { fails }
+
+  key = unicode.name_key(policy.name)
+  if key.is_empty() { fail Refusal.blank }
+  if policy.name.char_count() > max_name_length { fail Refusal.too_long }
+  if has_name(presets, key) or has_name(@policies, key) { fail Refusal.taken }
+  @policies.push(policy)
+}
+
+fn has_name(policies: [Policy], key: Str) -> Bool {
+  policies.any(policy => unicode.name_key(policy.name) == key)
+}
+
+pub fn Shelf.remove(edit self, name: Str) { @policies.retain(policy => policy.name != name) }
