@@ -1,23 +1,30 @@
 import widgets/toasts
+import widgets/tooltips
+import ./state/selection
 import ./views/comparison { Comparison }
 import ./views/controls { Controls }
+import ./views/inspector { Inspector }
 import ./views/map { CountyMap }
 import ./views/waits { Waits }
 
 view Page() {
-  <main>
+  <main on.keydown.escape={selection.clear()}>
     <header class="masthead">
       <h1>"Whose road is plowed first?"</h1>
       <p>
-        "The snow has stopped in Tamarack County. Say what matters most, and see who waits for it."
+        "The snow has stopped in Tamarack County. "
+        "Say what matters, see who waits, and click a road to ask why."
       </p>
     </header>
     <div class="layout">
       <Controls/>
       <CountyMap/>
-      <div class="aside"><Waits/></div>
+      <div class="aside">
+        if selection.stretch is some(id) { <Inspector id={id}/> } else { <Waits/> }
+      </div>
       <section class="reports panel"><Comparison/></section>
     </div>
     <toasts.ToastList/>
+    <tooltips.Tooltips/>
   </main>
 }

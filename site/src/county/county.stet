@@ -42,6 +42,8 @@ pub fn section_named(name: Str) -> Size {
 
 pub fn Section.is_hospital_access(self) -> Bool { hospital_access.has(@road) }
 
+pub fn Section.is_highway(self) -> Bool { @road.vehicles >= 5000 }
+
 // The network with these stretches closed.
 pub fn network_without(closed: [Size]) -> Network {
   stretches = List.filled_by(sections.size, id => sections[id].stretch(is_open: not closed.has(id)))
@@ -49,7 +51,7 @@ pub fn network_without(closed: [Size]) -> Network {
 }
 
 fn Section.stretch(self, is_open: Bool = true) -> Stretch {
-  (drive_mph, plow_mph) = speeds(@road)
+  (drive_mph, plow_mph) = @speeds()
   pounds_a_mile = 500 + 50 * @road.grade
   Stretch {
     from: junction_at(@from),
@@ -65,6 +67,6 @@ fn Section.stretch(self, is_open: Bool = true) -> Stretch {
 fn Section.seconds_at(self, mph: Int) -> Int { @length * 3600 / (100 * mph) }
 
 // Miles an hour with the blade up, and with it down.
-fn speeds(road: Road) -> (Int, Int) {
-  if road.grade >= 7 { (20, 10) } else if road.vehicles >= 5000 { (40, 20) } else { (30, 15) }
+fn Section.speeds(self) -> (Int, Int) {
+  if @road.grade >= 7 { (20, 10) } else if @is_highway() { (40, 20) } else { (30, 15) }
 }

@@ -8,6 +8,8 @@ pub fn span(minutes: Int) -> Text {
   if minutes < 60 { "{minutes}m" } else { "{minutes / 60}h {(minutes % 60).zero_pad(2)}m" }
 }
 
+pub fn exact_span(seconds: Int) -> Text { "{seconds / 60}m {(seconds % 60).zero_pad(2)}s" }
+
 // A moment in the shift.
 pub fn moment(seconds: Int) -> Text { span(minute_of(seconds)) }
 

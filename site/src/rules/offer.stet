@@ -17,6 +17,9 @@ pub data Offer {
   seconds: Seconds,
 }
 
+// This is for showing. The choice itself uses whole numbers.
+pub fn Offer.points_a_minute(self) -> F64 { F64(@points) * 60.0 / F64(@seconds) }
+
 // How long a plow would take from `now` to finish stretch `id`, if it came in at `entry`.
 pub spec fn job_seconds(atlas: Atlas, now: Stop, id: Size, entry: Size) -> Int {
   (stretch, yard) = (atlas.network.stretches[id], atlas.network.yard)

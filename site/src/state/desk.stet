@@ -36,3 +36,7 @@ pub fn set_weights(chosen: Weights) { @weights = chosen }
 pub fn set_plows(count: Plows) { @plows = count }
 
 pub fn set_tons(load: Tons) { @tons = load }
+
+pub fn toggle_closure(id: Size) {
+  if @closed.has(id) { @closed.retain(other => other != id) } else { @closed.push(id) }
+}

@@ -1,5 +1,5 @@
 .slider { gap: 0; }
-.slider input { width: 100%; margin: 0; --primary: var(--factor, var(--muted-foreground)); }
+.slider input { width: 100%; margin: 0; }
 
 .caption { display: flex; align-items: center; gap: 0.5rem; }
 .caption :global(svg) { color: var(--factor, var(--muted-foreground)); }

@@ -6,13 +6,8 @@
 }
 
 .county { display: block; width: 100%; }
-.county path { fill: none; stroke-linecap: round; }
-
-.road { stroke: var(--shade); stroke-width: 5; transition: stroke 0.25s; }
-.road.highway { stroke-width: 8; }
-.junction { fill: var(--night); pointer-events: none; }
-.hospital-access { stroke: var(--hospital); stroke-width: 16; }
-.unreachable .road { stroke: var(--unreachable); stroke-width: 4; stroke-dasharray: 0.1 9; }
+.map :global(.zoomable-buttons) { flex-direction: column; scale: 0.85; transform-origin: 100% 100%; }
+.map :global(.zoomable-buttons button) { background: var(--dusk); }
 
 .legend {
   display: flex;

@@ -1,11 +1,9 @@
-// The county's roads, colored by when they're cleared.
+// The map, with its figures above it and its legend below.
 import extra/zoomable { Zoomable }
-import ../county/county { junctions, sections }
 import ../drawing/bands { band_count }
-import ../drawing/curve { curves }
-import ../drawing/words { minute_of }
 import ../state/desk
 import ./landscape { Land, Names }
+import ./roads { Roads }
 import ./totals { Totals }
 
 pub view CountyMap() {
@@ -14,28 +12,12 @@ pub view CountyMap() {
     <Zoomable label="Map of Tamarack County" most={4.0}>
       <svg class="county" viewBox="0 0 1000 660" role="img" aria-label="The county's roads">
         <Land/>
-        for id, section in sections key id {
-          if section.is_hospital_access() { <path class="hospital-access" d={curves[id].path()}/> }
-        }
-        for id in 0..sections.size { <RoadLine id={id}/> }
-        for id, point in junctions key id {
-          <circle class="junction" cx={point.x} cy={point.y} r="1.6"/>
-        }
+        <Roads/>
         <Names/>
       </svg>
     </Zoomable>
     <Legend/>
   </section>
-}
-
-view RoadLine(id: Size) {
-  live band = desk.outcome.cleared_at[id].map(time => desk.bands.band_of(minute_of(time)))
-
-  section = sections[id]
-
-  <g class="stretch" data-name={section.name} data-band={@band} class.unreachable={@band is none}>
-    <path class="road" class.highway={section.road.vehicles >= 5000} d={curves[id].path()}/>
-  </g>
 }
 
 view Legend() {

@@ -24,3 +24,12 @@ pub fn waits(tab: BrowserTab) -> Text { listed(tab, ".waits .minutes") }
 
 // Hospital access, the average home, the last stretch and the trips for salt.
 pub fn totals(tab: BrowserTab) -> Text { listed(tab, ".totals dd") }
+
+pub fn close(tab: BrowserTab, names: [Str]) {
+  for name in names {
+    tab.click(stretch(name))
+    tab.click("Mark as closed")
+  }
+
+  tab.click("Back to the villages")
+}

@@ -40,6 +40,7 @@ pub view Waits() {
 }
 
 fn verdict() -> Text {
+  if desk.outcome.plan.order.is_empty() { return "No plow can leave the yard." }
   losers = Village.all.map(village => (village, change_in(village) else 0)).filter(it => it.1 > 0)
   (worst, minutes) =
     losers.max_by(it => it.1) else return "No village waits longer with these weights."

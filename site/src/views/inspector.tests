@@ -1,0 +1,52 @@
+import test_tabs { css, open_tab }
+import ./reading { close, listed, stretch, totals, waits }
+
+with test_tabs
+
+test "a stretch says when it's cleared, why, and where its points come from" {
+  tab = open_tab("/")
+  tab.click(stretch("Hollow Road #1"))
+  expect listed(tab, ".inspector .note")
+    == "Crow Hollow · 0.81 miles · 648 lb of salt, With “Traffic first” it takes 1h 19m."
+  expect listed(tab, ".fate") == "Cleared after 16m"
+  expect listed(tab, ".reason")
+    == "It's number 8 of 139. Plow 1 claims it at 12m, when its 458.8 points a minute "
+      + "were the best on offer. The job takes 4m 32s, counting any drive there."
+  expect listed(tab, ".worth span")
+    == "800 vehicles a day, 3 bus routes, 11 homes, 6% grade, Points in all"
+  expect listed(tab, ".worth b") == "150, 925, 210, 795, 2,080"
+
+  tab.click(stretch("Main Street #2"))
+  expect tab.has_text(css(".reason"), "because hospital access goes first")
+  tab.press("escape")
+  expect tab.is_visible("Who waits?")
+}
+
+test "reopening a stretch brings back the one beyond it too" {
+  tab = open_tab("/")
+  tab.click(stretch("Camp Road #2"))
+  expect listed(tab, ".reason") == "Closed roads cut it off from the salt yard."
+  tab.click(stretch("Camp Road #1"))
+  expect listed(tab, ".reason") == "This stretch is closed."
+  tab.click("Reopen this stretch")
+  tab.click("Back to the villages")
+  expect tab.count(css(".stretch.unreachable, .closed-sign, .cut-off")) == 0
+  expect waits(tab) == "2h 34m, 59m, 2h 16m, 2h 10m, 1h 14m, 3h 44m, 51m"
+}
+
+test "with the highway bridge closed, plows go round, and the hospital isn't called clear" {
+  tab = open_tab("/")
+  close(tab, ["Route 9 East #1"])
+  expect totals(tab) == "blocked, 2h 21m, 4h 48m, 7"
+  expect waits(tab) == "2h 38m, 50m, 2h 33m, 2h 36m, 1h 38m, 3h 03m, 51m"
+  expect tab.count(css(".closed-sign")) == 2
+}
+
+test "with the yard shut in, every village is cut off" {
+  tab = open_tab("/")
+  close(tab, ["Depot Street #1", "North Street #1", "Ledge Road #1"])
+  expect totals(tab) == "blocked, cut off, none, 0"
+  expect tab.texts(css(".waits .minutes")) == List.filled(7, "cut off")
+  expect tab.count(css(".stretch.unreachable")) == 141
+  expect listed(tab, ".verdict") == "No plow can leave the yard."
+}

@@ -1,0 +1,48 @@
+// The roads on the map, colored by when they're cleared.
+import ../county/county { junctions, sections }
+import ../drawing/curve { curves }
+import ../drawing/words { minute_of, moment }
+import ../state/desk
+import ../state/selection
+
+pub view Roads() {
+  <g>
+    for id, section in sections key id {
+      if section.is_hospital_access() { <path class="hospital-access" d={curves[id].path()}/> }
+    }
+    if selection.stretch is some(id) {
+      <path class="halo" d={curves[id].path()}/>
+      <path class="halo inner" d={curves[id].path()}/>
+    }
+    for id in 0..sections.size { <RoadLine id={id}/> }
+    for id, point in junctions key id {
+      <circle class="junction" cx={point.x} cy={point.y} r="1.6"/>
+    }
+    for id in desk.closed { <ClosedSign id={id}/> }
+  </g>
+}
+
+view RoadLine(id: Size) {
+  live cleared_at = desk.outcome.cleared_at[id]
+
+  section = sections[id]
+
+  <g
+    class="stretch"
+    class.unreachable={@cleared_at is none}
+    data-name={section.name}
+    data-band={@cleared_at.map(time => desk.bands.band_of(minute_of(time)))}
+    data-tip="{section.name}: {@cleared_at.map(moment) else "unreachable"}"
+    on.click={selection.select(id)}
+  >
+    <path class="target" d={curves[id].path()}/>
+    <path class="road" class.highway={section.is_highway()} d={curves[id].path()}/>
+  </g>
+}
+
+view ClosedSign(id: Size) {
+  <g class="closed-sign" transform="translate({curves[id].middle().written()})">
+    <circle r="10"/>
+    <rect x="-6" y="-2" width="12" height="4"/>
+  </g>
+}
