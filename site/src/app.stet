@@ -1,7 +1,7 @@
 import widgets/toasts
 import widgets/tooltips
 import ./state/selection
-import ./views/comparison { Comparison }
+import ./views/reports { Reports }
 import ./views/controls { Controls }
 import ./views/inspector { Inspector }
 import ./views/map { CountyMap }
@@ -22,7 +22,7 @@ view Page() {
       <div class="aside">
         if selection.stretch is some(id) { <Inspector id={id}/> } else { <Waits/> }
       </div>
-      <section class="reports panel"><Comparison/></section>
+      <Reports/>
     </div>
     <toasts.ToastList/>
     <tooltips.Tooltips/>

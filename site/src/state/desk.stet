@@ -40,3 +40,5 @@ pub fn set_tons(load: Tons) { @tons = load }
 pub fn toggle_closure(id: Size) {
   if @closed.has(id) { @closed.retain(other => other != id) } else { @closed.push(id) }
 }
+
+pub fn reopen_all() { @closed.clear() }

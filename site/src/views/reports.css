@@ -1,0 +1,1 @@
+.report { display: grid; grid-template-columns: minmax(0, 1fr); gap: 0.7rem; margin: 0; padding: 0; }

@@ -1,0 +1,38 @@
+// The tabs under the map.
+import widgets/tabs
+import ../state/desk
+import ./comparison { Comparison }
+import ./order { Order }
+import ./unreachable { Unreachable }
+
+table Report  | label: Str {
+  policies    | "Compare policies"
+  order       | "Plowing order"
+  unreachable | "Unreachable"
+}
+
+pub view Reports() {
+  var shown = Report.policies
+
+  <section class="reports panel" aria-label="Reports">
+    <tabs.Tabs
+      id="reports"
+      aria-label="Report"
+      items={Report.all}
+      selected={@shown}
+      on.select={@shown = value}
+    >
+      view label(report) {
+        {report.label}
+        if report == :unreachable { " ({desk.outcome.plan.unreachable.size})" }
+      }
+    </tabs.Tabs>
+    <tabs.Panel id="reports" class="report">
+      match @shown {
+        :policies => <Comparison/>
+        :order => <Order/>
+        :unreachable => <Unreachable/>
+      }
+    </tabs.Panel>
+  </section>
+}
