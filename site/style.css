@@ -7,6 +7,7 @@
   --night: #0f1a33;
   --dusk: #172546;
   --mist: #b9c6e2;
+  --beacon: #ffb020;
   --hospital: #17a9c4;
   --unreachable: #a9b6d3;
 }

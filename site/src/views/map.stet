@@ -2,8 +2,10 @@
 import extra/zoomable { Zoomable }
 import ../drawing/bands { band_count }
 import ../state/desk
+import ../state/replay
 import ./landscape { Land, Names }
 import ./roads { Roads }
+import ./timeline { Plows, Timeline }
 import ./totals { Totals }
 
 pub view CountyMap() {
@@ -14,9 +16,11 @@ pub view CountyMap() {
         <Land/>
         <Roads/>
         <Names/>
+        if replay.is_under_way { <Plows/> }
       </svg>
     </Zoomable>
     <Legend/>
+    <Timeline/>
   </section>
 }
 

@@ -3,6 +3,7 @@ import ../county/county { junctions, sections }
 import ../drawing/curve { curves }
 import ../drawing/words { minute_of, moment }
 import ../state/desk
+import ../state/replay
 import ../state/selection
 
 pub view Roads() {
@@ -24,12 +25,14 @@ pub view Roads() {
 
 view RoadLine(id: Size) {
   live cleared_at = desk.outcome.cleared_at[id]
+  live is_snowed_in = @cleared_at is some(time) and time > replay.now
 
   section = sections[id]
 
   <g
     class="stretch"
     class.unreachable={@cleared_at is none}
+    class.snowed-in={@is_snowed_in}
     data-name={section.name}
     data-band={@cleared_at.map(time => desk.bands.band_of(minute_of(time)))}
     data-tip="{section.name}: {@cleared_at.map(moment) else "unreachable"}"
