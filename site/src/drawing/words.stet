@@ -1,4 +1,5 @@
 // How the page writes its times.
+import ../county/tradeoff { Effect }
 import ../rules/wait { Wait }
 
 // A moment belongs to the first whole minute by which it has happened.
@@ -17,6 +18,23 @@ pub fn wait_text(wait: Wait) -> Text { wait.minutes.map(span) else "cut off" }
 
 pub fn change_text(minutes: Int) -> Text {
   if minutes == 0 { "same" } else if minutes > 0 { "+{span(minutes)}" } else { "−{span(-minutes)}" }
+}
+
+// Sums up who loses by a change of policy.
+pub fn verdict(effects: [Effect]) -> Text {
+  if effects.all(effect => effect.minutes is none) { return "No plow can leave the yard." }
+  losers = effects.map(effect => (effect.village, effect.minutes else 0)).filter(it => it.1 > 0)
+  (worst, minutes) = losers.max_by(it => it.1) else return "No village waits longer."
+  if losers.size == 1 {
+    return "Only {worst.label} waits longer, by {span(minutes)}."
+  }
+
+  "{losers.size} villages wait longer. {worst.label} loses the most, at {span(minutes)}."
+}
+
+test "a village whose wait is unchanged isn't counted as losing" {
+  effects = [Effect { village: :tollgate, minutes: 0 }, Effect { village: :fox_run, minutes: 4 }]
+  expect verdict(effects) == "Only Fox Run waits longer, by 4m."
 }
 
 expect [change_text(-61), change_text(0), change_text(5)] == ["−1h 01m", "same", "+5m"]

@@ -3,10 +3,12 @@ import widgets/tabs
 import ../state/desk
 import ./comparison { Comparison }
 import ./order { Order }
+import ./tradeoffs { Tradeoffs }
 import ./unreachable { Unreachable }
 
 table Report  | label: Str {
   policies    | "Compare policies"
+  tradeoffs   | "Who pays for what"
   order       | "Plowing order"
   unreachable | "Unreachable"
 }
@@ -30,6 +32,7 @@ pub view Reports() {
     <tabs.Panel id="reports" class="report">
       match @shown {
         :policies => <Comparison/>
+        :tradeoffs => <Tradeoffs/>
         :order => <Order/>
         :unreachable => <Unreachable/>
       }

@@ -1,7 +1,8 @@
 // Each village's wait under the weights that are on the sliders, beside its wait under the
 // baseline.
 import ../county/roads { Village }
-import ../drawing/words { span, wait_text }
+import ../county/tradeoff { effects }
+import ../drawing/words { verdict, wait_text }
 import ../state/desk
 import ../state/policies
 import ./change { Change }
@@ -15,11 +16,9 @@ live full_scale = {
 
 fn percent(minutes: Int) -> Int { 100 * minutes / @full_scale }
 
-fn change_in(village: Village) -> Int? {
-  desk.outcome.wait_in(village).beyond(policies.baseline_outcome.wait_in(village))
-}
-
 pub view Waits() {
+  live changes = effects(policies.baseline_outcome, desk.outcome)
+
   <section class="panel">
     <h2>"Who waits?"</h2>
     <label class="baseline">
@@ -28,9 +27,11 @@ pub view Waits() {
         for at, policy in policies.all key at { <option value={policy.name}>{policy.name}</option> }
       </select>
     </label>
-    <p class="verdict" role="status">{verdict()}</p>
+    <p class="verdict" role="status">{verdict(@changes)}</p>
     <ul class="waits">
-      for village in Village.all { <VillageWait village={village}/> }
+      for effect in @changes {
+        <VillageWait village={effect.village} change={effect.minutes}/>
+      }
     </ul>
     <p class="note">
       "A bar is the average time until a reachable home's own road is cleared. "
@@ -39,29 +40,16 @@ pub view Waits() {
   </section>
 }
 
-fn verdict() -> Text {
-  if desk.outcome.plan.order.is_empty() { return "No plow can leave the yard." }
-  losers = Village.all.map(village => (village, change_in(village) else 0)).filter(it => it.1 > 0)
-  (worst, minutes) =
-    losers.max_by(it => it.1) else return "No village waits longer with these weights."
-  if losers.size == 1 {
-    return "Only {worst.label} waits longer, by {span(minutes)}."
-  }
-
-  "{losers.size} villages wait longer. {worst.label} loses the most, at {span(minutes)}."
-}
-
-view VillageWait(village: Village) {
+view VillageWait(village: Village, change: Int?) {
   live wait = desk.outcome.wait_in(village)
-  live change = change_in(village)
 
   <li data-village={village.name}>
     <div class="line">
       <span class="name">{village.label}</span>
-      <Change minutes={@change}/>
+      <Change minutes={change}/>
       <b class="minutes">{wait_text(@wait)}</b>
     </div>
-    <div class="track" class.longer={(@change else 0) > 0} class.shorter={(@change else 0) < 0}>
+    <div class="track" class.longer={(change else 0) > 0} class.shorter={(change else 0) < 0}>
       if @wait.minutes is some(minutes) {
         <div class="bar" style.width="{percent(minutes)}%"></div>
       }

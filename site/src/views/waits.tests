@@ -35,5 +35,5 @@ test "the baseline gets the same fleet, so a policy never differs from itself" {
   tab.click(css(".presets button", text: "Traffic first"))
   tab.type("Plows", "1")
   expect tab.texts(css(".waits .change")) == List.filled(7, "same")
-  expect listed(tab, ".verdict") == "No village waits longer with these weights."
+  expect listed(tab, ".verdict") == "No village waits longer."
 }

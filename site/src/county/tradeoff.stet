@@ -1,0 +1,23 @@
+// Who gains and who pays for one weight.
+import ../rules/atlas { Atlas }
+import ../rules/dispatch { Fleet }
+import ./outcome { Outcome }
+import ./roads { Village }
+import ./weights { Factor, Weights, max_weight }
+
+// How many minutes longer a village waits. It's none if no plow gets there.
+pub data Effect { key village: Village, minutes: Int? }
+
+pub fn effects(before: Outcome, after: Outcome) -> List<Effect> {
+  Village.all.map(village => Effect {
+    village,
+    minutes: after.wait_in(village).beyond(before.wait_in(village)),
+  })
+}
+
+// What comes of moving one slider all the way up from 0, with the others left where they are.
+pub fn effects_of(factor: Factor, atlas: Atlas, fleet: Fleet, weights: Weights) -> List<Effect> {
+  ignored = Outcome(atlas, fleet, weights.setting(factor, 0))
+  favored = Outcome(atlas, fleet, weights.setting(factor, max_weight))
+  effects(ignored, favored)
+}
