@@ -3,6 +3,7 @@ import widgets/tabs
 import ../state/desk
 import ./comparison { Comparison }
 import ./order { Order }
+import ./shifts { Shifts }
 import ./tradeoffs { Tradeoffs }
 import ./unreachable { Unreachable }
 
@@ -10,6 +11,7 @@ table Report  | label: Str {
   policies    | "Compare policies"
   tradeoffs   | "Who pays for what"
   order       | "Plowing order"
+  shifts      | "Plows and salt"
   unreachable | "Unreachable"
 }
 
@@ -34,6 +36,7 @@ pub view Reports() {
         :policies => <Comparison/>
         :tradeoffs => <Tradeoffs/>
         :order => <Order/>
+        :shifts => <Shifts/>
         :unreachable => <Unreachable/>
       }
     </tabs.Panel>
