@@ -3,6 +3,7 @@ import icons { Icon }
 import ../county/policy { presets }
 import ../county/weights { Factor, max_weight }
 import ../state/desk
+import ./fairest { Fairest }
 import ./save_form { SaveForm }
 
 pub table icon_of(factor: Factor) -> icons.Drawing {
@@ -56,6 +57,7 @@ view Presets() {
         {preset.name}
       </button>
     }
+    <Fairest/>
   </div>
 }
 
