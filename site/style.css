@@ -20,6 +20,12 @@
 [data-band="4"] { --shade: #c843b4; }
 [data-band="5"] { --shade: #7455ee; }
 
+[data-swing="much_sooner"] { --shade: #6ff2ff; }
+[data-swing="sooner"] { --shade: #2a9db0; }
+[data-swing="similar"] { --shade: #77809a; }
+[data-swing="later"] { --shade: #bd6a3c; }
+[data-swing="much_later"] { --shade: #ff9a45; }
+
 [data-factor="traffic"] { --factor: light-dark(#3556c9, #8ea6ff); }
 [data-factor="buses"] { --factor: light-dark(#a86a00, #f2b633); }
 [data-factor="homes"] { --factor: light-dark(#b5338a, #f08ccf); }

@@ -12,14 +12,20 @@
 .legend {
   display: flex;
   flex-wrap: wrap;
+  justify-content: space-between;
   gap: 0.5rem 1.5rem;
   padding: 0.5rem 1rem 0.75rem;
   font-size: 0.75rem;
   color: var(--mist);
 }
 
+.coloring { display: flex; gap: 0.25rem; }
+.coloring button { color: var(--mist); }
+.coloring span { max-width: 12rem; overflow: hidden; text-overflow: ellipsis; white-space: nowrap; }
+.coloring [aria-pressed="true"] { background: #2b3c66; color: #fff; }
+
 .ramp, .marks { display: flex; margin: 0; padding: 0; list-style: none; }
-.ramp { flex: 1 1 21rem; gap: 2px; }
+.ramp { flex: 1 1 100%; gap: 2px; }
 .marks { gap: 1rem; }
 .legend li { margin: 0; text-align: center; }
 .ramp li { flex: 1; }
@@ -33,5 +39,7 @@
   background: var(--shade);
 }
 
+.marks li { display: flex; align-items: center; gap: 0.4rem; }
+.marks li::before { width: 24px; margin: 0; }
 .mark-hospital::before { box-shadow: inset 0 0 0 2px var(--hospital); }
 .mark-unreachable { --shade: radial-gradient(circle, var(--unreachable) 1.5px, #0000 2px) 0 0 / 8px 8px; }

@@ -1,7 +1,8 @@
 // The map, with its figures above it and its legend below.
 import extra/zoomable { Zoomable }
-import ../drawing/bands { band_count }
+import ../drawing/bands { Swing, band_count }
 import ../state/desk
+import ../state/policies
 import ../state/replay
 import ./landscape { Land, Names }
 import ./roads { Roads }
@@ -9,29 +10,43 @@ import ./timeline { Plows, Timeline }
 import ./totals { Totals }
 
 pub view CountyMap() {
+  var shows_change = false
+
   <section class="map dark" aria-label="Map">
     <Totals/>
     <Zoomable label="Map of Tamarack County" most={4.0}>
       <svg class="county" viewBox="0 0 1000 660" role="img" aria-label="The county's roads">
         <Land/>
-        <Roads/>
+        <Roads shows_change={@shows_change}/>
         <Names/>
         if replay.is_under_way { <Plows/> }
       </svg>
     </Zoomable>
-    <Legend/>
+    <Legend shows_change={edit @shows_change}/>
     <Timeline/>
   </section>
 }
 
-view Legend() {
+view Legend(edit shows_change: Bool) {
   <div class="legend">
-    <ol class="ramp" aria-label="Time to clear">
-      for band in 0..band_count { <li data-band={band}>{desk.bands.label(band)}</li> }
-    </ol>
+    <div class="coloring" role="group" aria-label="Color the roads by">
+      <button class="ghost small" aria-pressed={not @shows_change} on.click={@shows_change = false}>
+        "Clearing time"
+      </button>
+      <button class="ghost small" aria-pressed={@shows_change} on.click={@shows_change = true}>
+        <span>"Change from “{policies.baseline.name}”"</span>
+      </button>
+    </div>
     <ul class="marks">
       <li class="mark-hospital">"Hospital access"</li>
       <li class="mark-unreachable">"Unreachable"</li>
     </ul>
+    <ol class="ramp" aria-label="What the colors mean">
+      if @shows_change {
+        for swing in Swing.all { <li data-swing={swing.name}>{swing.label}</li> }
+      } else {
+        for band in 0..band_count { <li data-band={band}>{desk.bands.label(band)}</li> }
+      }
+    </ol>
   </div>
 }

@@ -13,3 +13,16 @@ test "roads are colored by when they're cleared, as the legend says" {
   expect tab.count(css(".stretch.unreachable")) == 2
   expect tab.count(css(".hospital-access")) == 7
 }
+
+test "roads can be colored by their change from the baseline instead" {
+  tab = open_tab("/")
+  tab.click("Change from “Traffic first”")
+  counts = Swing.all.map(swing => tab.count(css(".stretch[data-swing={swing.name}]")))
+  expect counts == [24, 37, 40, 20, 18]
+  expect tab.is_visible("1h+ later")
+
+  tab.type("Compared with", "Even-handed")
+  expect tab.count(css(".stretch[data-swing=similar]")) == 139
+  tab.click("Clearing time")
+  expect tab.count(css("[data-swing]")) == 0
+}

@@ -1,12 +1,14 @@
-// The roads on the map, colored by when they're cleared.
+// The roads on the map, colored by when they're cleared or by how the policy changes that.
 import ../county/county { junctions, sections }
+import ../drawing/bands { Swing }
 import ../drawing/curve { curves }
 import ../drawing/words { minute_of, moment }
 import ../state/desk
+import ../state/policies
 import ../state/replay
 import ../state/selection
 
-pub view Roads() {
+pub view Roads(shows_change: Bool) {
   <g>
     for id, section in sections key id {
       if section.is_hospital_access() { <path class="hospital-access" d={curves[id].path()}/> }
@@ -15,7 +17,7 @@ pub view Roads() {
       <path class="halo" d={curves[id].path()}/>
       <path class="halo inner" d={curves[id].path()}/>
     }
-    for id in 0..sections.size { <RoadLine id={id}/> }
+    for id in 0..sections.size { <RoadLine id={id} shows_change={shows_change}/> }
     for id, point in junctions key id {
       <circle class="junction" cx={point.x} cy={point.y} r="1.6"/>
     }
@@ -23,7 +25,12 @@ pub view Roads() {
   </g>
 }
 
-view RoadLine(id: Size) {
+fn swing_of(id: Size) -> Swing? {
+  (ours, theirs) = (try desk.outcome.cleared_at[id], try policies.baseline_outcome.cleared_at[id])
+  Swing.of(minute_of(ours) - minute_of(theirs))
+}
+
+view RoadLine(id: Size, shows_change: Bool) {
   live cleared_at = desk.outcome.cleared_at[id]
   live is_snowed_in = @cleared_at is some(time) and time > replay.now
 
@@ -35,6 +42,7 @@ view RoadLine(id: Size) {
     class.snowed-in={@is_snowed_in}
     data-name={section.name}
     data-band={@cleared_at.map(time => desk.bands.band_of(minute_of(time)))}
+    data-swing={if shows_change { swing_of(id)?.name } else { none }}
     data-tip="{section.name}: {@cleared_at.map(moment) else "unreachable"}"
     on.click={selection.select(id)}
   >
