@@ -2,6 +2,7 @@
 import widgets/tabs
 import ../state/desk
 import ./comparison { Comparison }
+import ./method { Method }
 import ./order { Order }
 import ./shifts { Shifts }
 import ./tradeoffs { Tradeoffs }
@@ -13,6 +14,7 @@ table Report  | label: Str {
   order       | "Plowing order"
   shifts      | "Plows and salt"
   unreachable | "Unreachable"
+  method      | "How it works"
 }
 
 pub view Reports() {
@@ -38,6 +40,7 @@ pub view Reports() {
         :order => <Order/>
         :shifts => <Shifts/>
         :unreachable => <Unreachable/>
+        :method => <Method/>
       }
     </tabs.Panel>
   </section>

@@ -1,0 +1,41 @@
+// The model's rules and assumptions, in a dispatcher's words.
+import ../county/county { sections }
+import ../county/weights { points_a_notch }
+import ../rules/plow { reload_seconds }
+
+pub view Method() {
+  <dl class="method">
+    <div>
+      <dt>"Weights become points"</dt>
+      <dd>
+        "Each notch of a weight hands out {points_a_notch.with_commas()} points among the county's "
+        "{sections.size} stretches. They go by miles driven, by miles of bus route, by homes, or by "
+        "feet climbed. Only the balance matters, so 2, 2, 2, 2 is the same policy as 5, 5, 5, 5."
+      </dd>
+    </div>
+    <div>
+      <dt>"A free plow takes the most points a minute"</dt>
+      <dd>
+        "The minutes count the drive there and the plowing. Hospital access roads are claimed before "
+        "any others, whatever the weights say. Plows don't plan ahead, so one notch can send a plow "
+        "across the county and move a village's wait by an hour."
+      </dd>
+    </div>
+    <div>
+      <dt>"Salt runs out"</dt>
+      <dd>
+        "If a plow hasn't enough for a stretch, the minutes also count the way round by the yard, and "
+        "{reload_seconds / 60} more to reload. Steep roads are slower and take more salt. In a replay, "
+        "the white ring around a plow is its load."
+      </dd>
+    </div>
+    <div>
+      <dt>"What's left out"</dt>
+      <dd>
+        "The county is made up, no more snow falls, and one pass clears both lanes. A plow can drive "
+        "any open road with its blade up, at the same speed whether it's been cleared or not. Moments "
+        "in the shift are rounded up to the minute, and average waits to the nearest."
+      </dd>
+    </div>
+  </dl>
+}
