@@ -4,11 +4,14 @@
 
 :root {
   --font-heading: "Iowan Old Style", Charter, Georgia, serif;
+  --card: light-dark(#fff, #111829);
+  --background: light-dark(#fff, #111829);
   --night: #0f1a33;
   --dusk: #172546;
   --mist: #b9c6e2;
   --beacon: #ffb020;
-  --hospital: #17a9c4;
+  --hospital: #3ddc91;
+  --snowed-in: #3a4a70;
   --unreachable: #a9b6d3;
 }
 
@@ -31,8 +34,8 @@
 [data-factor="homes"] { --factor: light-dark(#b5338a, #f08ccf); }
 [data-factor="hills"] { --factor: light-dark(#2f7d45, #6fcf8b); }
 
-body { background: light-dark(#edf2fa, #080d1a); }
-main { max-width: 100rem; margin-inline: auto; padding: 1rem 1.5rem 3rem; }
+html, body { background: light-dark(#edf2fa, #080d1a); }
+main { max-width: 92rem; margin-inline: auto; padding: 1rem 1.5rem 3rem; }
 
 .masthead { display: flex; flex-wrap: wrap; align-items: baseline; gap: 0.25rem 1.25rem; margin-bottom: 1rem; }
 .masthead h1 { margin: 0; font-size: 1.9rem; }
@@ -51,17 +54,18 @@ main { max-width: 100rem; margin-inline: auto; padding: 1rem 1.5rem 3rem; }
 .aside { grid-area: side; display: grid; align-self: stretch; }
 
 /* The sliders stay in reach of the reports, where the window is tall enough to hold them. */
-@media (min-width: 46.01rem) and (min-height: 46rem) {
+@media (min-width: 46.01rem) and (min-height: 41rem) {
   .controls { position: sticky; top: 1rem; }
 }
 
 @media (max-width: 72rem) {
-  .layout { grid-template: "controls map" "controls side" "controls reports" 1fr / 15rem minmax(0, 1fr); }
+  .layout { grid-template: "controls map" "controls side" "controls reports" 1fr / 16rem minmax(0, 1fr); }
 }
 
 @media (max-width: 46rem) {
   main { padding-inline: 0.75rem; }
   .layout { grid-template: "map" "controls" "side" "reports" / minmax(0, 1fr); }
+  .layout:has(.inspector) { grid-template-areas: "map" "side" "controls" "reports"; }
 }
 
 .panel {

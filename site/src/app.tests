@@ -1,5 +1,5 @@
 import test_tabs { css, open_tab }
-import ./views/reading { set_weights, waits }
+import ./views/reading { set_weights, stretch, waits }
 
 with test_tabs
 
@@ -10,4 +10,21 @@ test "only the balance of the weights matters, as the page says" {
   at_five = waits(tab)
   set_weights(tab, 2, 2, 2, 2)
   expect waits(tab) == at_five
+}
+
+test "every report fits a phone, and a stretch's story comes right under the map" {
+  tab = open_tab("/")
+  tab.resize(360, 740)
+  for report in tab.texts(css("[role=tab]")) {
+    tab.click(report)
+    expect not tab.overflows_horizontally(css("html"))
+  }
+
+  tab.click(stretch("School Road #2"))
+  expect tab.bounding_box(css(".inspector")).y < tab.bounding_box(css(".controls")).y
+}
+
+test "random clicking and typing doesn't break the page" {
+  set_time_limit(120s)
+  open_tab("/").run_random_steps(80)
 }

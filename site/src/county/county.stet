@@ -11,6 +11,9 @@ pub data Section { road: Road, part: Int, name: Text, from: Point, to: Point, le
 pub const sections: List<Section> = Road.all.flat_map(road => sections_of(road))
 pub const junctions: List<Point> = list_junctions()
 
+pub const hospital_stretches: List<Size> =
+  List.filled_by(sections.size, id => Size(id)).filter(id => sections[id].is_hospital_access())
+
 fn sections_of(road: Road) -> List<Section> {
   points = course(road)
   List.filled_by(points.size - 1, at => {

@@ -2,7 +2,7 @@
 import ../rules/atlas { Atlas }
 import ../rules/dispatch { Fleet, Plan, dispatch }
 import ../rules/wait { Frontage, Wait, wait_of }
-import ./county { sections }
+import ./county { hospital_stretches, sections }
 import ./roads { Village }
 import ./weights { Weights }
 
@@ -46,10 +46,7 @@ pub fn Outcome.longest_wait(self) -> (Village, Int)? {
 // The second at which the last hospital access road is cleared, or none if one never is.
 pub fn Outcome.hospital_cleared_at(self) -> Int? {
   var last = 0
-  for id, section in sections {
-    if section.is_hospital_access() { last = max(last, try @cleared_at[id]) }
-  }
-
+  for id in hospital_stretches { last = max(last, try @cleared_at[id]) }
   last
 }
 

@@ -2,13 +2,13 @@
 // policy suits them all.
 
 pub table Village | label: Str     | character: Str {
-  millbrook       | "Millbrook"    | "county seat"
-  tollgate        | "Tollgate"     | "highway strip"
-  fox_run         | "Fox Run"      | "subdivision"
-  highledge       | "Highledge"    | "up on the ridge"
-  barley_flats    | "Barley Flats" | "farms and the school"
-  loon_lake       | "Loon Lake"    | "cottages"
-  crow_hollow     | "Crow Hollow"  | "steep back roads"
+  millbrook       | "Millbrook"    | "County seat"
+  tollgate        | "Tollgate"     | "Highway strip"
+  fox_run         | "Fox Run"      | "Subdivision"
+  highledge       | "Highledge"    | "Up on the ridge"
+  barley_flats    | "Barley Flats" | "Farms and the school"
+  loon_lake       | "Loon Lake"    | "Cottages"
+  crow_hollow     | "Crow Hollow"  | "Steep back roads"
 }
 
 // Each figure is for every stretch of the road: vehicles a day, school bus routes, homes, and the

@@ -3,7 +3,7 @@
 .comparison :global(td:first-child) { min-width: 9.5rem; padding-inline: 0.4rem; }
 
 .policy-name { font-weight: 600; text-align: start; white-space: normal; overflow-wrap: anywhere; }
-.delete { padding: 0.25rem 0.4rem; color: var(--muted-foreground); vertical-align: middle; }
+.delete { padding: 0.25rem 0.4rem; color: var(--muted-foreground); }
 .delete:hover { color: var(--destructive); }
 .weights { display: flex; gap: 0.5rem; font-size: 0.75rem; }
 .weights span { display: flex; align-items: center; gap: 2px; color: var(--factor); white-space: nowrap; }

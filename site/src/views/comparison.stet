@@ -95,21 +95,21 @@ view PolicyCell(row: Row) {
       {row.name}
     </button>
   }
-  if row.origin == :saved {
-    <button
-      class="plain delete"
-      aria-label="Delete {row.name}"
-      on.click={policies.delete(Policy { name: row.name, weights: row.weights })}
-    >
-      <Icon name={icons.trash_2}/>
-    </button>
-  }
   <span class="weights">
     for factor in Factor.all {
       <span data-factor={factor.name}>
         <Icon name={icon_of(factor)} aria-label={factor.label}/>
         "{row.weights.get(factor)}"
       </span>
+    }
+    if row.origin == :saved {
+      <button
+        class="plain delete"
+        aria-label="Delete {row.name}"
+        on.click={policies.delete(Policy { name: row.name, weights: row.weights })}
+      >
+        <Icon name={icons.trash_2}/>
+      </button>
     }
   </span>
 }

@@ -7,7 +7,7 @@ test "the page opens on even weights, with each village's wait" {
   tab = open_tab("/")
   expect waits(tab) == "2h 34m, 59m, 2h 16m, 2h 10m, 1h 14m, 3h 44m, 51m"
   expect totals(tab) == "18m, 2h 12m, 4h 42m, 7"
-  expect tab.texts(css("[data-village=loon_lake] .cut-off")) == ["6 homes cut off"]
+  expect tab.texts(css("[data-village=loon_lake] .note")) == ["Cottages, 197 homes, 6 cut off"]
   expect tab.count(css(".waits .cut-off")) == 1
 }
 

@@ -17,4 +17,4 @@ text {
 
 .landmark { color: #fff; font-size: 18px; }
 .landmark rect { fill: #2b3c66; stroke: #dfe8fb; stroke-width: 1.5; }
-.hospital rect { fill: #0b7f96; }
+.hospital rect { fill: #13834e; }

@@ -13,7 +13,7 @@
   display: flex;
   flex-wrap: wrap;
   justify-content: space-between;
-  gap: 0.5rem 1.5rem;
+  gap: 0.5rem;
   padding: 0.5rem 1rem 0.75rem;
   font-size: 0.75rem;
   color: var(--mist);
@@ -26,7 +26,7 @@
 
 .ramp, .marks { display: flex; margin: 0; padding: 0; list-style: none; }
 .ramp { flex: 1 1 100%; gap: 2px; }
-.marks { gap: 1rem; }
+.marks { gap: 0.6rem; }
 .legend li { margin: 0; text-align: center; }
 .ramp li { flex: 1; }
 
@@ -40,6 +40,19 @@
 }
 
 .marks li { display: flex; align-items: center; gap: 0.4rem; }
-.marks li::before { width: 24px; margin: 0; }
+.marks li::before { width: 16px; margin: 0; }
 .mark-hospital::before { box-shadow: inset 0 0 0 2px var(--hospital); }
+.mark-snow { --shade: var(--snowed-in); }
 .mark-unreachable { --shade: radial-gradient(circle, var(--unreachable) 1.5px, #0000 2px) 0 0 / 8px 8px; }
+
+/* It keeps its room, or the legend could wrap and move the timeline in the middle of a drag. */
+.unused { visibility: hidden; }
+
+@media (max-width: 46rem) {
+  .ramp { font-size: 0.65rem; }
+  .mark-snow { order: 1; }
+
+  /* The small map has no room for buttons that can't be pressed. */
+  .map :global(.zoomable-buttons) { flex-direction: column-reverse; translate: 0.4rem 0.4rem; }
+  .map :global(.zoomable-buttons :is(:disabled, [aria-disabled="true"])) { opacity: 0; pointer-events: none; }
+}

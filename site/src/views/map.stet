@@ -38,6 +38,7 @@ view Legend(edit shows_change: Bool) {
       </button>
     </div>
     <ul class="marks">
+      <li class="mark-snow" class.unused={not replay.is_under_way}>"Not yet"</li>
       <li class="mark-hospital">"Hospital access"</li>
       <li class="mark-unreachable">"Unreachable"</li>
     </ul>

@@ -2,8 +2,9 @@ path { fill: none; stroke-linecap: round; }
 
 .road { stroke: var(--shade); stroke-width: 5.5; transition: stroke 0.25s; }
 .road.highway { stroke-width: 8; }
-.hospital-access { stroke: var(--hospital); stroke-width: 16; }
-.snowed-in .road { stroke: #3a4a70; }
+.hospital-access { stroke: var(--hospital); stroke-width: 18; }
+.hospital-gap { stroke: var(--night); stroke-width: 13; }
+.snowed-in .road { stroke: var(--snowed-in); }
 .unreachable .road { stroke: var(--unreachable); stroke-width: 4; stroke-dasharray: 0.1 9; }
 
 /* A road is thin, so a wider line takes its clicks. */

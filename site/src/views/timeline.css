@@ -18,3 +18,7 @@
 .salt { fill: none; stroke: #fff; stroke-width: 3.5; rotate: -90deg; }
 .cab { fill: var(--beacon); }
 .plow text { fill: var(--night); font-size: 17px; font-weight: 700; text-anchor: middle; }
+
+@media (max-width: 30rem) {
+  .clock { flex-basis: 100%; text-align: center; }
+}

@@ -1,4 +1,6 @@
-.waits { display: grid; gap: 0.65rem; margin: 0; padding: 0; list-style: none; }
+.who-waits { grid-template-rows: auto auto auto 1fr auto; }
+.waits small { display: block; margin-top: 1px; font-size: 0.72rem; line-height: 1.3; }
+.waits { display: grid; align-content: space-between; gap: 0.4rem; margin: 0; padding: 0; list-style: none; }
 .waits li { margin: 0; }
 
 .line { display: flex; align-items: baseline; gap: 0.6rem; font-variant-numeric: tabular-nums; }

@@ -19,7 +19,7 @@ fn percent(minutes: Int) -> Int { 100 * minutes / @full_scale }
 pub view Waits() {
   live changes = effects(policies.baseline_outcome, desk.outcome)
 
-  <section class="panel">
+  <section class="panel who-waits">
     <h2>"Who waits?"</h2>
     <label class="baseline">
       "Compared with"
@@ -57,8 +57,11 @@ view VillageWait(village: Village, change: Int?) {
         <div class="tick" style.left="{percent(minutes)}%"></div>
       }
     </div>
-    if @wait.cut_off > 0 {
-      <small class="cut-off danger">"{@wait.cut_off.with_noun("home", "homes")} cut off"</small>
-    }
+    <small class="note">
+      "{village.character}, {(@wait.served + @wait.cut_off).with_commas()} homes"
+      if @wait.cut_off > 0 {
+        ", " <b class="cut-off danger">"{@wait.cut_off.with_commas()} cut off"</b>
+      }
+    </small>
   </li>
 }
