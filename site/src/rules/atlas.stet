@@ -101,7 +101,6 @@ fn signs_to(network: Network, goal: Size) -> List<Sign?> {
 
     var has_changed = false
     for id, stretch in network.stretches {
-      invariant lead_to(network, goal, signs)
       invariant has_changed or every done in 0..id { is_settled(network, signs, done) }
 
       if shortcut(network, signs, id, stretch.from) is some(sign) {

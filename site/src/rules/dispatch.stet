@@ -57,12 +57,20 @@ pub fn dispatch(atlas: Atlas, points: [Points], fleet: Fleet) -> Plan {
   // Each job was the best that its plow could have taken, of all that hadn't been claimed.
   claim each_was_best(result.order, atlas, points)
 
+  // No plow ends its shift while a stretch is still unclaimed.
+  claim every job in result.order {
+    every plow in result.plows { job.start.time <= plow.now.time }
+  }
+
   (reachable, unreachable) = sort_out(atlas)
   var waiting = reachable
   var plows = List.filled(fleet.plows, Plow(atlas.network, fleet.hopper))
   var order = List<Job>()
   while not waiting.is_empty() {
+    // Every plow has kept the rules so far, and can still get back to the yard.
     invariant plows.size == fleet.plows and are_sound(plows, atlas, fleet.hopper)
+
+    // The order is a true record of what the plows have done.
     invariant are_in_step(plows, order)
     invariant every id: Size {
       credits(order, id) + mentions(waiting, id) == if atlas.can_clear(id) { 1 } else { 0 }

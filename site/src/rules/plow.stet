@@ -1,4 +1,4 @@
-// One plow's shift, as a list of legs. The claims on Plow are two of the brief's rules: a plow
+// One plow's shift, as a list of legs. `keeps_to` states two of the brief's rules: a plow
 // never jumps, and it never spreads more salt than it carries.
 import ./atlas { Atlas }
 import ./network { Network, pounds_per_ton }
