@@ -23,3 +23,14 @@ test "a caller's road can be found by name, and asked about" {
   tab.click("Kit Court")
   expect listed(tab, ".inspector h2") == "Kit Court" and tab.is_focused(css(".inspector"))
 }
+
+test "a stretch can be closed and reopened with the keyboard alone" {
+  tab = open_tab("/")
+  tab.press_in("Compare policies", "right")
+  tab.press("right")
+  tab.press_in("Turnpike #1", "enter")
+  tab.press_in("Mark as closed", "enter")
+  expect listed(tab, ".fate") == "Unreachable"
+  tab.press("enter")
+  expect listed(tab, ".fate") == "Cleared after 15m"
+}

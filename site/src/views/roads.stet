@@ -29,6 +29,8 @@ fn swing_of(id: Size) -> Swing? {
   Swing.of(minute_of(ours) - minute_of(theirs))
 }
 
+// The map is one picture to a screen reader, and 141 tab stops would be no help. From the keyboard,
+// a stretch is chosen in the plowing order or the list of those that are unreachable.
 view RoadLine(id: Size, shows_change: Bool) {
   live cleared_at = desk.outcome.cleared_at[id]
   live is_snowed_in = @cleared_at is some(time) and time > replay.now
@@ -37,6 +39,7 @@ view RoadLine(id: Size, shows_change: Bool) {
 
   <g
     class="stretch"
+    role="presentation"
     class.unreachable={@cleared_at is none}
     class.snowed-in={@is_snowed_in}
     data-name={section.name}
