@@ -33,3 +33,7 @@ test "choosing a name puts it on the sliders, and every row follows the fleet" {
   expect row(tab, 4) == "1h 24m, 1h 28m, 2h 20m, 47m, 1h 56m, 2h 12m, 25m, 1h 55m"
   expect row(tab, 0) == row(tab, 4)
 }
+
+test "each row shows its own weights" {
+  expect open_tab("/").texts(css(".weights > span"))[8..12] == ["1", "10", "1", "1"]
+}

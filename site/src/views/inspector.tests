@@ -1,5 +1,5 @@
 import test_tabs { css, open_tab }
-import ./reading { close, listed, stretch, totals, waits }
+import ./reading { close, listed, set_weights, stretch, totals, waits }
 
 with test_tabs
 
@@ -49,4 +49,14 @@ test "with the yard shut in, every village is cut off" {
   expect tab.texts(css(".waits .minutes")) == List.filled(7, "cut off")
   expect tab.count(css(".stretch.unreachable")) == 141
   expect listed(tab, ".verdict") == "No plow can leave the yard."
+}
+
+test "the reason mentions a trip for salt, and doesn't call a worthless stretch the best" {
+  tab = open_tab("/")
+  tab.click(stretch("Route 9 West #2"))
+  expect tab.has_text(css(".reason"), "The job takes 34m 22s, counting a trip for salt.")
+
+  set_weights(tab, 0, 10, 0, 0)
+  tab.click(stretch("Kit Court"))
+  expect tab.has_text(css(".reason"), "when nothing of value was left")
 }

@@ -10,6 +10,7 @@ test "roads are colored by when they're cleared, as the legend says" {
   expect band_counts(tab) == [31, 19, 30, 21, 26, 12]
   expect tab.attribute(stretch("Hospital Drive #2"), "data-band") == "0"
   expect tab.attribute(stretch("Pine Point"), "data-band") == "5"
+  expect tab.attribute(stretch("Hollow Road #1"), "data-tip") == "Hollow Road #1: 16m"
   expect tab.count(css(".stretch.unreachable")) == 2
   expect tab.count(css(".hospital-access")) == 7
 }

@@ -18,7 +18,7 @@ pub view Method() {
       <dd>
         "The minutes count the drive there and the plowing. Hospital access roads are claimed before "
         "any others, whatever the weights say. Plows don't plan ahead, so one notch can send a plow "
-        "across the county and move a village's wait by an hour."
+        "across the county and move a village's wait by half an hour or more."
       </dd>
     </div>
     <div>

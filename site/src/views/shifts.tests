@@ -11,6 +11,10 @@ test "each plow's work is added up" with test_tabs {
     "40 stretches · 21,180 lb of salt · 2 reloads · done at 4h 17m",
     "55 stretches · 21,126 lb of salt · 2 reloads · done at 4h 08m",
   ]
+
+  // Four hours is 85.3% of the shift's 16,872 seconds.
+  expect tab.count(css(".hours span")) == 5
+  expect tab.count(css(".hours span:last-child[style*=' 85.3']")) == 1
 }
 
 test "the salt falls while plowing, holds while driving, and rises at the yard" {

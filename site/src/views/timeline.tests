@@ -47,3 +47,13 @@ test "the timeline keeps within a shift that gets shorter or longer" {
   tab.type("Plows", "1")
   expect tab.value("Time into the shift") == "772"
 }
+
+test "a plow leaves a trail and uses salt only while its blade is down" {
+  tab = open_tab("/")
+  tab.type("Time into the shift", "3")
+
+  // Plow 1 began Main Street #1 after 160 seconds, and the others are still on their way.
+  expect tab.count(css(".trail")) == 1 and tab.count(css(".trail[d^='M360.0 335.0']")) == 1
+  expect tab.count(css(".plow [stroke-dasharray='99 100']")) == 1
+  expect tab.count(css(".plow [stroke-dasharray='100 100']")) == 2
+}

@@ -17,3 +17,13 @@ test "each chart moves its own weight from 0 to 10, and leaves the others as the
     == "+18m, +1h 29m, +1h 06m, −2h 06m, +26m, +34m, −1h 10m"
   expect tab.count(css(".chart li:has(.bar.longer):has(.change.longer)")) == 18
 }
+
+test "the largest change fills half of its axis, and the others are in proportion" {
+  tab = open_tab("/")
+  tab.click("Who pays for what")
+
+  // Traffic saves Tollgate 203 minutes, and costs Crow Hollow 110.
+  chart = ".chart[data-factor=traffic]"
+  expect tab.count(css("{chart} li:nth-child(2) .bar.shorter[style*=' 50%']")) == 1
+  expect tab.count(css("{chart} li:nth-child(7) .bar.longer[style*=' 27%']")) == 1
+}
