@@ -32,4 +32,16 @@ fn has_name(policies: [Policy], key: Str) -> Bool {
   policies.any(policy => unicode.name_key(policy.name) == key)
 }
 
-pub fn Shelf.remove(edit self, name: Str) { @policies.retain(policy => policy.name != name) }
+// Deleting takes away that one policy, and leaves the others as they were, in their order. Stored
+// text may have been written by hand, so even one that has the same name stays.
+pub fn Shelf.remove(edit self, policy: Policy) {
+  spec before = old @policies
+  claim if not before.has(policy) { @policies == before }
+  claim if before.has(policy) {
+    any at in 0..before.size { before[at] == policy and @policies == before.without(at) }
+  }
+
+  claim every other in before { other == policy or @policies.has(other) }
+
+  if @policies.find(policy) is some(at) { _ = @policies.remove(at) }
+}

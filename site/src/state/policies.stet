@@ -23,7 +23,7 @@ pub fn save(policy: Policy) {
   @slot.change(shelf => shelf.save(policy))
   if @slot.has_failed {
     // The slot holds on to what it couldn't store, which would look saved until the next reload.
-    @slot.change(shelf => shelf.remove(policy.name))
+    @slot.change(shelf => shelf.remove(policy))
     fail Refusal.not_stored
   }
 }
@@ -31,7 +31,7 @@ pub fn save(policy: Policy) {
 pub action delete(policy: Policy) {
   overlap if running
 
-  @slot.change(shelf => shelf.remove(policy.name))
+  @slot.change(shelf => shelf.remove(policy))
   if @baseline_name == policy.name { @baseline_name = traffic_first.name }
   if await toasts.show_with_button("Deleted “{policy.name}”.", "Undo") {
     save(policy) catch refusal {

@@ -10,6 +10,8 @@ fn save_as(tab: BrowserTab, name: Str) {
 
 fn saved_names(tab: BrowserTab) -> List<Text> { tab.texts(css(".policy-name"))[6..] }
 
+fn saved_weights(tab: BrowserTab) -> List<Text> { tab.texts(css(".weights"))[6..] }
+
 test "a saved policy outlasts a reload, and can be used again or compared with" {
   tab = open_tab("/")
   set_weights(tab, 2, 9, 4, 7)
@@ -41,6 +43,32 @@ test "a name that's blank, too long or taken is refused, with the reason" {
   expect saved_names(tab) == ["Mine"]
   tab.type("Policy name", "Yours")
   expect listed(tab, ".save [role=alert]") == ""
+}
+
+test "deleting a policy leaves the others and their weights, even after a reload" {
+  tab = open_tab("/")
+  for homes, name in ["Day", "Day shift", "Night"] {
+    tab.type("Homes", "{homes}")
+    save_as(tab, name)
+  }
+
+  tab.click("Delete Day")
+  tab.reload()
+  expect saved_names(tab) == ["Day shift", "Night"]
+  expect saved_weights(tab) == ["5 5 1 5", "5 5 2 5"]
+}
+
+test "of two stored policies that share a name, only the chosen one is deleted" {
+  tab = open_blank_tab()
+  tab.store(
+    :local,
+    "policies",
+    `{"policies":[{"name":"Twin","weights":{"traffic":4,"buses":0,"homes":0,"hills":0}},`
+      + `{"name":"Twin","weights":{"traffic":1,"buses":3,"homes":0,"hills":0}}]}`,
+  )
+  tab.visit("/")
+  tab.click(css(".comparison tbody tr:last-child .delete"))
+  expect saved_weights(tab) == ["4 0 0 0"]
 }
 
 test "deleting the baseline falls back on Traffic first, and Undo brings back its weights" {
