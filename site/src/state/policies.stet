@@ -31,7 +31,15 @@ pub fn save(policy: Policy) {
 pub action delete(policy: Policy) {
   overlap if running
 
+  before = copy @slot.value
   @slot.change(shelf => shelf.remove(policy))
+  if @slot.has_failed {
+    // It's still stored, and would look deleted until the next reload.
+    @slot.set(before)
+    toasts.show("This browser wouldn't delete “{policy.name}”.", kind: :error)
+    return
+  }
+
   if @baseline_name == policy.name { @baseline_name = traffic_first.name }
   if await toasts.show_with_button("Deleted “{policy.name}”.", "Undo") {
     save(policy) catch refusal {

@@ -122,6 +122,24 @@ test "if storage is full, the page keeps the name and doesn't say that it saved"
   expect tab.screen().contains("Saved “Mine”")
 }
 
+test "if a deletion can't be stored, the page keeps the policy and doesn't say that it's gone" {
+  tab = open_tab("/")
+  save_as(tab, "Day")
+  save_as(tab, "Night")
+  tab.type("Compared with", "Day")
+  tab.set_storage_full(true)
+  tab.click("Delete Day")
+  expect saved_names(tab) == ["Day", "Night"] and tab.value("Compared with") == "Day"
+  expect tab.has_text(css(".toasts"), "This browser wouldn't delete “Day”.")
+  expect not tab.has_text(css(".toasts"), "Deleted “Day”")
+
+  tab.set_storage_full(false)
+  tab.click("Delete Day")
+  expect tab.has_text(css(".toasts"), "Deleted “Day”")
+  tab.reload()
+  expect saved_names(tab) == ["Night"]
+}
+
 test "a stored weight that's out of range is reported, and not used" {
   tab = open_blank_tab()
   tab.store(
