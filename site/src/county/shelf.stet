@@ -21,6 +21,11 @@ pub fn Shelf.save(edit self, policy: Policy) {
   claim @policies == if fails { old @policies } else { old @policies + [policy] }
   claim if (old @policies).any(other => other.name == policy.name) { fails }
 
+  // A name of up to 40 characters is accepted, unless it's blank or reads the same as another.
+  spec name = unicode.name_key(policy.name)
+  spec is_new = every other in presets + old @policies { unicode.name_key(other.name) != name }
+  claim succeeds == (name != "" and policy.name.char_count() <= 40 and is_new)
+
   key = unicode.name_key(policy.name)
   if key.is_empty() { fail Refusal.blank }
   if policy.name.char_count() > max_name_length { fail Refusal.too_long }
