@@ -42,6 +42,11 @@ pub fn dispatch(atlas: Atlas, points: [Points], fleet: Fleet) -> Plan {
   claim every job in result.order { job.was_done_by(result.plows) }
   claim every id: Size { passes(result.plows, id) == credits(result.order, id) }
 
+  // A plow's shift is its jobs, end to end, and it reloads once for each that it's short of salt
+  // for.
+  claim every number, plow in result.plows { is_shift_of(plow, jobs_of(result.order, number)) }
+  claim result.plows.sum(plow => plow.reloads()) == result.order.count(job => job.offer.needs_salt)
+
   // The order is by the time of the claim, and hospital access roads come first in it.
   claim every i in 1..result.order.size {
     result.order[i - 1].start.time <= result.order[i].start.time
@@ -71,7 +76,7 @@ pub fn dispatch(atlas: Atlas, points: [Points], fleet: Fleet) -> Plan {
     invariant plows.size == fleet.plows and are_sound(plows, atlas, fleet.hopper)
 
     // The order is a true record of what the plows have done.
-    invariant are_in_step(plows, order)
+    invariant are_in_step(plows, order) and have_done_nothing_else(plows, order)
     invariant every id: Size {
       credits(order, id) + mentions(waiting, id) == if atlas.can_clear(id) { 1 } else { 0 }
     }
@@ -141,10 +146,11 @@ fn strike_off(edit waiting: List<Size>, claimed: Size) {
 fn assign(edit plows: List<Plow>, edit order: List<Job>, atlas: Atlas, free: Size, offer: Offer) {
   proved require free < plows.size and every plow in plows { plows[free].now.time <= plow.now.time }
   proved require are_sound(plows, atlas, plows[free].hopper) and are_in_step(plows, order)
+  proved require have_done_nothing_else(plows, order)
   proved require atlas.can_clear(offer.stretch) and offer.is_accurate(atlas, plows[free].now)
   claim plows.size == old plows.size
   claim are_sound(plows, atlas, old plows[free].hopper)
-  claim are_in_step(plows, order)
+  claim are_in_step(plows, order) and have_done_nothing_else(plows, order)
   claim order.last() is some(job)
     and order == old order + [job]
     and job.offer == offer
@@ -178,6 +184,21 @@ spec fn Job.was_done_by(self, plows: [Plow]) -> Bool {
     and @cleared_at == @start.time + @offer.seconds
 }
 
+spec fn jobs_of(order: [Job], number: Int) -> List<Job> { order.filter(job => job.plow == number) }
+
+// Each of the plow's legs is in exactly one of these jobs. It claims the first at time 0, and each
+// of the others just where, when and with what salt the one before it ended.
+spec fn is_shift_of(plow: Plow, jobs: [Job]) -> Bool {
+  last = jobs.last() else return plow.legs.is_empty()
+  jobs[0].first_leg == 0
+    and jobs[0].start.time == 0
+    and last.last_leg == plow.legs.size - 1
+    and every i in 1..jobs.size {
+      jobs[i].first_leg == jobs[i - 1].last_leg + 1
+        and plow.legs.get(jobs[i - 1].last_leg)?.end == jobs[i].start
+    }
+}
+
 spec fn each_was_best(order: [Job], atlas: Atlas, points: [Points]) -> Bool {
   every i in 0..order.size {
     order[i].offer.is_accurate(atlas, order[i].start)
@@ -202,4 +223,9 @@ spec fn are_in_step(plows: [Plow], order: [Job]) -> Bool {
     and every job in order {
       every plow in plows { job.start.time <= plow.now.time }
     }
+}
+
+spec fn have_done_nothing_else(plows: [Plow], order: [Job]) -> Bool {
+  plows.sum(plow => plow.reloads()) == order.count(job => job.offer.needs_salt)
+    and every number, plow in plows { is_shift_of(plow, jobs_of(order, number)) }
 }

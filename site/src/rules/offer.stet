@@ -137,6 +137,7 @@ pub fn carry_out(edit plow: Plow, atlas: Atlas, offer: Offer) {
   claim plow.goes_on_from(old plow)
   claim plow.now.time == old plow.now.time + offer.seconds
   claim plow.legs.last()?.work == :clear(offer.stretch)
+  claim plow.reloads() == (old plow).reloads() + if offer.needs_salt { 1 } else { 0 }
   claim every id: Size {
     plow.passes(id) == (old plow).passes(id) + if id == offer.stretch { 1 } else { 0 }
   }

@@ -50,6 +50,8 @@ pub spec fn is_possible(leg: Leg, network: Network, hopper: Hopper) -> Bool {
 // How many times this plow has cleared stretch `id`.
 pub spec fn Plow.passes(self, id: Size) -> Int { @legs.count(leg => leg.work == :clear(id)) }
 
+pub spec fn Plow.reloads(self) -> Int { @legs.count(leg => leg.work == :reload) }
+
 // The plow has only added to the legs that it had.
 pub spec fn Plow.goes_on_from(self, earlier: Plow) -> Bool {
   @hopper == earlier.hopper
@@ -71,6 +73,7 @@ pub fn Plow.drive_to(edit self, atlas: Atlas, goal: Size) {
   claim @now.junction == goal and @now.salt == old @now.salt
   claim atlas.seconds(old @now.junction, goal) == @now.time - old @now.time
   claim every id: Size { @passes(id) == (old self).passes(id) }
+  claim @reloads() == (old self).reloads()
 
   while @now.junction != goal {
     invariant atlas.seconds(@now.junction, goal) is some(rest)
