@@ -12,6 +12,7 @@ pub type Atlas { pub readonly network: Network, signs: List<List<Sign?>> }
 
 pub fn Atlas.new(network: Network) -> Atlas {
   claim result.network == network
+  claim terminates
 
   Atlas { network, signs: List.filled_by(network.junction_count, goal => signs_to(network, goal)) }
 }
@@ -98,10 +99,13 @@ fn signs_to(network: Network, goal: Size) -> List<Sign?> {
   signs[goal] = Sign { seconds: 0, stretch: none }
   loop {
     invariant lead_to(network, goal, signs)
+    decreases (missing(signs), total_seconds(signs))
 
+    spec before = signs
     var has_changed = false
     for id, stretch in network.stretches {
       invariant has_changed or every done in 0..id { is_settled(network, signs, done) }
+      invariant if has_changed { improve_on(signs, before) } else { signs == before }
 
       if shortcut(network, signs, id, stretch.from) is some(sign) {
         signs[stretch.from] = sign
@@ -125,6 +129,16 @@ fn shortcut(network: Network, signs: [Sign?], id: Size, junction: Size) -> Sign?
   if signs[junction] is some(sign) and sign.seconds <= seconds { return none }
   Sign { seconds, stretch: id }
 }
+
+// A shortcut gives a junction its first sign or a quicker one, and neither can go on forever.
+spec fn improve_on(signs: [Sign?], before: [Sign?]) -> Bool {
+  missing(signs) < missing(before)
+    or (missing(signs) == missing(before) and total_seconds(signs) < total_seconds(before))
+}
+
+spec fn missing(signs: [Sign?]) -> Int { signs.count(sign => sign is none) }
+
+spec fn total_seconds(signs: [Sign?]) -> Int { signs.sum(sign => sign?.seconds else 0) }
 
 spec fn are_right(network: Network, goal: Int, signs: [Sign?]) -> Bool {
   lead_to(network, goal, signs)

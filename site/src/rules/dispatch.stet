@@ -27,6 +27,7 @@ pub type Plan {
 pub fn dispatch(atlas: Atlas, points: [Points], fleet: Fleet) -> Plan {
   require points.size == atlas.network.stretches.size
   spec stretches = atlas.network.stretches
+  claim terminates
 
   // No plow jumps, or spreads more salt than it carries.
   claim result.plows.size == fleet.plows

@@ -78,6 +78,7 @@ pub fn Plow.drive_to(edit self, atlas: Atlas, goal: Size) {
   while @now.junction != goal {
     invariant atlas.seconds(@now.junction, goal) is some(rest)
       and atlas.seconds(old @now.junction, goal) == @now.time - old @now.time + rest
+    decreases atlas.seconds(@now.junction, goal) else 0
 
     id = atlas.next_stretch(@now.junction, goal)
     stretch = atlas.network.stretches[id]
