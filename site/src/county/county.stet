@@ -1,4 +1,5 @@
 // Cuts the county's roads into numbered stretches, and works out what each takes to plow.
+import ../rules/atlas { Atlas }
 import ../rules/network { Network, Stretch }
 import ./courses { Point, course, units_per_mile, yard }
 import ./roads { Road, hospital_access }
@@ -47,13 +48,33 @@ pub fn Section.is_hospital_access(self) -> Bool { hospital_access.has(@road) }
 
 pub fn Section.is_highway(self) -> Bool { @road.vehicles >= 5000 }
 
-// The network with these stretches closed.
-pub fn network_without(closed: [Size]) -> Network {
-  stretches = List.filled_by(sections.size, id => sections[id].stretch(is_open: not closed.has(id)))
-  Network { junction_count: junctions.size, yard: junction_at(yard), stretches }
+pub type CountyAtlas = Atlas where it.network.stretches.size == sections.size
+
+// The build works this out, so a road that breaks a limit stops the build and not the page.
+const all_open = Network {
+  junction_count: junctions.size,
+  yard: junction_at(yard),
+  stretches: sections.map(section => section.stretch()),
 }
 
-fn Section.stretch(self, is_open: Bool = true) -> Stretch {
+// The county with these stretches closed, and nothing else about it changed.
+pub fn atlas_without(closed: [Size]) -> CountyAtlas {
+  claim never panics
+  claim terminates
+  claim result.network.yard == all_open.yard
+  claim every id, stretch in all_open.stretches {
+    result.network.stretches[id] == Stretch { ..stretch, is_open: not closed.has(id) }
+  }
+
+  stretches = List.filled_by(sections.size, id => Stretch {
+    ..all_open.stretches[id],
+    is_open: not closed.has(id),
+  })
+
+  Atlas(Network { ..all_open, stretches })
+}
+
+fn Section.stretch(self) -> Stretch {
   (drive_mph, plow_mph) = @speeds()
   pounds_a_mile = 500 + 50 * @road.grade
   Stretch {
@@ -63,7 +84,6 @@ fn Section.stretch(self, is_open: Bool = true) -> Stretch {
     plow_seconds: @seconds_at(plow_mph),
     salt: @length * pounds_a_mile / 100,
     is_hospital_access: @is_hospital_access(),
-    is_open,
   }
 }
 

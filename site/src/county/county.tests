@@ -1,8 +1,7 @@
-import ../rules/atlas { Atlas }
 import ./roads { Village }
 
 test "with nothing closed, a plow can reach every stretch" {
-  atlas = Atlas(network_without([]))
+  atlas = atlas_without([])
   for id in 0..sections.size { expect atlas.can_clear(id) }
 }
 
@@ -21,7 +20,7 @@ test "a highway is quick" {
 
 test "no two stretches share a name, or both their ends" {
   expect Set.of(sections.map(section => section.name)).size == sections.size
-  ends = network_without([]).stretches.map(it => (min(it.from, it.to), max(it.from, it.to)))
+  ends = all_open.stretches.map(it => (min(it.from, it.to), max(it.from, it.to)))
   expect Set.of(ends).size == sections.size
 }
 

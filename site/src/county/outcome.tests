@@ -1,11 +1,11 @@
 // The figures here come from a separate program, written in Python from the table of roads.
-import ./county { network_without, section_named }
+import ./county { atlas_without, section_named }
 
 const fleet = Fleet { plows: 3, hopper: 8000 }
 const even = Weights { traffic: 5, buses: 5, homes: 5, hills: 5 }
 
 fn without(names: [Str], weights: Weights) -> Outcome {
-  Outcome(Atlas(network_without(names.map(name => section_named(name)))), fleet, weights)
+  Outcome(atlas_without(names.map(name => section_named(name))), fleet, weights)
 }
 
 test "even weights give each village the wait that the reference does" {
@@ -25,7 +25,7 @@ test "if the yard is shut in, nothing is cleared" {
   expect outcome.longest_wait() is none and outcome.hospital_cleared_at() is none
 }
 
-const open_county = Atlas(network_without([]))
+const open_county = atlas_without([])
 
 test "whatever the weights, the seven hospital stretches go first and all are cleared" (
   weights: Weights,

@@ -1,9 +1,11 @@
 // The quickest way from every junction to every other. It depends only on which roads are open, so
 // one atlas serves for any number of policies.
-import ./network { Network }
+import ./network { Network, max_junctions, max_stretch_seconds }
+
+pub const max_drive_seconds = max_junctions * max_stretch_seconds
 
 // A signpost says how far away a goal is, and which stretch to take. The goal's own has no stretch.
-pub data Sign { seconds: Int, stretch: Size? } where seconds >= 0
+pub data Sign { seconds: Int, stretch: Size? } where 0 <= seconds <= max_drive_seconds
 
 // `signs[goal][junction]` is none if there's no way from that junction to that goal.
 pub type Atlas { pub readonly network: Network, signs: List<List<Sign?>> }
@@ -12,6 +14,7 @@ pub type Atlas { pub readonly network: Network, signs: List<List<Sign?>> }
 
 pub fn Atlas.new(network: Network) -> Atlas {
   claim result.network == network
+  claim never panics
   claim terminates
 
   Atlas { network, signs: List.filled_by(network.junction_count, goal => signs_to(network, goal)) }
@@ -98,7 +101,7 @@ fn signs_to(network: Network, goal: Size) -> List<Sign?> {
   var signs = List<Sign?>.filled(network.junction_count, none)
   signs[goal] = Sign { seconds: 0, stretch: none }
   loop {
-    invariant lead_to(network, goal, signs)
+    invariant lead_to(network, goal, signs) and are_bounded(signs)
     decreases (missing(signs), total_seconds(signs))
 
     spec before = signs
@@ -106,6 +109,7 @@ fn signs_to(network: Network, goal: Size) -> List<Sign?> {
     for id, stretch in network.stretches {
       invariant has_changed or every done in 0..id { is_settled(network, signs, done) }
       invariant if has_changed { improve_on(signs, before) } else { signs == before }
+      invariant are_bounded(signs)
 
       if shortcut(network, signs, id, stretch.from) is some(sign) {
         signs[stretch.from] = sign
@@ -134,6 +138,12 @@ fn shortcut(network: Network, signs: [Sign?], id: Size, junction: Size) -> Sign?
 spec fn improve_on(signs: [Sign?], before: [Sign?]) -> Bool {
   missing(signs) < missing(before)
     or (missing(signs) == missing(before) and total_seconds(signs) < total_seconds(before))
+}
+
+// Each junction that has a sign adds at most one stretch to the longest drive.
+spec fn are_bounded(signs: [Sign?]) -> Bool {
+  longest = max_stretch_seconds * (signs.size - missing(signs))
+  every sign in signs { (sign?.seconds else 0) <= longest }
 }
 
 spec fn missing(signs: [Sign?]) -> Int { signs.count(sign => sign is none) }

@@ -3,8 +3,13 @@
 
 pub const pounds_per_ton = 2000
 
+// Without some limits, a time might not fit in an Int. These are far beyond the county's needs.
+pub const max_junctions = 10_000
+pub const max_stretch_seconds = 24 * 3600
+
 // Nothing takes no time, so a route can't go round in circles for free.
 pub type Seconds = Int where it >= 1
+pub type StretchSeconds = Seconds where it <= max_stretch_seconds
 
 // The smallest truck holds a ton, so one load is always enough for one stretch.
 pub type SaltNeed = Int where 0 <= it <= pounds_per_ton
@@ -13,8 +18,8 @@ pub type SaltNeed = Int where 0 <= it <= pounds_per_ton
 pub data Stretch {
   from: Size,
   to: Size,
-  drive_seconds: Seconds,
-  plow_seconds: Seconds,
+  drive_seconds: StretchSeconds,
+  plow_seconds: StretchSeconds,
   salt: SaltNeed,
   is_hospital_access: Bool = false,
   is_open: Bool = true,
@@ -28,7 +33,7 @@ pub fn Stretch.other_end(self, junction: Size) -> Size {
 
 // The yard is the junction where the plows start, and the only one that has salt.
 pub data Network { junction_count: Size, yard: Size, stretches: List<Stretch> }
-  where yard < junction_count
+  where yard < junction_count <= max_junctions
     and stretches.all(stretch => stretch.from < junction_count and stretch.to < junction_count)
 
 // Whether stretch `id` is open, and runs between these two junctions.

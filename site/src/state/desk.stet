@@ -1,5 +1,5 @@
 // What the dispatcher has set, and the storm that follows from it.
-import ../county/county { network_without, section_named }
+import ../county/county { atlas_without, section_named }
 import ../county/outcome { Outcome }
 import ../county/policy { even_handed }
 import ../county/weights { Factor, Weight, Weights }
@@ -23,7 +23,7 @@ pub var tons: Tons = 4
 pub var closed: List<Size> = [section_named("Camp Road #1")]
 
 pub live fleet = Fleet { plows: @plows, hopper: @tons * pounds_per_ton }
-pub live atlas = Atlas(network_without(@closed))
+pub live atlas = atlas_without(@closed)
 pub live outcome = Outcome(@atlas, @fleet, @weights)
 
 // These don't depend on the weights, so a color keeps its meaning while a slider is dragged.
