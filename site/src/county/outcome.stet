@@ -1,8 +1,7 @@
 // What a policy comes to in Tamarack County: the plan, and who waits how long.
-import ../rules/atlas { Atlas }
 import ../rules/dispatch { Fleet, Plan, dispatch }
 import ../rules/wait { Frontage, Wait, wait_of }
-import ./county { hospital_stretches, sections }
+import ./county { CountyAtlas, hospital_stretches, sections }
 import ./roads { Village }
 import ./weights { Weights }
 
@@ -13,7 +12,10 @@ pub type Outcome {
   pub readonly finish: Int,
 }
 
-pub fn Outcome.new(atlas: Atlas, fleet: Fleet, weights: Weights) -> Outcome {
+pub fn Outcome.new(atlas: CountyAtlas, fleet: Fleet, weights: Weights) -> Outcome {
+  claim never panics
+  claim terminates
+
   plan = dispatch(atlas, weights.points(), fleet)
   var cleared_at = List<Int?>.filled(sections.size, none)
   for job in plan.order { cleared_at[job.offer.stretch] = job.cleared_at }

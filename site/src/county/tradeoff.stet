@@ -1,6 +1,6 @@
 // Who gains and who pays for one weight.
-import ../rules/atlas { Atlas }
 import ../rules/dispatch { Fleet }
+import ./county { CountyAtlas }
 import ./outcome { Outcome }
 import ./roads { Village }
 import ./weights { Factor, Weights, max_weight }
@@ -16,7 +16,12 @@ pub fn effects(before: Outcome, after: Outcome) -> List<Effect> {
 }
 
 // What comes of moving one slider all the way up from 0, with the others left where they are.
-pub fn effects_of(factor: Factor, atlas: Atlas, fleet: Fleet, weights: Weights) -> List<Effect> {
+pub fn effects_of(
+  factor: Factor,
+  atlas: CountyAtlas,
+  fleet: Fleet,
+  weights: Weights,
+) -> List<Effect> {
   ignored = Outcome(atlas, fleet, weights.setting(factor, 0))
   favored = Outcome(atlas, fleet, weights.setting(factor, max_weight))
   effects(ignored, favored)

@@ -43,11 +43,13 @@ pub fn Weights.setting(self, factor: Factor, weight: Weight) -> Weights {
 // the same number of points across the county, in proportion to each stretch's part of the total.
 pub const points_a_notch = 10_000
 
-const shares: List<List<Points>> = Factor.all.map(factor => shares_of(factor))
+type Share = Int where 0 <= it <= points_a_notch
 
-fn shares_of(factor: Factor) -> List<Points> {
+const shares: List<List<Share>> = Factor.all.map(factor => shares_of(factor))
+
+fn shares_of(factor: Factor) -> List<Share> {
   total = sections.sum(section => amount(section, factor))
-  sections.map(section => Points(amount(section, factor) * points_a_notch / total))
+  sections.map(section => Share(amount(section, factor) * points_a_notch / total))
 }
 
 fn amount(section: Section, factor: Factor) -> Int {
@@ -66,5 +68,8 @@ pub fn Weights.points_from(self, factor: Factor, id: Size) -> Points {
 
 // What every stretch is worth.
 pub fn Weights.points(self) -> List<Points> {
+  claim result.size == sections.size
+  claim never panics
+
   List.filled_by(sections.size, id => Points(Factor.all.sum(factor => @points_from(factor, id))))
 }

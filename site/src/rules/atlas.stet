@@ -23,6 +23,7 @@ pub fn Atlas.new(network: Network) -> Atlas {
 // How long the quickest drive takes, or none if the open roads don't connect the two.
 pub fn Atlas.seconds(self, start: Size, goal: Size) -> Int? {
   require start < @network.junction_count and goal < @network.junction_count
+  claim 0 <= (result else 0) <= max_drive_seconds
 
   @signs[goal][start]?.seconds
 }

@@ -1,6 +1,6 @@
 // Plays out a whole storm: whichever plow is free first claims the best stretch that's left.
 import ./atlas { Atlas }
-import ./offer { Offer, Points, best_offer, carry_out }
+import ./offer { Offer, Points, best_offer, carry_out, max_job_seconds }
 import ./plow { Hopper, Plow, Stop }
 
 pub type PlowCount = Size where it >= 1
@@ -27,6 +27,7 @@ pub type Plan {
 pub fn dispatch(atlas: Atlas, points: [Points], fleet: Fleet) -> Plan {
   require points.size == atlas.network.stretches.size
   spec stretches = atlas.network.stretches
+  claim never panics
   claim terminates
 
   // No plow jumps, or spreads more salt than it carries.
@@ -88,6 +89,10 @@ pub fn dispatch(atlas: Atlas, points: [Points], fleet: Fleet) -> Plan {
       every id in waiting { job.offer.is_as_good_as(id, atlas, points, job.start) }
     }
 
+    // There are too few jobs for a clock to overflow.
+    invariant order.size + waiting.size <= stretches.size
+    invariant every plow in plows { plow.now.time <= order.size * max_job_seconds }
+
     free = first_free(plows)
     offer = best_offer(atlas, points, plows[free].now, waiting)
     strike_off(edit waiting, offer.stretch)
@@ -99,6 +104,7 @@ pub fn dispatch(atlas: Atlas, points: [Points], fleet: Fleet) -> Plan {
 
 // The stretches that a plow can get to, and those that it can't.
 fn sort_out(atlas: Atlas) -> (List<Size>, List<Size>) {
+  claim result.0.size + result.1.size == atlas.network.stretches.size
   claim every id: Size {
     mentions(result.0, id) == if atlas.can_clear(id) { 1 } else { 0 }
   }
@@ -134,6 +140,7 @@ fn first_free(plows: [Plow]) -> Size {
 }
 
 fn strike_off(edit waiting: List<Size>, claimed: Size) {
+  proved require waiting.has(claimed)
   claim every id: Size {
     mentions(waiting, id) == mentions(old waiting, id) - if id == claimed { 1 } else { 0 }
   }
@@ -149,6 +156,7 @@ fn assign(edit plows: List<Plow>, edit order: List<Job>, atlas: Atlas, free: Siz
   proved require are_sound(plows, atlas, plows[free].hopper) and are_in_step(plows, order)
   proved require have_done_nothing_else(plows, order)
   proved require atlas.can_clear(offer.stretch) and offer.is_accurate(atlas, plows[free].now)
+  proved require plows[free].has_time_for(offer.seconds)
   claim plows.size == old plows.size
   claim are_sound(plows, atlas, old plows[free].hopper)
   claim are_in_step(plows, order) and have_done_nothing_else(plows, order)
@@ -156,6 +164,9 @@ fn assign(edit plows: List<Plow>, edit order: List<Job>, atlas: Atlas, free: Siz
     and order == old order + [job]
     and job.offer == offer
     and job.start == old plows[free].now
+  claim every number, plow in plows {
+    plow.now.time == (old plows)[number].now.time + if number == free { offer.seconds } else { 0 }
+  }
 
   (start, first_leg) = (plows[free].now, plows[free].legs.size)
   carry_out(edit plows[free], atlas, offer)

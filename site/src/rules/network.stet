@@ -5,6 +5,7 @@ pub const pounds_per_ton = 2000
 
 // Without some limits, a time might not fit in an Int. These are far beyond the county's needs.
 pub const max_junctions = 10_000
+pub const max_stretches = 10_000
 pub const max_stretch_seconds = 24 * 3600
 
 // Nothing takes no time, so a route can't go round in circles for free.
@@ -34,6 +35,7 @@ pub fn Stretch.other_end(self, junction: Size) -> Size {
 // The yard is the junction where the plows start, and the only one that has salt.
 pub data Network { junction_count: Size, yard: Size, stretches: List<Stretch> }
   where yard < junction_count <= max_junctions
+    and stretches.size <= max_stretches
     and stretches.all(stretch => stretch.from < junction_count and stretch.to < junction_count)
 
 // Whether stretch `id` is open, and runs between these two junctions.

@@ -1,10 +1,14 @@
 // How a free plow chooses its next stretch, and then goes and clears it.
-import ./atlas { Atlas, are_connected }
-import ./network { Seconds }
+import ./atlas { Atlas, are_connected, max_drive_seconds }
+import ./network { Seconds, max_stretch_seconds }
 import ./plow { Plow, Stop, reload_seconds }
 
-// What a stretch is worth under some policy.
-pub type Points = Int where it >= 0
+// What a stretch is worth under some policy. The limit lets it be multiplied by a job's seconds.
+pub type Points = Int where 0 <= it <= 1_000_000_000
+
+pub const max_job_seconds = 2 * max_drive_seconds + reload_seconds + max_stretch_seconds
+
+pub type JobSeconds = Seconds where it <= max_job_seconds
 
 // What one stretch would earn a plow, and cost it. `entry` is the end that it would start from, and
 // `seconds` counts any trip for salt, the drive there and the plowing.
@@ -14,7 +18,7 @@ pub data Offer {
   points: Points,
   entry: Size,
   needs_salt: Bool,
-  seconds: Seconds,
+  seconds: JobSeconds,
 }
 
 // This is for showing. The choice itself uses whole numbers.
@@ -51,7 +55,9 @@ pub spec fn Offer.is_accurate(self, atlas: Atlas, now: Stop) -> Bool {
 }
 
 pub fn offer_for(atlas: Atlas, now: Stop, id: Size, points: Points) -> Offer {
+  proved require atlas.reaches(now.junction) and atlas.can_clear(id)
   claim result.stretch == id and result.points == points and result.is_accurate(atlas, now)
+  claim never panics
 
   stretch = atlas.network.stretches[id]
   yard = atlas.network.yard
@@ -71,6 +77,11 @@ pub fn offer_for(atlas: Atlas, now: Stop, id: Size, points: Points) -> Offer {
 }
 
 fn drive(atlas: Atlas, start: Size, goal: Size) -> Int {
+  proved require atlas.reaches(start) and atlas.reaches(goal)
+  claim atlas.seconds(start, goal) == result and 0 <= result <= max_drive_seconds
+  claim never panics
+
+  proof are_connected(atlas, start, goal)
   atlas.seconds(start, goal) else panic("plows are only offered stretches that they can reach")
 }
 
@@ -94,9 +105,12 @@ pub spec fn Offer.is_as_good_as(self, id: Size, atlas: Atlas, points: [Points], 
 // The best offer among the stretches that are waiting. In a dead heat, it's the first of them.
 pub fn best_offer(atlas: Atlas, points: [Points], now: Stop, waiting: [Size]) -> Offer {
   require not waiting.is_empty()
+  proved require points.size == atlas.network.stretches.size
+  proved require atlas.reaches(now.junction) and every id in waiting { atlas.can_clear(id) }
   claim waiting.has(result.stretch)
   claim result.is_accurate(atlas, now) and result.points == points[result.stretch]
   claim every id in waiting { result.is_as_good_as(id, atlas, points, now) }
+  claim never panics
 
   var best = offer_for(atlas, now, waiting[0], points[waiting[0]])
   for at, id in waiting {
@@ -132,7 +146,7 @@ proof fn rates_are_transitive(a: Offer, b: Offer, points: Int, seconds: Int) {
 pub fn carry_out(edit plow: Plow, atlas: Atlas, offer: Offer) {
   proved require plow.keeps_to(atlas.network) and atlas.reaches(plow.now.junction)
   proved require atlas.can_clear(offer.stretch)
-  proved require offer.is_accurate(atlas, plow.now)
+  proved require offer.is_accurate(atlas, plow.now) and plow.has_time_for(offer.seconds)
   claim plow.keeps_to(atlas.network) and atlas.reaches(plow.now.junction)
   claim plow.goes_on_from(old plow)
   claim plow.now.time == old plow.now.time + offer.seconds
@@ -141,6 +155,8 @@ pub fn carry_out(edit plow: Plow, atlas: Atlas, offer: Offer) {
   claim every id: Size {
     plow.passes(id) == (old plow).passes(id) + if id == offer.stretch { 1 } else { 0 }
   }
+
+  claim never panics
 
   if offer.needs_salt {
     plow.drive_to(atlas, atlas.network.yard)

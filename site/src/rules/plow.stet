@@ -60,6 +60,9 @@ pub spec fn Plow.goes_on_from(self, earlier: Plow) -> Bool {
     and every i in 0..earlier.legs.size { @legs[i] == earlier.legs[i] }
 }
 
+// The plow's clock can go on for this long without overflowing.
+pub spec fn Plow.has_time_for(self, seconds: Int) -> Bool { @now.time + seconds <= Int.max_value() }
+
 pub fn Plow.new(network: Network, hopper: Hopper) -> Plow {
   claim result.keeps_to(network) and result.legs.is_empty() and result.hopper == hopper
 
@@ -68,12 +71,13 @@ pub fn Plow.new(network: Network, hopper: Hopper) -> Plow {
 
 pub fn Plow.drive_to(edit self, atlas: Atlas, goal: Size) {
   proved require @keeps_to(atlas.network) and goal < atlas.network.junction_count
-  proved require atlas.seconds(@now.junction, goal) is not none
+  proved require atlas.seconds(@now.junction, goal) is some(seconds) and @has_time_for(seconds)
   claim @keeps_to(atlas.network) and @goes_on_from(old self)
   claim @now.junction == goal and @now.salt == old @now.salt
   claim atlas.seconds(old @now.junction, goal) == @now.time - old @now.time
   claim every id: Size { @passes(id) == (old self).passes(id) }
   claim @reloads() == (old self).reloads()
+  claim never panics
 
   while @now.junction != goal {
     invariant atlas.seconds(@now.junction, goal) is some(rest)
@@ -92,8 +96,10 @@ pub fn Plow.clear(edit self, network: Network, id: Size) {
   proved require @keeps_to(network) and id < network.stretches.size
   proved require network.stretches[id].is_open and network.stretches[id].touches(@now.junction)
   proved require network.stretches[id].salt <= @now.salt
+  proved require @has_time_for(network.stretches[id].plow_seconds)
   claim @keeps_to(network) and @goes_on_from(old self)
   claim @legs == old @legs + [Leg { work: :clear(id), start: old @now, end: @now }]
+  claim never panics
 
   stretch = network.stretches[id]
   end = Stop {
@@ -107,7 +113,10 @@ pub fn Plow.clear(edit self, network: Network, id: Size) {
 
 pub fn Plow.reload(edit self, network: Network) {
   proved require @keeps_to(network) and @now.junction == network.yard
+  proved require @has_time_for(reload_seconds)
   claim @keeps_to(network) and @goes_on_from(old self)
+  claim @now.junction == network.yard
+  claim never panics
 
   @log(:reload, Stop { junction: network.yard, time: @now.time + reload_seconds, salt: @hopper })
 }
