@@ -1,5 +1,5 @@
 // What a policy comes to in Tamarack County: the plan, and who waits how long.
-import ../rules/dispatch { Fleet, Plan, dispatch }
+import ../rules/dispatch { Fleet, Job, Plan, credits, dispatch }
 import ../rules/wait { Frontage, Wait, wait_of }
 import ./county { CountyAtlas, hospital_stretches, sections }
 import ./roads { Village }
@@ -11,16 +11,50 @@ pub type Outcome {
   pub readonly cleared_at: List<Int?>,
   pub readonly finish: Int,
 }
+  claim @cleared_at.size == sections.size
+  // The times are the plan's, and a stretch has none just when the plan lists it as unreachable.
+  claim every job in @plan.order {
+    job.offer.stretch < @cleared_at.size and @cleared_at[job.offer.stretch] == job.cleared_at
+  }
+  claim every id, time in @cleared_at { (time is none) == @plan.unreachable.has(id) }
+  claim every id, time in @cleared_at { time is none or credits(@plan.order, id) == 1 }
+  claim every time in @cleared_at { (time else @finish) <= @finish }
+  claim if @plan.order.is_empty() { @finish == 0 } else { @cleared_at.has(@finish) }
 
 pub fn Outcome.new(atlas: CountyAtlas, fleet: Fleet, weights: Weights) -> Outcome {
+  // So all that's proved of `dispatch` holds of what the page shows.
+  claim result.plan == dispatch(atlas, weights.points(), fleet)
+
+  // No road that a plow could get to is shown as unreachable, and no other is shown as cleared.
+  claim every id, time in result.cleared_at { (time is not none) == atlas.can_clear(id) }
   claim never panics
   claim terminates
 
   plan = dispatch(atlas, weights.points(), fleet)
-  var cleared_at = List<Int?>.filled(sections.size, none)
-  for job in plan.order { cleared_at[job.offer.stretch] = job.cleared_at }
   finish = plan.order.map(job => job.cleared_at).max() else 0
+  cleared_at = clearing_times(plan.order, sections.size)
   Outcome { plan, cleared_at, finish }
+}
+
+fn clearing_times(order: [Job], stretch_count: Size) -> List<Int?> {
+  proved require every job in order { job.offer.stretch < stretch_count }
+  proved require every id in 0..stretch_count { credits(order, id) <= 1 }
+  claim result.size == stretch_count
+  claim every job in order { result[job.offer.stretch] == job.cleared_at }
+  claim every id, time in result { (time is none) == (credits(order, id) == 0) }
+
+  var times = List<Int?>.filled(stretch_count, none)
+  for at, job in order {
+    invariant times.size == stretch_count
+    invariant every id, time in times { (time is none) == (credits(order[..at], id) == 0) }
+    invariant every done in order[..at] { times[done.offer.stretch] == done.cleared_at }
+
+    prove credits(order[..at + 1], job.offer.stretch) <= credits(order, job.offer.stretch)
+    prove times[job.offer.stretch] is none
+    times[job.offer.stretch] = job.cleared_at
+  }
+
+  times
 }
 
 pub fn Outcome.wait_in(self, village: Village) -> Wait { wait_of(@frontages([village])) }
@@ -47,6 +81,15 @@ pub fn Outcome.longest_wait(self) -> (Village, Int)? {
 
 // The second at which the last hospital access road is cleared, or none if one never is.
 pub fn Outcome.hospital_cleared_at(self) -> Int? {
+  claim (result is none) == any id in hospital_stretches { @cleared_at[id] is none }
+  claim if result is some(last) {
+    every id in hospital_stretches { @cleared_at[id] is some(time) and time <= last }
+  }
+
+  claim if result is some(last) and last != 0 {
+    any id in hospital_stretches { @cleared_at[id] == last }
+  }
+
   var last = 0
   for id in hospital_stretches { last = max(last, try @cleared_at[id]) }
   last

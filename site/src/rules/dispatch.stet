@@ -183,7 +183,7 @@ fn assign(edit plows: List<Plow>, edit order: List<Job>, atlas: Atlas, free: Siz
 
 spec fn mentions(ids: [Size], id: Size) -> Int { ids.count(it => it == id) }
 
-spec fn credits(order: [Job], id: Size) -> Int { order.count(job => job.offer.stretch == id) }
+pub spec fn credits(order: [Job], id: Size) -> Int { order.count(job => job.offer.stretch == id) }
 
 spec fn passes(plows: [Plow], id: Size) -> Int { plows.sum(plow => plow.passes(id)) }
 
