@@ -57,13 +57,78 @@ fn clearing_times(order: [Job], stretch_count: Size) -> List<Int?> {
   times
 }
 
-pub fn Outcome.wait_in(self, village: Village) -> Wait { wait_of(@frontages([village])) }
+// Each home counts once, in its own village's wait, with the time at which its own stretch is
+// cleared.
+pub fn Outcome.wait_in(self, village: Village) -> Wait {
+  claim result.served == village_total(village, id => @served_on(id))
+  claim result.served + result.cut_off == village_total(village, id => homes_on(id))
+  claim result.is_average_of(village_total(village, id => @waited_on(id)))
 
-pub fn Outcome.county_wait(self) -> Wait { wait_of(@frontages(Village.all)) }
+  wait_of(@frontages([village]))
+}
+
+pub fn Outcome.county_wait(self) -> Wait {
+  claim result.served == county_total(id => @served_on(id))
+  claim result.served + result.cut_off == county_total(id => homes_on(id))
+  claim result.is_average_of(county_total(id => @waited_on(id)))
+
+  wait_of(@frontages(Village.all))
+}
+
+// Whatever is counted, the villages add up to the county, so no home is lost or counted twice.
+pub proof fn villages_add_up(amount: fn(Int) -> Int) {
+  claim Village.all.sum(village => village_total(village, amount)) == county_total(amount)
+
+  sum_by_rows_or_columns(
+    Village.all,
+    range_list(0, sections.size),
+    (village, id) => if sections.get(id)?.road.village == village { amount(id) } else { 0 },
+    village => village_total(village, amount),
+    amount,
+  )
+}
+
+spec fn homes_on(id: Int) -> Int { sections.get(id)?.road.homes else 0 }
+
+spec fn Outcome.time_of(self, id: Int) -> Int? { try @cleared_at.get(id) }
+
+spec fn Outcome.served_on(self, id: Int) -> Int {
+  if @time_of(id) is none { 0 } else { homes_on(id) }
+}
+
+// The seconds that the homes on a stretch wait, all told.
+spec fn Outcome.waited_on(self, id: Int) -> Int { homes_on(id) * (@time_of(id) else 0) }
+
+spec fn county_total(amount: fn(Int) -> Int) -> Int { range_list(0, sections.size).sum(amount) }
+
+spec fn village_total(village: Village, amount: fn(Int) -> Int) -> Int {
+  county_total(id => if sections.get(id)?.road.village == village { amount(id) } else { 0 })
+}
+
+spec fn total_before(end: Int, villages: [Village], amount: fn(Int) -> Int) -> Int {
+  range_list(0, end).sum(id => if sections.get(id) is some(it) and villages.has(it.road.village) {
+    amount(id)
+  } else {
+    0
+  })
+}
+
+// The frontages stand for just the homes that these villages have on the stretches before `end`.
+spec fn Outcome.are_gathered(self, found: [Frontage], villages: [Village], end: Int) -> Bool {
+  found.sum(it => it.homes) == total_before(end, villages, id => homes_on(id))
+    and found.sum(it => if it.cleared_at is none { 0 } else { it.homes })
+      == total_before(end, villages, id => @served_on(id))
+    and found.sum(it => it.homes * (it.cleared_at else 0))
+      == total_before(end, villages, id => @waited_on(id))
+}
 
 fn Outcome.frontages(self, villages: [Village]) -> List<Frontage> {
+  claim @are_gathered(result, villages, sections.size)
+
   var found = List<Frontage>()
   for id, section in sections {
+    invariant @are_gathered(found, villages, id)
+
     if villages.has(section.road.village) {
       found.push(Frontage { homes: section.road.homes, cleared_at: @cleared_at[id] })
     }

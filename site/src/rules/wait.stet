@@ -7,16 +7,18 @@ pub data Frontage { homes: Int, cleared_at: Int? } where homes >= 0
 // others would make it endless, so they're counted beside it.
 pub data Wait { minutes: Int?, served: Int, cut_off: Int }
 
+// The minutes are within half a minute of the exact average, if the homes that are served wait
+// this many seconds in all.
+pub spec fn Wait.is_average_of(self, waited: Int) -> Bool {
+  minutes = @minutes else return @served == 0
+  @served != 0 and (minutes * 60 * @served - waited).abs() <= 30 * @served
+}
+
 pub fn wait_of(frontages: [Frontage]) -> Wait {
-  spec waited = frontages.sum(it => it.homes * (it.cleared_at else 0))
+  claim result.served == frontages.sum(it => if it.cleared_at is none { 0 } else { it.homes })
   claim result.cut_off == frontages.sum(it => if it.cleared_at is none { it.homes } else { 0 })
   claim result.served + result.cut_off == frontages.sum(it => it.homes)
-  claim (result.minutes is none) == (result.served == 0)
-
-  // It's within half a minute of the exact average.
-  claim if result.minutes is some(minutes) {
-    (minutes * 60 * result.served - waited).abs() <= 30 * result.served
-  }
+  claim result.is_average_of(frontages.sum(it => it.homes * (it.cleared_at else 0)))
 
   var served = 0, cut_off = 0, home_seconds = 0
   for frontage in frontages {
