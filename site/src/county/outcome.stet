@@ -139,6 +139,13 @@ fn Outcome.frontages(self, villages: [Village]) -> List<Frontage> {
 
 // The village that waits longest, of those that a plow gets to, and its wait in minutes.
 pub fn Outcome.longest_wait(self) -> (Village, Int)? {
+  claim if result is some((village, longest)) { @wait_in(village).minutes == longest }
+  claim every village in Village.all {
+    if @wait_in(village).minutes is some(minutes) {
+      result is some((_, longest)) and minutes <= longest
+    }
+  }
+
   Village.all
     .filter_map(village => some((village, try @wait_in(village).minutes)))
     .max_by(it => it.1)

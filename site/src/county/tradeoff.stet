@@ -9,6 +9,17 @@ import ./weights { Factor, Weights, max_weight }
 pub data Effect { key village: Village, minutes: Int? }
 
 pub fn effects(before: Outcome, after: Outcome) -> List<Effect> {
+  // Every village is compared with itself, and a longer wait is never shown as a gain.
+  claim result.size == Village.all.size
+  claim every at, village in Village.all {
+    result[at].village == village
+      and result[at].minutes
+        == match (before.wait_in(village).minutes, after.wait_in(village).minutes) {
+          (some(was), some(now)) => some(now - was)
+          else => none
+        }
+  }
+
   Village.all.map(village => Effect {
     village,
     minutes: after.wait_in(village).beyond(before.wait_in(village)),
