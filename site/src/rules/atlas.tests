@@ -1,5 +1,6 @@
+import ./model { slow_drives }
 import ./network { Stretch }
-import ./samples { Sketch, around_yard, network_of, road, slow_drives }
+import ./samples { Sketch, around_yard, network_of, road }
 
 test "two quick stretches beat one slow one" {
   atlas = Atlas(around_yard([road(0, 2, seconds: 500), road(1, 0), road(1, 2)]))
@@ -18,7 +19,7 @@ test "every drive agrees with a slow model" (sketches: List<Sketch>) {
   (atlas, drives) = (Atlas(network), slow_drives(network))
   for start in 0..6 {
     for goal in 0..6 {
-      expect atlas.seconds(start, goal) == drives.get((start, goal))
+      expect atlas.seconds(start, goal) == drives[start][goal]
     }
   }
 }

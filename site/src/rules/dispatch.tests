@@ -1,5 +1,6 @@
-import ./network { Network, Stretch }
-import ./samples { Sketch, around_yard, network_of, road, slow_drives }
+import ./model { Truck, Way, slow_drives, slow_order }
+import ./network { Stretch }
+import ./samples { Sketch, around_yard, network_of, road }
 
 // For each job, its stretch, its plow and when it was cleared.
 fn summary(plan: Plan) -> List<(Int, Int, Int)> {
@@ -25,68 +26,42 @@ test "a closed stretch and all beyond it are unreachable, even for the hospital"
   expect plan.plows.map(plow => plow.legs.size) == [1, 0, 0]
 }
 
+// A real plan, in the model's terms.
+pub fn ways_of(plan: Plan) -> List<Way> {
+  plan.order.map(job => Way {
+    id: job.offer.stretch,
+    before: truck_at(job.plow, job.start),
+    after: truck_at(job.plow, plan.plows[job.plow].legs[job.last_leg].end),
+    reloads: job.offer.needs_salt,
+  })
+}
+
+fn truck_at(number: Int, stop: Stop) -> Truck {
+  Truck { number, at: stop.junction, time: stop.time, salt: stop.salt }
+}
+
+fn compare_with_model(sketches: [Sketch], fleet: Fleet) {
+  network = network_of(sketches)
+  plan = dispatch(Atlas(network), sketches.map(sketch => Points(sketch.points)), fleet)
+  points = sketches.map(sketch => Int(sketch.points))
+  expect ways_of(plan)
+    == slow_order(network, slow_drives(network), points, fleet.plows, fleet.hopper)
+}
+
 type FewPlows = Size where 1 <= it <= 3
 
+// A few small plows each get several jobs, and run short of salt.
 test "the order agrees with a slow model" (sketches: List<Sketch>, plows: FewPlows, is_big: Bool) {
-  network = network_of(sketches)
-  points = sketches.map(sketch => Points(sketch.points))
-  fleet = Fleet { plows, hopper: if is_big { 5000 } else { 2000 } }
-  expect summary(dispatch(Atlas(network), points, fleet)) == slow_order(network, points, fleet)
+  compare_with_model(sketches, Fleet { plows, hopper: if is_big { 5000 } else { 2000 } })
 }
 
-data Truck { number: Int, at: Int, time: Int, salt: Int }
+type Plows = Size where 1 <= it <= 8
+type Tons = Int where 1 <= it <= 10
 
-// One way to do one stretch. `after` is the truck once it has.
-data Way { id: Int, after: Truck, rank: (Bool, Int, Int) }
-
-// Follows the brief word for word, with none of the real code.
-fn slow_order(network: Network, points: [Points], fleet: Fleet) -> List<(Int, Int, Int)> {
-  var trucks = List.filled_by(fleet.plows, number => Truck {
-    number,
-    at: network.yard,
-    time: 0,
-    salt: fleet.hopper,
-  })
-
-  var done = List<(Int, Int, Int)>()
-  drives = slow_drives(network)
-  loop {
-    truck = trucks.sorted_by(it => it.time)[0]
-    ways = slow_ways(network, drives, points, truck, fleet.hopper)
-      .filter(way => not done.any(it => it.0 == way.id))
-    best = ways.sorted_by(way => way.rank).first() else return done
-    trucks[truck.number] = best.after
-    done.push((best.id, truck.number, best.after.time))
-  }
-}
-
-fn slow_ways(
-  network: Network,
-  drives: Map<(Int, Int), Int>,
-  points: [Points],
-  truck: Truck,
-  hopper: Int,
-) -> List<Way> {
-  var ways = List<Way>()
-  for id, stretch in network.stretches {
-    if not stretch.is_open { continue }
-    var ready = truck
-    if truck.salt < stretch.salt {
-      back = drives.get((truck.at, network.yard)) else continue
-      ready = Truck { ..truck, at: network.yard, time: truck.time + back + 600, salt: hopper }
-    }
-
-    for (entry, exit) in [(stretch.from, stretch.to), (stretch.to, stretch.from)] {
-      drive = drives.get((ready.at, entry)) else continue
-      time = ready.time + drive + stretch.plow_seconds
-      seconds = time - truck.time
-
-      // The scale is large enough that no two different rates round to the same number.
-      rate = points[id] * 1_000_000_000_000 / seconds
-      after = Truck { ..truck, at: exit, time, salt: ready.salt - stretch.salt }
-      ways.push(Way { id, after, rank: (not stretch.is_hospital_access, -rate, seconds) })
-    }
-  }
-
-  ways
+test "it agrees for any fleet that the page allows" (
+  sketches: List<Sketch>,
+  plows: Plows,
+  tons: Tons,
+) {
+  compare_with_model(sketches, Fleet { plows, hopper: tons * 2000 })
 }

@@ -1,4 +1,4 @@
-// Small networks for the tests of the rules, and a slow way to find the drives in one.
+// Small networks for the tests of the rules.
 import ./network { Network, Stretch }
 
 type Junction = Size where it < 6
@@ -39,31 +39,4 @@ pub fn road(from: Size, to: Size, seconds: Int = 60, salt: Int = 100) -> Stretch
 // These stretches, with the yard at junction 0.
 pub fn around_yard(stretches: [Stretch]) -> Network {
   Network { junction_count: 6, yard: 0, stretches }
-}
-
-// This is Floyd and Warshall's method, so it shares nothing with the atlas.
-pub fn slow_drives(network: Network) -> Map<(Int, Int), Int> {
-  count = network.junction_count
-  var drives = Map<(Int, Int), Int>()
-  for junction in 0..count { drives[(junction, junction)] = 0 }
-  for stretch in network.stretches.filter(it => it.is_open) {
-    keep_least(edit drives, (stretch.from, stretch.to), stretch.drive_seconds)
-    keep_least(edit drives, (stretch.to, stretch.from), stretch.drive_seconds)
-  }
-
-  for via in 0..count {
-    for start in 0..count {
-      for goal in 0..count {
-        first = drives.get((start, via)) else continue
-        second = drives.get((via, goal)) else continue
-        keep_least(edit drives, (start, goal), first + second)
-      }
-    }
-  }
-
-  drives
-}
-
-fn keep_least(edit drives: Map<(Int, Int), Int>, ends: (Int, Int), seconds: Int) {
-  drives[ends] = min(seconds, drives.get(ends) else seconds)
 }

@@ -1,0 +1,80 @@
+// A slow dispatcher that follows the brief word for word, with none of the real code.
+import ./network { Network }
+
+// `drives[start][goal]` is the quickest drive, if there is one.
+pub type Drives = List<List<Int?>>
+
+// This is Floyd and Warshall's method, so it shares nothing with the atlas.
+pub fn slow_drives(network: Network) -> Drives {
+  count = network.junction_count
+  var drives = List.filled(count, List<Int?>.filled(count, none))
+  for junction in 0..count { drives[junction][junction] = 0 }
+  for stretch in network.stretches.filter(it => it.is_open) {
+    keep_least(edit drives[stretch.from][stretch.to], stretch.drive_seconds)
+    keep_least(edit drives[stretch.to][stretch.from], stretch.drive_seconds)
+  }
+
+  for via in 0..count {
+    for start in 0..count {
+      first = drives[start][via] else continue
+      for goal in 0..count {
+        second = drives[via][goal] else continue
+        keep_least(edit drives[start][goal], first + second)
+      }
+    }
+  }
+
+  drives
+}
+
+fn keep_least(edit least: Int?, seconds: Int) { least = min(seconds, least else seconds) }
+
+pub data Truck { number: Int, at: Int, time: Int, salt: Int }
+
+// One way to do one stretch, with the truck as it claims it and once it has cleared it.
+pub data Way { id: Int, before: Truck, after: Truck, reloads: Bool }
+
+pub fn slow_order(network: Network, drives: Drives, points: [Int], plows: Int, hopper: Int) -> List<Way> {
+  var trucks = List.filled_by(plows, number => Truck { number, at: network.yard, time: 0, salt: hopper })
+  var is_claimed = List.filled(network.stretches.size, false)
+  var done = List<Way>()
+  loop {
+    truck = trucks.sorted_by(it => it.time)[0]
+    ways = slow_ways(network, drives, is_claimed, truck, hopper)
+    best = ways.min_by(way => rank(way, network, points)) else return done
+    trucks[truck.number] = best.after
+    is_claimed[best.id] = true
+    done.push(best)
+  }
+}
+
+// The least goes first.
+fn rank(way: Way, network: Network, points: [Int]) -> (Bool, Int, Int) {
+  seconds = way.after.time - way.before.time
+
+  // The scale is large enough that no two different rates round to the same number.
+  rate = points[way.id] * 1_000_000_000_000 / seconds
+  (not network.stretches[way.id].is_hospital_access, -rate, seconds)
+}
+
+fn slow_ways(network: Network, drives: Drives, is_claimed: [Bool], truck: Truck, hopper: Int) -> List<Way> {
+  var ways = List<Way>()
+  for id, stretch in network.stretches {
+    if is_claimed[id] or not stretch.is_open { continue }
+    reloads = truck.salt < stretch.salt
+    var ready = truck
+    if reloads {
+      back = drives[truck.at][network.yard] else continue
+      ready = Truck { ..truck, at: network.yard, time: truck.time + back + 600, salt: hopper }
+    }
+
+    for (entry, exit) in [(stretch.from, stretch.to), (stretch.to, stretch.from)] {
+      drive = drives[ready.at][entry] else continue
+      time = ready.time + drive + stretch.plow_seconds
+      after = Truck { ..truck, at: exit, time, salt: ready.salt - stretch.salt }
+      ways.push(Way { id, before: truck, after, reloads })
+    }
+  }
+
+  ways
+}
