@@ -1,5 +1,7 @@
-// The figures here come from a separate program, written in Python from the table of roads.
+import random
+import ../rules/dispatch { ways_of }
 import ./county { atlas_without, section_named }
+import ./reference { Survey, pieces, slow_points, survey }
 
 const fleet = Fleet { plows: 3, hopper: 8000 }
 const even = Weights { traffic: 5, buses: 5, homes: 5, hills: 5 }
@@ -9,6 +11,7 @@ fn without(names: [Str], weights: Weights) -> Outcome {
 }
 
 test "even weights give each village the wait that the reference does" {
+  compare_without(["Camp Road #1"], even)
   outcome = without(["Camp Road #1"], even)
   expect Village.all.filter_map(it => outcome.wait_in(it).minutes)
     == [154, 59, 136, 130, 74, 224, 51]
@@ -35,4 +38,64 @@ test "whatever the weights, the seven hospital stretches go first and all are cl
   expect order[..7].all(
     job => sections[job.offer.stretch].road is :hospital_drive | :main_street | :route_9_east
   )
+}
+
+fn figures_of(wait: Wait) -> (Int?, Int, Int) { (wait.minutes, wait.served, wait.cut_off) }
+
+fn compare(atlas: CountyAtlas, reference: Survey, weights: Weights, plows: Size, tons: Int) {
+  notches: List<Int> = [weights.traffic, weights.buses, weights.homes, weights.hills]
+  expect atlas.network == reference.network
+  expect weights.points().map(it => Int(it)) == slow_points(notches)
+
+  outcome = Outcome(atlas, Fleet { plows, hopper: tons * 2000 }, weights)
+  storm = reference.storm(notches, plows: plows, tons: tons)
+  expect ways_of(outcome.plan) == storm.order
+  expect outcome.cleared_at == List.filled_by(pieces.size, id => storm.cleared_at(id))
+  expect (outcome.finish, outcome.salt_trips()) == (storm.finish(), storm.salt_trips())
+  expect outcome.hospital_cleared_at() == storm.hospital_cleared_at()
+  expect figures_of(outcome.county_wait()) == storm.wait_in(Village.all)
+  for village in Village.all {
+    expect figures_of(outcome.wait_in(village)) == storm.wait_in([village])
+  }
+}
+
+fn compare_without(names: [Text], weights: Weights, plows: Size = 3, tons: Int = 4) {
+  compare(
+    atlas_without(names.map(name => section_named(name))),
+    survey(names),
+    weights,
+    plows,
+    tons,
+  )
+}
+
+test "the county agrees with the reference for each fleet that the page allows" {
+  reference = survey([])
+  for plows in 1..=8 {
+    for tons in 1..=10 { compare(open_county, reference, even, plows, tons) }
+  }
+}
+
+test "it agrees with each one stretch closed" {
+  for piece in pieces { compare_without([piece.name], even) }
+}
+
+type Plows = Size where 1 <= it <= 8
+type Tons = Int where 1 <= it <= 10
+type Percent = Int where 0 <= it <= 100
+
+// A generated list would be short and keep to the lowest numbers, so a seed picks the closures.
+test "it agrees for any closures, weights and fleet" (
+  seed: u32,
+  closing: Percent,
+  weights: Weights,
+  plows: Plows,
+  tons: Tons,
+) {
+  var draws = random.new(seed), closed = List<Text>()
+  for piece in pieces {
+    if draws.below(100) < closing { closed.push(piece.name) }
+  }
+
+  compare_without(closed, weights, plows: plows, tons: tons)
 }

@@ -22,7 +22,7 @@ test "each factor favors its own kind of road" {
 }
 
 test "a stretch is worth the sum of each weight times its share" (weights: Weights) {
-  // These shares were worked out from the table of roads by a separate script.
+  // `slow_points` in reference.tests works these shares out from the table of roads.
   expected = 30 * weights.traffic + 185 * weights.buses + 42 * weights.homes + 159 * weights.hills
   expect weights.points()[section_named("Hollow Road #1")] == expected
 }

@@ -1,0 +1,119 @@
+// Works out the county's figures a second time, from the tables of roads and courses. It shares
+// those tables and the network's types with the page, but none of its arithmetic.
+import ../rules/model { Drives, Way, slow_drives, slow_order }
+import ../rules/network { Network, Stretch }
+import ./courses { Point, course, yard }
+import ./roads { Road, Village }
+
+// One stretch of a road. Its length is in hundredths of a mile.
+pub data Piece { road: Road, name: Text, from: Point, to: Point, length: Int }
+
+pub const pieces: List<Piece> = cut_roads()
+
+fn cut_roads() -> List<Piece> {
+  var found = List<Piece>()
+  for road in Road.all {
+    points = course(road)
+    for part in 1..points.size {
+      (from, to) = (points[part - 1], points[part])
+      name = if points.size > 2 { "{road.label} #{part}" } else { "{road.label}" }
+      found.push(Piece { road, name, from, to, length: length_of(to.x - from.x, to.y - from.y) })
+    }
+  }
+
+  found
+}
+
+// A hundredth of a mile is 0.8 units. This counts up until another half of one would be too far.
+fn length_of(across: Int, down: Int) -> Int {
+  var length = 0
+  while (8 * length + 4).pow(2) <= 100 * (across * across + down * down) { length += 1 }
+  length
+}
+
+pub fn Piece.is_for_hospital(self) -> Bool {
+  @road is :hospital_drive | :main_street | :route_9_east
+}
+
+pub fn Piece.pounds(self) -> Int { @length * (10 + @road.grade) / 2 }
+
+// A plow goes half as fast as this with its blade down.
+fn Piece.miles_an_hour(self) -> Int {
+  if @road.grade >= 7 { 20 } else if @road.vehicles >= 5000 { 40 } else { 30 }
+}
+
+// For traffic, buses, homes and hills, which is the order of any list of weights here.
+fn Piece.amounts(self) -> List<Int> {
+  [@road.vehicles * @length, @road.buses * @length, @road.homes, @road.grade * @length]
+}
+
+pub fn slow_points(weights: [Int]) -> List<Int> {
+  var points = List.filled(pieces.size, 0)
+  for factor, weight in weights {
+    whole = pieces.sum(piece => piece.amounts()[factor])
+    for id, piece in pieces { points[id] += weight * (10_000 * piece.amounts()[factor] / whole) }
+  }
+
+  points
+}
+
+pub data Survey { network: Network, drives: Drives }
+
+// The county, with the stretches that have these names closed.
+pub fn survey(closed: [Text]) -> Survey {
+  var numbers = Map<Point, Size>(), stretches = List<Stretch>()
+  for piece in pieces {
+    for end in [piece.from, piece.to] {
+      if not numbers.has(end) { numbers[end] = numbers.size }
+    }
+
+    stretches.push(Stretch {
+      from: numbers[piece.from],
+      to: numbers[piece.to],
+      drive_seconds: 36 * piece.length / piece.miles_an_hour(),
+      plow_seconds: 72 * piece.length / piece.miles_an_hour(),
+      salt: piece.pounds(),
+      is_hospital_access: piece.is_for_hospital(),
+      is_open: not closed.has(piece.name),
+    })
+  }
+
+  network = Network { junction_count: numbers.size, yard: numbers[yard], stretches }
+  Survey { network, drives: slow_drives(network) }
+}
+
+pub data Storm { order: List<Way> }
+
+// The defaults are what the page opens with.
+pub fn Survey.storm(self, weights: [Int], plows: Int = 3, tons: Int = 4) -> Storm {
+  Storm { order: slow_order(@network, @drives, slow_points(weights), plows, tons * 2000) }
+}
+
+pub fn Storm.cleared_at(self, id: Int) -> Int? { @order.first_where(way => way.id == id)?.after.time }
+
+pub fn Storm.finish(self) -> Int { @order.map(way => way.after.time).max() else 0 }
+
+pub fn Storm.salt_trips(self) -> Int { @order.count(way => way.reloads) }
+
+pub fn Storm.hospital_cleared_at(self) -> Int? {
+  times = @order.filter(way => pieces[way.id].is_for_hospital()).map(way => way.after.time)
+  if times.size == pieces.count(piece => piece.is_for_hospital()) { times.max() } else { none }
+}
+
+// The average minutes, the homes that are served and those that are cut off, going home by home.
+pub fn Storm.wait_in(self, villages: [Village]) -> (Int?, Int, Int) {
+  var times = List<Int>(), cut_off = 0
+  for id, piece in pieces {
+    if not villages.has(piece.road.village) { continue }
+    cleared_at = @cleared_at(id)
+    for _ in 0..piece.road.homes {
+      if cleared_at is some(time) { times.push(time) } else { cut_off += 1 }
+    }
+  }
+
+  if times.is_empty() { return (none, 0, cut_off) }
+  ((F64(times.sum()) / F64(60 * times.size)).round().to_int(), times.size, cut_off)
+}
+
+// Each village's wait in minutes.
+pub fn Storm.waits(self) -> List<Int?> { Village.all.map(village => @wait_in([village]).0) }
