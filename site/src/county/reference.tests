@@ -51,7 +51,9 @@ pub fn slow_points(weights: [Int]) -> List<Int> {
   var points = List.filled(pieces.size, 0)
   for factor, weight in weights {
     whole = pieces.sum(piece => piece.amounts()[factor])
-    for id, piece in pieces { points[id] += weight * (10_000 * piece.amounts()[factor] / whole) }
+    for id, piece in pieces {
+      points[id] += weight * (10_000 * piece.amounts()[factor] / whole)
+    }
   }
 
   points
@@ -89,7 +91,9 @@ pub fn Survey.storm(self, weights: [Int], plows: Int = 3, tons: Int = 4) -> Stor
   Storm { order: slow_order(@network, @drives, slow_points(weights), plows, tons * 2000) }
 }
 
-pub fn Storm.cleared_at(self, id: Int) -> Int? { @order.first_where(way => way.id == id)?.after.time }
+pub fn Storm.cleared_at(self, id: Int) -> Int? {
+  @order.first_where(way => way.id == id)?.after.time
+}
 
 pub fn Storm.finish(self) -> Int { @order.map(way => way.after.time).max() else 0 }
 

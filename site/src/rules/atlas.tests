@@ -18,8 +18,6 @@ test "every drive agrees with a slow model" (sketches: List<Sketch>) {
   network = network_of(sketches)
   (atlas, drives) = (Atlas(network), slow_drives(network))
   for start in 0..6 {
-    for goal in 0..6 {
-      expect atlas.seconds(start, goal) == drives[start][goal]
-    }
+    for goal in 0..6 { expect atlas.seconds(start, goal) == drives[start][goal] }
   }
 }

@@ -34,8 +34,15 @@ pub data Truck { number: Int, at: Int, time: Int, salt: Int }
 // One way to do one stretch, with the truck as it claims it and once it has cleared it.
 pub data Way { id: Int, before: Truck, after: Truck, reloads: Bool }
 
-pub fn slow_order(network: Network, drives: Drives, points: [Int], plows: Int, hopper: Int) -> List<Way> {
-  var trucks = List.filled_by(plows, number => Truck { number, at: network.yard, time: 0, salt: hopper })
+pub fn slow_order(
+  network: Network,
+  drives: Drives,
+  points: [Int],
+  plows: Int,
+  hopper: Int,
+) -> List<Way> {
+  var trucks =
+    List.filled_by(plows, number => Truck { number, at: network.yard, time: 0, salt: hopper })
   var is_claimed = List.filled(network.stretches.size, false)
   var done = List<Way>()
   loop {
@@ -57,7 +64,13 @@ fn rank(way: Way, network: Network, points: [Int]) -> (Bool, Int, Int) {
   (not network.stretches[way.id].is_hospital_access, -rate, seconds)
 }
 
-fn slow_ways(network: Network, drives: Drives, is_claimed: [Bool], truck: Truck, hopper: Int) -> List<Way> {
+fn slow_ways(
+  network: Network,
+  drives: Drives,
+  is_claimed: [Bool],
+  truck: Truck,
+  hopper: Int,
+) -> List<Way> {
   var ways = List<Way>()
   for id, stretch in network.stretches {
     if is_claimed[id] or not stretch.is_open { continue }

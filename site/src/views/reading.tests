@@ -1,5 +1,4 @@
-// Helpers for the page tests. The figures that those expect come from a separate program, written
-// in Python from the table of roads, and not from what the page printed.
+// Helpers for the page tests. To work out the figures that those expect, see figures.tests.
 import test_tabs { BrowserTab, css }
 
 pub fn stretch(name: Str) -> Text { css(".stretch[data-name='{name}']") }

@@ -1,0 +1,222 @@
+// What the page should show, by the county's reference. If the roads change, this prints new
+// figures for the other page tests:
+//
+//     stet eval -v site/src/views/figures.tests 'figures(Setting { plows: 5 })'
+import test_tabs { BrowserTab, css, open_tab, wait }
+import ../county/reference { Storm, Survey, pieces, slow_points, survey }
+import ../county/roads { Village }
+import ./reading { band_counts, close, listed, set_weights, stretch }
+
+// The defaults are what the page opens with. `closed` is besides the tree on Camp Road.
+data Setting {
+  weights: List<Int> = [5, 5, 5, 5],
+  plows: Int = 3,
+  tons: Int = 4,
+  closed: List<Text> = [],
+}
+
+// The first is the baseline, and the last sets the length of the map's bands.
+const ready_made: List<List<Int>> = [
+  [10, 1, 1, 1],
+  [1, 10, 1, 1],
+  [1, 1, 10, 1],
+  [1, 1, 1, 10],
+  [5, 5, 5, 5],
+]
+
+data Figures {
+  totals: Text,
+  waits: Text,
+  changes: Text,
+  bands: List<Int>,
+  comparison: Text,
+  tradeoffs: Text,
+  first_jobs: Text,
+  shifts: Text,
+}
+
+fn Setting.roads(self) -> Survey { survey(@closed + ["Camp Road #1"]) }
+
+fn Setting.storm(self, roads: Survey, weights: [Int]) -> Storm {
+  roads.storm(weights, plows: @plows, tons: @tons)
+}
+
+fn figures(setting: Setting) -> Figures {
+  roads = setting.roads()
+  storm = setting.storm(roads, setting.weights)
+  others = ready_made.map(weights => setting.storm(roads, weights))
+  Figures {
+    totals: totals_of(storm),
+    waits: storm.waits().map(wait_words).join(", "),
+    changes: changes_between(others[0], storm).join(", "),
+    bands: bands_of(storm, others[4].finish().ceil_div(60)),
+    comparison: ([storm] + others).map(row_of).join(", "),
+    tradeoffs: tradeoffs_of(setting, roads),
+    first_jobs: first_jobs_of(storm, slow_points(setting.weights)),
+    shifts: List.filled_by(setting.plows, number => shift_of(storm, number)).join(", "),
+  }
+}
+
+fn in_words(minutes: Int) -> Text {
+  if minutes >= 60 { "{minutes / 60}h {minutes % 60 / 10}{minutes % 10}m" } else { "{minutes}m" }
+}
+
+fn clock(seconds: Int) -> Text { in_words((seconds + 59) / 60) }
+
+fn wait_words(minutes: Int?) -> Text { minutes.map(in_words) else "cut off" }
+
+fn totals_of(storm: Storm) -> Text {
+  hospital = storm.hospital_cleared_at().map(clock) else "blocked"
+  last: Text = if storm.order.is_empty() { "none" } else { clock(storm.finish()) }
+  "{hospital}, {wait_words(storm.wait_in(Village.all).0)}, {last}, {storm.salt_trips()}"
+}
+
+fn row_of(storm: Storm) -> Text {
+  (storm.waits() + [storm.wait_in(Village.all).0]).map(wait_words).join(", ")
+}
+
+fn changes_between(before: Storm, after: Storm) -> List<Text> {
+  var changes = List<Text>()
+  for village in Village.all {
+    (some(was), some(now)) = (before.wait_in([village]).0, after.wait_in([village]).0) else continue
+    sign = if now > was { "+" } else { "−" }
+    changes.push(if now == was { "same" } else { "{sign}{in_words((now - was).abs())}" })
+  }
+
+  changes
+}
+
+fn bands_of(storm: Storm, usual_minutes: Int) -> List<Int> {
+  minutes =
+    [15, 20, 30, 45, 60, 90, 120, 180].first_where(it => 20 * it >= 3 * usual_minutes) else 240
+  var counts = List.filled(6, 0)
+  for way in storm.order { counts[min((way.after.time - 1) / (60 * minutes), 5)] += 1 }
+  counts
+}
+
+fn tradeoffs_of(setting: Setting, roads: Survey) -> Text {
+  var changes = List<Text>()
+  for factor in 0..4 {
+    var ignored = copy setting.weights, favored = copy setting.weights
+    ignored[factor] = 0
+    favored[factor] = 10
+    changes += changes_between(setting.storm(roads, ignored), setting.storm(roads, favored))
+  }
+
+  changes.join(", ")
+}
+
+// The first ten rows of the plowing order.
+fn first_jobs_of(storm: Storm, points: [Int]) -> Text {
+  var rows = List<Text>()
+  for at, way in storm.order[..min(10, storm.order.size)] {
+    piece = pieces[way.id]
+    rate = F64(60 * points[way.id]) / F64(way.after.time - way.before.time)
+    rows.push(
+      "{at + 1}, {piece.name}, {piece.road.village.label}, Plow {way.before.number + 1}, "
+        + "{rate.to_fixed(1)}, {clock(way.before.time)}, {clock(way.after.time)}"
+    )
+  }
+
+  rows.join(", ")
+}
+
+fn shift_of(storm: Storm, number: Int) -> Text {
+  jobs = storm.order.filter(way => way.before.number == number)
+  pounds = jobs.sum(way => pieces[way.id].pounds())
+  reloads = jobs.count(way => way.reloads)
+  "{jobs.size.with_noun("stretch", "stretches")} · {pounds.with_commas()} lb of salt · "
+    + "{reloads.with_noun("reload", "reloads")} · done at {clock(jobs.last()?.after.time else 0)}"
+}
+
+fn open_with(setting: Setting) -> BrowserTab {
+  tab = open_tab("/")
+  [traffic, buses, homes, hills] = setting.weights else panic("there are four weights")
+  set_weights(tab, traffic, buses, homes, hills)
+  tab.type("Plows", "{setting.plows}")
+  tab.type("Salt in a load", "{setting.tons}")
+  if not setting.closed.is_empty() { close(tab, setting.closed.map(name => name[..])) }
+  tab
+}
+
+fn report(tab: BrowserTab, title: Str, selector: Str) -> Text {
+  tab.click(title)
+  listed(tab, selector)
+}
+
+const settings: List<Setting> = [
+  Setting {},
+  Setting { weights: [2, 9, 4, 7] },
+  Setting { weights: [0, 0, 0, 0] },
+  Setting { plows: 1, tons: 1 },
+  Setting { plows: 8, tons: 10 },
+  Setting { closed: ["Route 9 East #1"] },
+  // Loon Lake alone is cut off.
+  Setting { weights: [1, 1, 1, 10], plows: 5, closed: ["Lake Road #1", "Sawmill Road #2"] },
+  // There's one stretch for eight plows, and then none.
+  Setting { plows: 8, closed: ["Depot Street #1", "North Street #1", "Ledge Road #2"] },
+  Setting { closed: ["Depot Street #1", "North Street #1", "Ledge Road #1"] },
+]
+
+test "the page shows the reference's figures" with test_tabs {
+  set_time_limit(5m)
+  setting = settings[each(0..settings.size)]
+  (tab, expected) = (open_with(setting), figures(setting))
+  expect listed(tab, ".totals dd") == expected.totals
+  expect listed(tab, ".waits .minutes") == expected.waits
+  expect listed(tab, ".waits .change") == expected.changes
+  expect band_counts(tab) == expected.bands
+  expect listed(tab, ".comparison .time") == expected.comparison
+  expect report(tab, "Who pays for what", ".chart .change") == expected.tradeoffs
+  expect report(
+    tab,
+    "Plowing order",
+    ".order tbody tr:nth-child(-n+10) :is(td:not(:has(.link)), .link)",
+  ) == expected.first_jobs
+  expect report(tab, "Plows and salt", ".shift .note") == expected.shifts
+}
+
+test "each stretch on the map has the reference's time, and its change from the baseline"
+    with test_tabs {
+  roads = Setting {}.roads()
+  (storm, baseline) = (roads.storm([5, 5, 5, 5]), roads.storm(ready_made[0]))
+  tab = open_tab("/")
+  tab.click("Change from “Traffic first”")
+  for id, piece in pieces {
+    time = storm.cleared_at(id).map(clock) else "unreachable"
+    expect tab.attribute(stretch(piece.name), "data-tip") == "{piece.name}: {time}"
+    expect tab.attribute(stretch(piece.name), "data-swing") == swing_of(id, baseline, storm)
+  }
+}
+
+fn swing_of(id: Int, before: Storm, after: Storm) -> Text? {
+  later = (try after.cleared_at(id)).ceil_div(60) - (try before.cleared_at(id)).ceil_div(60)
+  match later {
+    -59..=-15 => "sooner"
+    -14..=14 => "similar"
+    15..=59 => "later"
+    else => if later < 0 { "much_sooner" } else { "much_later" }
+  }
+}
+
+fn fairest_mix(setting: Setting) -> List<Int> {
+  roads = setting.roads()
+  mixes =
+    List.filled_by(256, number => [64, 16, 4, 1].map(place => [0, 3, 6, 10][number / place % 4]))
+  fairest = mixes.min_by(mix => {
+    storm = setting.storm(roads, mix)
+    (storm.waits().filter_map(it => it).max() else 0, storm.wait_in(Village.all).0 else 0)
+  })
+
+  fairest else panic("there are mixes")
+}
+
+test "the fairest mix is the reference's" with test_tabs {
+  set_time_limit(120s)
+  setting =
+    each(Setting {}, Setting { plows: 6, tons: 2, closed: ["Lake Road #1", "Sawmill Road #2"] })
+  tab = open_with(setting)
+  tab.click("Find fairest")
+  wait(2s)
+  expect tab.texts(css(".caption b"))[..4] == fairest_mix(setting).map(weight => "{weight}")
+}
