@@ -99,3 +99,25 @@ test "it agrees for any closures, weights and fleet" (
 
   compare_without(closed, weights, plows: plows, tons: tons)
 }
+
+type HalfWeight = Int where 0 <= it <= 5
+
+test "doubling every weight changes no job" (
+  traffic: HalfWeight,
+  buses: HalfWeight,
+  homes: HalfWeight,
+  hills: HalfWeight,
+) {
+  plans = [1, 2].map(times => {
+    weights = Weights {
+      traffic: times * traffic,
+      buses: times * buses,
+      homes: times * homes,
+      hills: times * hills,
+    }
+
+    ways_of(Outcome(open_county, fleet, weights).plan)
+  })
+
+  expect plans[0] == plans[1]
+}
