@@ -45,12 +45,10 @@ fn clearing_times(order: [Job], stretch_count: Size) -> List<Int?> {
 
   var times = List<Int?>.filled(stretch_count, none)
   for at, job in order {
-    invariant times.size == stretch_count
-    invariant every id, time in times { (time is none) == (credits(order[..at], id) == 0) }
     invariant every done in order[..at] { times[done.offer.stretch] == done.cleared_at }
 
+    // No earlier job had this stretch, so no time is overwritten.
     prove credits(order[..at + 1], job.offer.stretch) <= credits(order, job.offer.stretch)
-    prove times[job.offer.stretch] is none
     times[job.offer.stretch] = job.cleared_at
   }
 

@@ -79,7 +79,10 @@ pub proof fn are_connected(atlas: Atlas, start: Size, goal: Size) {
   require atlas.reaches(start) and atlas.reaches(goal)
   claim atlas.seconds(start, goal) is not none
 
+  // The goal has a way to itself, so the yard has a way to it.
   goes_where_the_yard_does(atlas, goal, goal)
+
+  // And so the start has one too.
   goes_where_the_yard_does(atlas, start, goal)
 }
 

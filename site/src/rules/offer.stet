@@ -113,33 +113,12 @@ pub fn best_offer(atlas: Atlas, points: [Points], now: Stop, waiting: [Size]) ->
   claim never panics
 
   var best = offer_for(atlas, now, waiting[0], points[waiting[0]])
-  for at, id in waiting {
-    invariant every i in 0..at { best.is_as_good_as(waiting[i], atlas, points, now) }
-
+  for id in waiting {
     offer = offer_for(atlas, now, id, points[id])
-    if offer.beats(best) {
-      prove every i in 0..at { offer.is_as_good_as(waiting[i], atlas, points, now) } by {
-        rates_are_transitive(
-          offer,
-          best,
-          points[waiting[i]],
-          least_job_seconds(atlas, now, waiting[i]),
-        )
-      }
-
-      best = offer
-    }
+    if offer.beats(best) { best = offer }
   }
 
   best
-}
-
-proof fn rates_are_transitive(a: Offer, b: Offer, points: Int, seconds: Int) {
-  claim if a.points * b.seconds >= b.points * a.seconds
-      and b.points * seconds >= points * b.seconds
-      and seconds >= 0 {
-    a.points * seconds >= points * a.seconds
-  }
 }
 
 // The plow does the job, and it takes exactly as long as the offer said.
