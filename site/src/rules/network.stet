@@ -28,7 +28,10 @@ pub data Stretch {
 
 pub fn Stretch.touches(self, junction: Size) -> Bool { junction == @from or junction == @to }
 
+// The claims about routes use this too, so it has one of its own.
 pub fn Stretch.other_end(self, junction: Size) -> Size {
+  claim if junction == @from or junction == @to { junction + result == @from + @to }
+
   if junction == @from { @to } else { @from }
 }
 

@@ -115,6 +115,7 @@ pub fn Plow.reload(edit self, network: Network) {
   proved require @keeps_to(network) and @now.junction == network.yard
   proved require @has_time_for(reload_seconds)
   claim @keeps_to(network) and @goes_on_from(old self)
+  claim @legs == old @legs + [Leg { work: :reload, start: old @now, end: @now }]
   claim @now.junction == network.yard
   claim never panics
 
