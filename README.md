@@ -27,9 +27,11 @@ Saved policies stay in this browser. The sliders, the fleet and the closures sta
 
 ## The rules, and what's proved
 
-These are proved of every plan that `dispatch` returns, for any network, points and fleet
-(site/src/rules).
+These are proved of `dispatch` (site/src/rules), for any fleet and any network within the limits
+below.
 
+- **Planning always ends, and never panics.** That includes finding the drives, and it holds of the
+  county with any roads closed and any weights.
 - **Plows never jump.** Each starts at the yard. Each move begins where and when the last one ended,
   follows an open stretch, and takes that stretch's time.
 - **Plows never spread more salt than they carry.** They get more only at the yard, and never more
@@ -40,18 +42,56 @@ These are proved of every plan that `dispatch` returns, for any network, points 
 - **A plow takes the most points a minute** of all the unclaimed stretches that it can reach, once
   the hospital rule has had its say. The minutes count the quickest drive there, any trip for salt
   and the plowing, and the job takes exactly that long.
+- **A plow does nothing but its jobs.** Each of its moves is part of exactly one. It claims the next
+  just where and when the last one ended, reloads once for each job that it's short of salt for, and
+  doesn't stop while a stretch that it can reach is unclaimed.
 
-It's also proved that an average wait is within half a minute of the exact average of the times that
-it's given, and that adding a policy to the saved list leaves the others as they were.
+These are proved of the figures that the views are given (site/src/county).
 
-The rest is only tested:
+- **Closing roads** closes just those, and changes no stretch's ends, times, salt or hospital access.
+- **The clearing times are the plan's,** and that's the plan that `dispatch` makes. A stretch has no
+  time just when it's listed as unreachable. The shift ends at the latest of the times, and hospital
+  access isn't called clear until each of its stretches is.
+- **Each home counts once, in its own village's wait,** as served or as cut off, and the villages'
+  homes add up to the county's. A wait is within half a minute of the exact average of the served
+  homes' clearing times. The longest wait is the longest of any village, and each change is between
+  the same village's two waits.
+- **Saving or deleting a policy leaves the others as they were,** in their order. A name is refused
+  just when it's blank, too long or taken.
 
-- That planning always finishes, without a panic, and how it breaks ties. It's compared with a slow
-  model on generated networks.
-- Turning the county's roads and your weights into times, salt and points, and gathering each
-  village's clearing times.
-- All that the page shows, the search for the fairest weights, and the browser's storage. The
-  expected figures came from a separate Python program, which isn't kept here.
+### Where the proofs stop
+
+- A network has at most 10,000 junctions and 10,000 stretches. A stretch takes at most a day to drive
+  or plow, and is worth at most a billion points. The types refuse more, and the county is checked
+  against them as the page is built. No proof is about how much time or memory planning takes.
+- The proofs take the county's lengths, times, salt, hospital roads and points as they're given.
+- No proof is about the page's state or views, so none says that a slider or a figure is wired to
+  the right value.
+
+### Checked at run time
+
+Outside planning, indexes and sums are checked as they run, such as those that add up a wait. So is
+the rule that an outcome's atlas has as many stretches as the county, wherever the compiler can't
+see it. One that failed would panic, and not give a wrong figure.
+
+### Only tested
+
+- **How ties are broken.** Whole plans are compared with a slow model (rules/model.tests) on generated
+  networks, with 1 to 8 plows and 1 to 10 tons.
+- **Turning the county's roads and your weights into times, salt and points.** A reference
+  (county/reference.tests) works those out again from the table of roads, and plays out the storm
+  with the slow model. It's compared for all 80 fleets, with each one stretch closed, and for
+  generated closures, weights and fleets. It reads the rules as the page does, so it would catch a
+  slip but not a misreading.
+- **What the page shows, and the search for the fairest weights.** views/figures.tests compares the
+  main figures with the reference's, and the other page tests have theirs written out.
+- **The browser's storage,** including Undo, two tabs, and a save or a deletion that it refuses.
+
+If the roads change, the reference gives the tests' figures again. The first of these prints the main
+ones as the page words them, and the second lists every job, which the rest come from.
+
+    stet eval -v site/src/views/figures.tests 'figures(Setting { weights: [2, 9, 4, 7], plows: 5 })'
+    stet eval -v site/src/county/reference.tests 'survey(["Camp Road #1"]).storm([5, 5, 5, 5]).order'
 
 ## Where the brief was silent
 
@@ -67,6 +107,7 @@ The rest is only tested:
   load is enough for any one stretch, and the yard has no queue.
 - A policy is just its four weights. All are compared under the same fleet and closures.
 - A policy's name has up to 40 characters, and can't repeat another's, whatever the case.
+- If the browser won't store a save or a deletion, the page says so and leaves the list as it was.
 
 ## The code
 
