@@ -50,6 +50,13 @@ fn row_for(origin: Origin, policy: Policy) -> Row {
   Row { origin, name: policy.name, weights: policy.weights, waits, sort: by_name(waits) }
 }
 
+// Stored policies may share a name, if they were written by hand.
+fn id_of(row: Row) -> Text {
+  if row.origin != :saved { return "{row.origin.name} {row.name}" }
+  weights = Factor.all.map(factor => "{row.weights.get(factor)}").join(" ")
+  "{row.origin.name} {weights} {row.name}"
+}
+
 pub view Comparison() {
   // These are kept apart, so that moving a slider plays out one storm and not all of them.
   live current = row_for(:sliders, Policy { name: "On the sliders", weights: desk.weights })
@@ -61,7 +68,7 @@ pub view Comparison() {
     places.size,
     at => data_table.column(wait_fields[at], places[at], numeric: true),
   )
-  live table = data_table.table(@rows, row => "{row.origin.name} {row.name}", @columns)
+  live table = data_table.table(@rows, row => id_of(row), @columns)
 
   <p class="note">
     "Every policy faces the same fleet and closures. Differences are from “{policies.baseline.name}”, "
