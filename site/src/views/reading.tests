@@ -32,3 +32,10 @@ pub fn close(tab: BrowserTab, names: [Str]) {
 
   tab.click("Back to the villages")
 }
+
+pub fn save_as(tab: BrowserTab, name: Str) {
+  tab.type("Policy name", name)
+  tab.click("Save")
+}
+
+pub fn saved_names(tab: BrowserTab) -> List<Text> { tab.texts(css(".policy-name"))[6..] }

@@ -1,14 +1,7 @@
 import test_tabs { BrowserTab, css, open_blank_tab, open_tab }
-import ./reading { listed, set_weights, waits }
+import ./reading { listed, save_as, saved_names, set_weights, waits }
 
 with test_tabs
-
-fn save_as(tab: BrowserTab, name: Str) {
-  tab.type("Policy name", name)
-  tab.click("Save")
-}
-
-fn saved_names(tab: BrowserTab) -> List<Text> { tab.texts(css(".policy-name"))[6..] }
 
 fn saved_weights(tab: BrowserTab) -> List<Text> { tab.texts(css(".weights"))[6..] }
 
