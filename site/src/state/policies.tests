@@ -1,6 +1,6 @@
 // What's stored when tabs share the policies, and the browser refuses some of their changes.
 import json
-import test_tabs { BrowserTab, open_tab }
+import test_tabs { BrowserTab, open_tab, wait }
 import ../county/policy { even_handed }
 import ../views/reading { save_as, saved_names }
 
@@ -30,4 +30,56 @@ test "a refused deletion doesn't erase a policy that was saved while the tab sle
   tab.click("Delete Day")
   tab.reload()
   expect saved_names(tab) == ["Night"]
+}
+
+type Name = day | night | storm
+
+// With `save_unheard`, a third tab saves while these two sleep.
+type Deed = save | delete | delete_and_undo | save_unheard
+type Turn { is_first_tab: Bool, deed: Deed, name: Name, is_refused: Bool }
+type Turns = List<Turn> where it.size <= 12
+
+// Takes the turn, and returns the names that should be stored afterward.
+fn Turn.play(self, tab: BrowserTab, before: [Text]) -> List<Text> {
+  name: Text = @name.name
+  others = before.filter(other => other != name)
+  added: List<Text> = if before.has(name) { before } else { before + [name] }
+  match @deed {
+    :save_unheard => {
+      tab.store(:local, "policies", shelf_of(added), is_heard: false)
+      added
+    }
+    :save => {
+      save_as(tab, name)
+      if @is_refused { before } else { added }
+    }
+    :delete | :delete_and_undo => {
+      if not saved_names(tab).has(name) { return before }
+      tab.click("Delete {name}")
+      if @is_refused { return before }
+      if @deed == :delete { return others }
+      tab.click("Undo")
+      others + [name]
+    }
+  }
+}
+
+test "just the changes that weren't refused are stored, and both tabs show them" (turns: Turns) {
+  set_time_limit(5m)
+  (one, two) = (open_tab("/"), open_tab("/"))
+  var names = List<Text>()
+  for turn in turns {
+    tab = if turn.is_first_tab { one } else { two }
+    tab.set_storage_full(turn.is_refused and turn.deed != :save_unheard)
+    after = turn.play(tab, names)
+    expect (tab.stored(:local, "policies") else shelf_of([])) == shelf_of(after)
+    if after != names and turn.deed != :save_unheard {
+      expect saved_names(one) == after and saved_names(two) == after
+    }
+
+    names = after
+
+    // The toasts go, so that there's only one Undo at a time.
+    wait(20s)
+  }
 }
