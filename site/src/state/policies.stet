@@ -6,11 +6,15 @@ import ../county/policy { Policy, presets, traffic_first }
 import ../county/shelf { Refusal, Shelf }
 import ./desk
 
-live slot = storage.slot("policies", Shelf {})
+// A slot holds on to a value that the browser refused, and stops hearing other tabs. So the page
+// reads from one that never writes, and always has what's really stored.
+live reader = storage.slot("policies", Shelf {})
+live writer = storage.slot("policies", Shelf {}, shows_notice: false)
+
 var baseline_name = traffic_first.name
 
-pub live saved = @slot.value.policies
-pub live are_unreadable = @slot.is_unreadable
+pub live saved = @reader.value.policies
+pub live are_unreadable = @reader.is_unreadable
 pub live all: List<Policy> = presets + @saved
 pub live baseline = @all.first_where(it => it.name == @baseline_name) else traffic_first
 
@@ -19,23 +23,21 @@ pub live baseline_outcome = Outcome(desk.atlas, desk.fleet, @baseline.weights)
 
 pub fn compare_with(name: Str) { @baseline_name = name }
 
-pub fn save(policy: Policy) {
-  @slot.change(shelf => shelf.save(policy))
-  if @slot.has_failed {
-    // The slot holds on to what it couldn't store, which would look saved until the next reload.
-    @slot.change(shelf => shelf.remove(policy))
-    fail Refusal.not_stored
-  }
+fn change_shelf(change: fn(edit Shelf) fails Refusal) {
+  // A tab that was asleep may have missed a save.
+  @reader.read_again()
+  var shelf = copy @reader.value
+  change(edit shelf)
+  @writer.set(shelf)
+  if @writer.has_failed { fail Refusal.not_stored }
 }
+
+pub fn save(policy: Policy) { change_shelf(shelf => shelf.save(policy)) }
 
 pub action delete(policy: Policy) {
   overlap if running
 
-  before = copy @slot.value
-  @slot.change(shelf => shelf.remove(policy))
-  if @slot.has_failed {
-    // It's still stored, and would look deleted until the next reload.
-    @slot.set(before)
+  change_shelf(shelf => shelf.remove(policy)) catch _ {
     toasts.show("This browser wouldn't delete “{policy.name}”.", kind: :error)
     return
   }

@@ -1,5 +1,6 @@
 // What's stored when tabs share the policies, and the browser refuses some of their changes.
 import json
+import random
 import test_tabs { BrowserTab, open_tab, wait }
 import ../county/policy { even_handed }
 import ../views/reading { save_as, saved_names }
@@ -32,12 +33,38 @@ test "a refused deletion doesn't erase a policy that was saved while the tab sle
   expect saved_names(tab) == ["Night"]
 }
 
+test "stored text that a save can't keep is set aside, even after a refusal" {
+  (text, aside) = each(("nonsense", "unread"), (`{"policies":[],"newer":1}`, "replaced"))
+  tab = open_tab("/")
+  tab.store(:local, "policies", text)
+  tab.reload()
+  tab.set_storage_full(true)
+  save_as(tab, "Day")
+  expect tab.stored(:local, "policies") == text
+  tab.set_storage_full(false)
+  tab.click("Save")
+  expect saved_names(tab) == ["Day"] and tab.stored(:local, "policies.{aside}") == text
+}
+
 type Name = day | night | storm
 
 // With `save_unheard`, a third tab saves while these two sleep.
 type Deed = save | delete | delete_and_undo | save_unheard
 type Turn { is_first_tab: Bool, deed: Deed, name: Name, is_refused: Bool }
-type Turns = List<Turn> where it.size <= 12
+
+fn drawn_turns(seed: Int) -> List<Turn> {
+  var draws = random.new(seed), turns = List<Turn>()
+  for _ in 0..30 {
+    turns.push(Turn {
+      is_first_tab: draws.below(2) == 0,
+      deed: Deed.all[draws.below(Deed.all.size)],
+      name: Name.all[draws.below(Name.all.size)],
+      is_refused: draws.below(3) == 0,
+    })
+  }
+
+  turns
+}
 
 // Takes the turn, and returns the names that should be stored afterward.
 fn Turn.play(self, tab: BrowserTab, before: [Text]) -> List<Text> {
@@ -64,8 +91,10 @@ fn Turn.play(self, tab: BrowserTab, before: [Text]) -> List<Text> {
   }
 }
 
-test "just the changes that weren't refused are stored, and both tabs show them" (turns: Turns) {
-  set_time_limit(5m)
+// Opening the tabs is the slow part, so this plays a few long sessions and not many short ones.
+test "just the changes that weren't refused are stored, and both tabs show them" {
+  set_time_limit(120s)
+  turns = drawn_turns(each(0..8))
   (one, two) = (open_tab("/"), open_tab("/"))
   var names = List<Text>()
   for turn in turns {
