@@ -1,5 +1,5 @@
 import test_tabs { css, open_tab, wait }
-import ./reading { listed, waits }
+import ./reading { close, listed, waits }
 
 with test_tabs
 
@@ -28,4 +28,15 @@ test "moving a slider during the search calls it off" {
   }
 
   expect listed(tab, ".caption b") == "7, 5, 5, 5, 7, 4 tons"
+}
+
+test "the search promises no wait to a village that's cut off" {
+  tab = open_tab("/")
+  close(tab, ["Lake Road #1", "Sawmill Road #2"])
+  tab.click("Find fairest")
+  wait(2s)
+  expect tab.has_text(
+    css(".toast"),
+    "within 2h 23m. That leaves out 203 homes that no plow can reach.",
+  )
 }
