@@ -5,7 +5,7 @@
 import test_tabs { BrowserTab, css, open_tab, wait }
 import ../county/reference { Storm, Survey, pieces, slow_points, survey }
 import ../county/roads { Village }
-import ./reading { band_counts, close, listed, set_weights, stretch }
+import ./reading { band_counts, close, listed, set_weights, stretch, totals }
 
 // The defaults are what the page opens with. `closed` is besides the tree on Camp Road.
 data Setting {
@@ -24,9 +24,13 @@ const ready_made: List<List<Int>> = [
   [5, 5, 5, 5],
 ]
 
+// The homes that the waits leave out, as the totals, Who waits? and the reports count them.
+data CutOff { in_all: Text, by_village: Text, note: Text }
+
 data Figures {
   totals: Text,
   waits: Text,
+  cut_off: CutOff,
   changes: Text,
   bands: List<Int>,
   comparison: Text,
@@ -48,6 +52,7 @@ fn figures(setting: Setting) -> Figures {
   Figures {
     totals: totals_of(storm),
     waits: storm.waits().map(wait_words).join(", "),
+    cut_off: cut_off_in(storm),
     changes: changes_between(others[0], storm).join(", "),
     bands: bands_of(storm, others[4].finish().ceil_div(60)),
     comparison: ([storm] + others).map(row_of).join(", "),
@@ -69,6 +74,16 @@ fn totals_of(storm: Storm) -> Text {
   hospital = storm.hospital_cleared_at().map(clock) else "blocked"
   last: Text = if storm.order.is_empty() { "none" } else { clock(storm.finish()) }
   "{hospital}, {wait_words(storm.wait_in(Village.all).0)}, {last}, {storm.salt_trips()}"
+}
+
+fn cut_off_in(storm: Storm) -> CutOff {
+  counts = Village.all.map(it => (it.label, storm.wait_in([it]).2)).filter(it => it.1 > 0)
+  places = counts.map(((village, homes)) => "{homes.with_commas()} in {village}")
+  CutOff {
+    in_all: "{counts.sum(it => it.1).with_commas()} cut off",
+    by_village: counts.map(it => "{it.1.with_commas()} cut off").join(", "),
+    note: "These waits leave out the homes that are cut off: {places.join(", ")}.",
+  }
 }
 
 fn row_of(storm: Storm) -> Text {
@@ -162,12 +177,16 @@ test "the page shows the reference's figures" with test_tabs {
   set_time_limit(5m)
   setting = settings[each(0..settings.size)]
   (tab, expected) = (open_with(setting), figures(setting))
-  expect listed(tab, ".totals dd") == expected.totals
+  expect totals(tab) == expected.totals
+  expect listed(tab, ".totals .cut-off") == expected.cut_off.in_all
   expect listed(tab, ".waits .minutes") == expected.waits
+  expect listed(tab, ".waits .cut-off") == expected.cut_off.by_village
   expect listed(tab, ".waits .change") == expected.changes
   expect band_counts(tab) == expected.bands
   expect listed(tab, ".comparison .time") == expected.comparison
+  expect listed(tab, ".left-out") == expected.cut_off.note
   expect report(tab, "Who pays for what", ".chart .change") == expected.tradeoffs
+  expect listed(tab, ".left-out") == expected.cut_off.note
   expect report(
     tab,
     "Plowing order",
@@ -218,5 +237,13 @@ test "the fairest mix is the reference's" with test_tabs {
   tab = open_with(setting)
   tab.click("Find fairest")
   wait(2s)
-  expect tab.texts(css(".caption b"))[..4] == fairest_mix(setting).map(weight => "{weight}")
+  mix = fairest_mix(setting)
+  expect tab.texts(css(".caption b"))[..4] == mix.map(weight => "{weight}")
+
+  storm = setting.storm(setting.roads(), mix)
+  (longest, cut_off) = (storm.waits().filter_map(it => it).max(), storm.wait_in(Village.all).2)
+  expect tab.has_text(
+    css(".toast"),
+    "within {wait_words(longest)}. That leaves out {cut_off} homes",
+  )
 }

@@ -30,7 +30,7 @@ test "reopening a stretch brings back the one beyond it too" {
   expect listed(tab, ".reason") == "This stretch is closed."
   tab.click("Reopen this stretch")
   tab.click("Back to the villages")
-  expect tab.count(css(".stretch.unreachable, .closed-sign, .cut-off")) == 0
+  expect tab.count(css(".stretch.unreachable, .closed-sign, .cut-off, .left-out")) == 0
   expect waits(tab) == "2h 34m, 59m, 2h 16m, 2h 10m, 1h 14m, 3h 44m, 51m"
 }
 

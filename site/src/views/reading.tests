@@ -22,7 +22,7 @@ pub fn listed(tab: BrowserTab, selector: Str) -> Text { tab.texts(css(selector))
 pub fn waits(tab: BrowserTab) -> Text { listed(tab, ".waits .minutes") }
 
 // Hospital access, the average home, the last stretch and the trips for salt.
-pub fn totals(tab: BrowserTab) -> Text { listed(tab, ".totals dd") }
+pub fn totals(tab: BrowserTab) -> Text { listed(tab, ".totals dt + dd") }
 
 pub fn close(tab: BrowserTab, names: [Str]) {
   for name in names {
