@@ -11,6 +11,7 @@ import ../state/desk
 import ../state/policies
 import ./change { Change }
 import ./controls { icon_of }
+import ./left_out { LeftOut }
 
 type Origin = sliders | preset | saved
 
@@ -32,7 +33,7 @@ data Row { origin: Origin, name: Text, weights: Weights, waits: List<Int?>, sort
 Row is fields.Fields
 
 const rows_without_paging = 10
-const places: List<Text> = Village.all.map(village => "{village.label}") + ["All homes"]
+const places: List<Text> = Village.all.map(village => "{village.label}") + ["County"]
 const wait_fields: List<Text> = Village.all.map(village => "sort.{village.name}") + ["sort.county"]
 
 fn waits_of(outcome: Outcome) -> List<Int?> {
@@ -74,6 +75,7 @@ pub view Comparison() {
     "Every policy faces the same fleet and closures. Differences are from “{policies.baseline.name}”, "
     "and a star marks the shortest wait in a column. Choose a name to put it on the sliders."
   </p>
+  <LeftOut/>
   <data_table.Table table={@table} label="Policies" class="comparison pin-first" cards={false}>
     view cell(row, field) {
       if wait_fields.find(field) is some(place) {

@@ -31,11 +31,15 @@ action search() {
     toasts.show("None of the {mixes.size} mixes tried is fairer than yours.")
   } else {
     desk.set_weights(best)
-    toasts.show(
-      "The fairest of {mixes.size} mixes keeps every village's wait within {span(least.0)}.",
-      duration: 8s,
-    )
+    toasts.show(announcement(least.0, desk.outcome.county_wait().cut_off), duration: 8s)
   }
+}
+
+fn announcement(longest_wait: Int, cut_off: Int) -> Text {
+  promise =
+    "The fairest of {mixes.size} mixes keeps every village's wait within {span(longest_wait)}."
+  if cut_off == 0 { return promise }
+  "{promise} That leaves out {cut_off.with_noun("home", "homes")} that no plow can reach."
 }
 
 pub view Fairest() {

@@ -7,5 +7,8 @@
   background: var(--dusk);
 }
 
-dt { color: var(--mist); font-size: 0.75rem; font-weight: 400; }
+.totals div { display: flex; flex-wrap: wrap; align-content: start; align-items: baseline; column-gap: 0.4rem; }
+
+dt { flex: 100%; color: var(--mist); font-size: 0.75rem; font-weight: 400; }
 dd { margin: 0; font-size: 1.25rem; font-weight: 650; font-variant-numeric: tabular-nums; }
+.cut-off { font-size: 0.75rem; }

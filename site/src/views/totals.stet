@@ -4,6 +4,7 @@ import ../state/desk
 
 pub view Totals() {
   outcome = desk.outcome
+  wait = outcome.county_wait()
 
   <dl class="totals">
     <div>
@@ -14,7 +15,13 @@ pub view Totals() {
         <dd class="danger">"blocked"</dd>
       }
     </div>
-    <div><dt>"Average home waits"</dt><dd>{wait_text(outcome.county_wait())}</dd></div>
+    <div>
+      <dt>"Average home waits"</dt>
+      <dd>{wait_text(wait)}</dd>
+      if wait.cut_off > 0 {
+        <dd class="cut-off danger">"{wait.cut_off.with_commas()} cut off"</dd>
+      }
+    </div>
     <div>
       <dt>"Last stretch cleared"</dt>
       <dd>

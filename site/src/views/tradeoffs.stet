@@ -6,6 +6,7 @@ import ../drawing/words { verdict }
 import ../state/desk
 import ./change { Change }
 import ./controls { icon_of }
+import ./left_out { LeftOut }
 
 pub view Tradeoffs() {
   live charts = Factor.all.map(factor => effects_of(factor, desk.atlas, desk.fleet, desk.weights))
@@ -17,6 +18,7 @@ pub view Tradeoffs() {
   <p class="note">
     "How each village's wait changes if one weight goes from 0 to {max_weight}, while the other three stay as you have them."
   </p>
+  <LeftOut/>
   <div class="charts">
     for at, factor in Factor.all key at {
       <section class="chart" data-factor={factor.name}>

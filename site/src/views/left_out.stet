@@ -1,0 +1,18 @@
+// Closing a road can shorten an average wait, so a report of waits says whom they leave out.
+import ../county/roads { Village }
+import ../state/desk
+
+pub view LeftOut() {
+  live places = Village.all.filter_map(village => {
+    homes = desk.outcome.wait_in(village).cut_off
+    if homes > 0 { some("{homes.with_commas()} in {village.label}") } else { none }
+  })
+
+  if not @places.is_empty() {
+    <p class="note left-out">
+      "These waits leave out the homes that are cut off: "
+      <b class="danger">{@places.join(", ")}</b>
+      "."
+    </p>
+  }
+}
