@@ -1,10 +1,16 @@
 // Weights that have a name.
 import json { Json }
-import ./weights { Weights }
+import ./weights { Factor, Weights }
 
 pub data Policy { name: Text, weights: Weights }
 
 pub Policy is Json
+
+// A name isn't enough to know a policy by. It can be used again, or be stored twice by hand.
+pub fn Policy.id(self) -> Text {
+  notches = Factor.all.map(factor => "{@weights.get(factor)}")
+  "{notches.join(" ")} {@name}"
+}
 
 pub const even_handed = Policy {
   name: "Even-handed",

@@ -11,17 +11,17 @@ import ./desk
 live reader = storage.slot("policies", Shelf {})
 live writer = storage.slot("policies", Shelf {}, shows_notice: false)
 
-var baseline_name = traffic_first.name
+var baseline_id = traffic_first.id()
 
 pub live saved = @reader.value.policies
 pub live are_unreadable = @reader.is_unreadable
 pub live all: List<Policy> = presets + @saved
-pub live baseline = @all.first_where(it => it.name == @baseline_name) else traffic_first
+pub live baseline = @all.first_where(it => it.id() == @baseline_id) else traffic_first
 
 // It has the same fleet and closures as the desk, so any difference is down to the weights.
 pub live baseline_outcome = Outcome(desk.atlas, desk.fleet, @baseline.weights)
 
-pub fn compare_with(name: Str) { @baseline_name = name }
+pub fn compare_with(id: Str) { @baseline_id = id }
 
 fn change_shelf(change: fn(edit Shelf) fails Refusal) {
   // A tab that was asleep may have missed a save.
@@ -42,7 +42,6 @@ pub action delete(policy: Policy) {
     return
   }
 
-  if @baseline_name == policy.name { @baseline_name = traffic_first.name }
   if await toasts.show_with_button("Deleted “{policy.name}”.", "Undo") {
     save(policy) catch refusal {
       toasts.show("“{policy.name}” can't be brought back. {refusal.message}", kind: :error)

@@ -51,12 +51,9 @@ fn row_for(origin: Origin, policy: Policy) -> Row {
   Row { origin, name: policy.name, weights: policy.weights, waits, sort: by_name(waits) }
 }
 
-// Stored policies may share a name, if they were written by hand.
-fn id_of(row: Row) -> Text {
-  if row.origin != :saved { return "{row.origin.name} {row.name}" }
-  weights = Factor.all.map(factor => "{row.weights.get(factor)}").join(" ")
-  "{row.origin.name} {weights} {row.name}"
-}
+fn Row.policy(self) -> Policy { Policy { name: @name, weights: @weights } }
+
+fn id_of(row: Row) -> Text { "{row.origin.name} {row.policy().id()}" }
 
 pub view Comparison() {
   // These are kept apart, so that moving a slider plays out one storm and not all of them.
@@ -115,7 +112,7 @@ view PolicyCell(row: Row) {
       <button
         class="plain delete"
         aria-label="Delete {row.name}"
-        on.click={policies.delete(Policy { name: row.name, weights: row.weights })}
+        on.click={policies.delete(row.policy())}
       >
         <Icon name={icons.trash_2}/>
       </button>

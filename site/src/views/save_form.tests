@@ -3,6 +3,8 @@ import ./reading { listed, save_as, saved_names, set_weights, waits }
 
 with test_tabs
 
+fn compared_with(tab: BrowserTab) -> Text { listed(tab, ".baseline option:checked") }
+
 fn saved_weights(tab: BrowserTab) -> List<Text> { tab.texts(css(".weights"))[6..] }
 
 test "a saved policy outlasts a reload, and can be used again or compared with" {
@@ -64,7 +66,7 @@ test "of two stored policies that share a name, only the chosen one is deleted" 
   expect saved_weights(tab) == ["4 0 0 0"]
 }
 
-test "deleting the baseline falls back on Traffic first, and Undo brings back its weights" {
+test "deleting the baseline falls back on Traffic first, and Undo brings it back" {
   tab = open_tab("/")
   tab.type("Homes", "8")
   save_as(tab, "First")
@@ -72,9 +74,10 @@ test "deleting the baseline falls back on Traffic first, and Undo brings back it
   save_as(tab, "Second")
   tab.type("Compared with", "First")
   tab.click("Delete First")
-  expect saved_names(tab) == ["Second"] and tab.value("Compared with") == "Traffic first"
+  expect saved_names(tab) == ["Second"] and compared_with(tab) == "Traffic first"
 
   tab.click("Undo")
+  expect compared_with(tab) == "First"
   tab.click("Use First")
   expect tab.value("Homes") == "8"
 }
@@ -100,7 +103,7 @@ test "two tabs keep each other's policies" {
 
   one.type("Compared with", "Day")
   two.click("Delete Day")
-  expect saved_names(one) == ["Night"] and one.value("Compared with") == "Traffic first"
+  expect saved_names(one) == ["Night"] and compared_with(one) == "Traffic first"
 }
 
 test "if storage is full, the page keeps the name and doesn't say that it saved" {
@@ -122,7 +125,7 @@ test "if a deletion can't be stored, the page keeps the policy and doesn't say t
   tab.type("Compared with", "Day")
   tab.set_storage_full(true)
   tab.click("Delete Day")
-  expect saved_names(tab) == ["Day", "Night"] and tab.value("Compared with") == "Day"
+  expect saved_names(tab) == ["Day", "Night"] and compared_with(tab) == "Day"
   expect tab.has_text(css(".toasts"), "This browser wouldn't delete “Day”.")
   expect not tab.has_text(css(".toasts"), "Deleted “Day”")
 

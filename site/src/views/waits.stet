@@ -23,8 +23,8 @@ pub view Waits() {
     <h2>"Who waits?"</h2>
     <label class="baseline">
       "Compared with"
-      <select value={policies.baseline.name} on.change={policies.compare_with(value)}>
-        for at, policy in policies.all key at { <option value={policy.name}>{policy.name}</option> }
+      <select value={policies.baseline.id()} on.change={policies.compare_with(value)}>
+        for at, policy in policies.all key at { <option value={policy.id()}>{policy.name}</option> }
       </select>
     </label>
     <p class="verdict" role="status">{verdict(@changes)}</p>
