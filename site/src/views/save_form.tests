@@ -40,6 +40,12 @@ test "a name that's blank, too long or taken is refused, with the reason" {
   expect listed(tab, ".save [role=alert]") == ""
 }
 
+test "a name that would look blank, or like another row's, is refused" {
+  tab = open_tab("/")
+  for name in ["Traffic  first", "On the sliders", "\u{200b}"] { save_as(tab, name) }
+  expect saved_names(tab) == []
+}
+
 test "deleting a policy leaves the others and their weights, even after a reload" {
   tab = open_tab("/")
   for homes, name in ["Day", "Day shift", "Night"] {
