@@ -12,6 +12,9 @@ pub fn Policy.id(self) -> Text {
   "{notches.join(" ")} {@name}"
 }
 
+// The table of policies has a row of this name, for the weights that are set now.
+pub const sliders_name = "On the sliders"
+
 pub const even_handed = Policy {
   name: "Even-handed",
   weights: Weights { traffic: 5, buses: 5, homes: 5, hills: 5 },

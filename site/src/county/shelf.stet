@@ -1,7 +1,7 @@
 // The policies that a dispatcher has saved.
 import json { Json }
 import unicode
-import ./policy { Policy, presets }
+import ./policy { Policy, presets, sliders_name }
 
 pub const max_name_length = 40
 
@@ -22,19 +22,33 @@ pub fn Shelf.save(edit self, policy: Policy) {
   claim if (old @policies).any(other => other.name == policy.name) { fails }
 
   // A name of up to 40 characters is accepted, unless it's blank or reads the same as another.
-  spec name = unicode.name_key(policy.name)
-  spec is_new = every other in presets + old @policies { unicode.name_key(other.name) != name }
+  spec name = look_of(policy.name)
+  spec is_new = name != look_of(sliders_name)
+    and every other in presets + old @policies { look_of(other.name) != name }
   claim succeeds == (name != "" and policy.name.char_count() <= 40 and is_new)
 
-  key = unicode.name_key(policy.name)
+  key = look_of(policy.name)
   if key.is_empty() { fail Refusal.blank }
   if policy.name.char_count() > max_name_length { fail Refusal.too_long }
-  if has_name(presets, key) or has_name(@policies, key) { fail Refusal.taken }
+  if key == look_of(sliders_name) or has_name(presets, key) or has_name(@policies, key) {
+    fail Refusal.taken
+  }
+
   @policies.push(policy)
 }
 
 fn has_name(policies: [Policy], key: Str) -> Bool {
-  policies.any(policy => unicode.name_key(policy.name) == key)
+  policies.any(policy => look_of(policy.name) == key)
+}
+
+// A page shows a run of spaces as one, and some characters not at all.
+fn look_of(name: Str) -> Text {
+  var seen = ""
+  for letter in name.chars {
+    if not unicode.is_default_ignorable(letter) { seen.push_char(letter) }
+  }
+
+  unicode.name_key(unicode.words(seen).join(" "))
 }
 
 // Deleting takes away that one policy, and leaves the others as they were, in their order. Stored

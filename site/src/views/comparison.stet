@@ -3,7 +3,7 @@ import fields
 import icons { Icon }
 import extra/data_table
 import ../county/outcome { Outcome }
-import ../county/policy { Policy, presets }
+import ../county/policy { Policy, presets, sliders_name }
 import ../county/roads { Village }
 import ../county/weights { Factor, Weights }
 import ../drawing/words { span }
@@ -57,7 +57,7 @@ fn id_of(row: Row) -> Text { "{row.origin.name} {row.policy().id()}" }
 
 pub view Comparison() {
   // These are kept apart, so that moving a slider plays out one storm and not all of them.
-  live current = row_for(:sliders, Policy { name: "On the sliders", weights: desk.weights })
+  live current = row_for(:sliders, Policy { name: sliders_name, weights: desk.weights })
   live ready_made = presets.map(policy => row_for(:preset, policy))
   live saved = policies.saved.map(policy => row_for(:saved, policy))
 
