@@ -1,5 +1,5 @@
 import test_tabs { css, open_tab }
-import ./views/reading { set_weights, stretch, waits }
+import ./views/reading { save_as, set_weights, stretch, waits }
 
 with test_tabs
 
@@ -22,6 +22,15 @@ test "every report fits a phone, and a stretch's story comes right under the map
 
   tab.click(stretch("School Road #2"))
   expect tab.bounding_box(css(".inspector")).y < tab.bounding_box(css(".controls")).y
+}
+
+test "Undo is on the screen, however long the deleted policy's name was" {
+  (tab, name) = (open_tab("/"), "JANUARY_STORM_SCHOOL_BUSES_BEFORE_HILLS")
+  tab.resize(360, 740)
+  save_as(tab, name)
+  tab.click("Delete {name}")
+  undo = tab.bounding_box("Undo")
+  expect undo.x + undo.width <= 360.0
 }
 
 test "random clicking and typing doesn't break the page" {
