@@ -1,4 +1,5 @@
 import test_tabs { css, open_tab }
+import ./county/shelf { max_name_length }
 import ./views/reading { save_as, set_weights, stretch, waits }
 
 with test_tabs
@@ -31,6 +32,24 @@ test "Undo is on the screen, however long the deleted policy's name was" {
   tab.click("Delete {name}")
   undo = tab.bounding_box("Undo")
   expect undo.x + undo.width <= 360.0
+}
+
+test "the widest name fits wherever it's shown" {
+  set_time_limit(120s)
+  (tab, name, width) = (open_tab("/"), "W".repeat(max_name_length), each(360, 800, 1400))
+  tab.resize(width, 740)
+  save_as(tab, name)
+  expect not tab.overflows_horizontally(css(".toast"))
+  tab.click("Dismiss")
+  tab.type("Compared with", name)
+  for part in ["html", ".who-waits", ".map", ".reports"] {
+    expect not tab.overflows_horizontally(css(part))
+  }
+
+  tab.click(stretch("School Road #2"))
+  expect not tab.overflows_horizontally(css(".inspector"))
+  tab.click("Delete {name}")
+  expect not tab.overflows_horizontally(css(".toast"))
 }
 
 test "random clicking and typing doesn't break the page" {
