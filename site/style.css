@@ -83,6 +83,9 @@ main { max-width: 92rem; margin-inline: auto; padding: 1rem 1.5rem 3rem; }
 .panel h2 { font-size: 1.25rem; }
 .note { color: var(--muted-foreground); font-size: 0.8rem; }
 
+/* These quote a policy's name, which may be one long word. */
+p.note, .toast { overflow-wrap: anywhere; }
+
 /* Orange always means a longer wait, and teal a shorter one. */
 .longer { --tone: light-dark(#c2470a, #ff9a5c); }
 .shorter { --tone: light-dark(#0a7785, #4fd1de); }
