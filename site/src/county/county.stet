@@ -66,6 +66,16 @@ pub fn atlas_without(closed: [Size]) -> CountyAtlas {
     result.network.stretches[id] == Stretch { ..stretch, is_open: not closed.has(id) }
   }
 
+  // The dispatcher and the map both have the hospital roads that the table of roads names.
+  claim every id, section in sections {
+    result.network.stretches[id].is_hospital_access == hospital_access.has(section.road)
+      and hospital_stretches.has(id) == hospital_access.has(section.road)
+  }
+
+  prove every id in 0..sections.size {
+    all_open.stretches[id].is_hospital_access == hospital_access.has(sections[id].road)
+  }
+
   stretches = List.filled_by(sections.size, id => Stretch {
     ..all_open.stretches[id],
     is_open: not closed.has(id),

@@ -1,7 +1,7 @@
 // What a policy comes to in Tamarack County: the plan, and who waits how long.
 import ../rules/dispatch { Fleet, Job, Plan, credits, dispatch }
 import ../rules/wait { Frontage, Wait, wait_of }
-import ./county { CountyAtlas, hospital_stretches, sections }
+import ./county { CountyAtlas, atlas_without, hospital_stretches, sections }
 import ./roads { Village }
 import ./weights { Weights }
 
@@ -20,6 +20,7 @@ pub type Outcome {
   claim every id, time in @cleared_at { time is none or credits(@plan.order, id) == 1 }
   claim every time in @cleared_at { (time else @finish) <= @finish }
   claim if @plan.order.is_empty() { @finish == 0 } else { @cleared_at.has(@finish) }
+  claim @plan.plows.sum(plow => plow.reloads()) == @plan.order.count(job => job.offer.needs_salt)
 
 pub fn Outcome.new(atlas: CountyAtlas, fleet: Fleet, weights: Weights) -> Outcome {
   // So all that's proved of `dispatch` holds of what the page shows.
@@ -34,6 +35,18 @@ pub fn Outcome.new(atlas: CountyAtlas, fleet: Fleet, weights: Weights) -> Outcom
   finish = plan.order.map(job => job.cleared_at).max() else 0
   cleared_at = clearing_times(plan.order, sections.size)
   Outcome { plan, cleared_at, finish }
+}
+
+// Whatever the dispatcher sets, no road is claimed ahead of one that the map marks as hospital
+// access.
+pub proof fn hospital_roads_go_first(closed: [Size], fleet: Fleet, weights: Weights) {
+  spec order = Outcome(atlas_without(closed), fleet, weights).plan.order
+  claim every later in 0..order.size {
+    every earlier in 0..later {
+      hospital_stretches.has(order[earlier].offer.stretch)
+        or not hospital_stretches.has(order[later].offer.stretch)
+    }
+  }
 }
 
 fn clearing_times(order: [Job], stretch_count: Size) -> List<Int?> {
@@ -165,4 +178,8 @@ pub fn Outcome.hospital_cleared_at(self) -> Int? {
   last
 }
 
-pub fn Outcome.salt_trips(self) -> Int { @plan.order.count(job => job.offer.needs_salt) }
+pub fn Outcome.salt_trips(self) -> Int {
+  claim result == @plan.plows.sum(plow => plow.reloads())
+
+  @plan.order.count(job => job.offer.needs_salt)
+}
