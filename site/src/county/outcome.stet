@@ -58,6 +58,7 @@ fn clearing_times(order: [Job], stretch_count: Size) -> List<Int?> {
 
   var times = List<Int?>.filled(stretch_count, none)
   for at, job in order {
+    // Each job so far still has its time.
     invariant every done in order[..at] { times[done.offer.stretch] == done.cleared_at }
 
     // No earlier job had this stretch, so no time is overwritten.
