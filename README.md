@@ -12,6 +12,24 @@ villages wait longer for your choice.
 It's written in Stet and has no server. Stet's pages are experimental, and this one has only been
 tried in Chromium.
 
+## Questions for the owner
+
+The brief doesn't settle these. The figures are for the fleet and closure that the page opens with.
+
+1. **Should a detour to the hospital go first too?** Hospital access is seven fixed stretches. Close
+   Hospital Drive #1, and the only way in is Mill Street, which Even-handed clears after three hours.
+   The page then says "blocked". It could instead promote the quickest way round.
+2. **Should points be finer?** Each stretch's share of a notch is rounded down, so Tower Road gets
+   nothing for its traffic. Shares a thousand times as fine would move a village's wait under Traffic
+   first by 41 minutes, and leave the waits under the other ready-made policies as they are.
+3. **Should *Find fairest* try every setting?** It finds a longest wait of 2h 36m. Of all 14,641
+   settings, 31 do better, and 1, 1, 9, 5 gives 2h 14m. Trying them takes 57 times as long.
+4. **Should more be kept?** A reload loses the sliders, the fleet and the closures. A browser that's
+   killed can lose its last minute of saves, and of two tabs that save in the same few milliseconds,
+   one may lose. Stet's `storage.records` would stop those two, but stored policies would have to move.
+5. **Should one damaged policy hide the rest?** The page says that none could be read, and the next
+   save starts a new list. The old text is kept under "policies.unread", which the page never shows.
+
 ## Using it
 
 - **Move the sliders,** or pick a ready-made policy. The map colors each road by when it's cleared,
@@ -49,22 +67,24 @@ below.
 These are proved of the figures that the views are given (site/src/county).
 
 - **Closing roads** closes just those, and changes no stretch's ends, times, salt or hospital access.
+- **The roads marked as hospital access are the ones that go first,** with any closures, weights and
+  fleet, and they're the ones that the table of roads names.
 - **The clearing times are the plan's,** and that's the plan that `dispatch` makes. A stretch has no
   time just when it's listed as unreachable. The shift ends at the latest of the times, and hospital
-  access isn't called clear until each of its stretches is.
+  access isn't called clear until each of its stretches is. The trips for salt are the reloads made.
 - **Each home counts once, in its own village's wait,** as served or as cut off, and the villages'
   homes add up to the county's. A wait is within half a minute of the exact average of the served
   homes' clearing times. The longest wait is the longest of any village, and each change is between
   the same village's two waits.
 - **Saving or deleting a policy leaves the others as they were,** in their order. A name is refused
-  just when it's blank, too long or taken.
+  just when it's too long, or looks blank or like another. Telling how a name looks is only tested.
 
 ### Where the proofs stop
 
 - A network has at most 10,000 junctions and 10,000 stretches. A stretch takes at most a day to drive
   or plow, and is worth at most a billion points. The types refuse more, and the county is checked
   against them as the page is built. No proof is about how much time or memory planning takes.
-- The proofs take the county's lengths, times, salt, hospital roads and points as they're given.
+- The proofs take the county's lengths, times, salt and points as they're given.
 - No proof is about the page's state or views, so none says that a slider or a figure is wired to
   the right value.
 
@@ -83,9 +103,11 @@ see it. One that failed would panic, and not give a wrong figure.
   with the slow model. It's compared for all 80 fleets, with each one stretch closed, and for
   generated closures, weights and fleets. It reads the rules as the page does, so it would catch a
   slip but not a misreading.
-- **What the page shows, and the search for the fairest weights.** views/figures.tests compares the
-  main figures with the reference's, and the other page tests have theirs written out.
+- **What the page shows,** which two storms *Who pays for what* compares, and the search for the
+  fairest weights. views/figures.tests compares the main figures with the reference's, and the other
+  page tests have theirs written out.
 - **The browser's storage,** including Undo, two tabs, and a save or a deletion that it refuses.
+  state/policies.tests mixes those at random, and compares what's stored with a plain list.
 
 If the roads change, the reference gives the tests' figures again. The first of these prints the main
 ones as the page words them, and the second lists every job, which the rest come from.
@@ -98,15 +120,18 @@ ones as the page words them, and the second lists every job, which the rest come
 - *Claimed* first isn't *finished* first. Once the last hospital stretch is claimed, a free plow goes
   on to other roads, and may finish one sooner.
 - A village's wait is the time until a home's own stretch is cleared, averaged over its homes. Homes
-  that are cut off are left out of the average, and counted beside it.
-- Each notch of a weight shares out 10,000 points over the county, so only the balance matters.
+  that are cut off are left out of the average, and counted beside it or above its report.
+- Each notch of a weight shares out 10,000 points over the county, less up to 67 that are lost in
+  rounding down. Only the balance of the weights matters.
 - Of two stretches with equal points a minute, the quicker job wins. So roads that are worth nothing
   are still cleared.
 - A plow may drive over uncleared roads with its blade up, at full speed, and gets no credit for it.
 - A plow goes for salt only when it hasn't enough for the stretch that it has chosen. The smallest
   load is enough for any one stretch, and the yard has no queue.
 - A policy is just its four weights. All are compared under the same fleet and closures.
-- A policy's name has up to 40 characters, and can't repeat another's, whatever the case.
+- A policy's name has up to 40 characters, and can't repeat another's or be "On the sliders".
+  Capitals, extra spaces and invisible characters don't make it a new name.
+- While the policy that you compare with is deleted, Traffic first stands in for it.
 - If the browser won't store a save or a deletion, the page says so and leaves the list as it was.
 
 ## The code

@@ -10,7 +10,8 @@ pub view Method() {
       <dd>
         "Each notch of a weight hands out {points_a_notch.with_commas()} points among the county's "
         "{sections.size} stretches. They go by miles driven, by miles of bus route, by homes, or by "
-        "feet climbed. Only the balance matters, so 2, 2, 2, 2 is the same policy as 5, 5, 5, 5."
+        "feet climbed, and each share is rounded down, so a very quiet road may get none. "
+        "Only the balance matters, so 2, 2, 2, 2 is the same policy as 5, 5, 5, 5."
       </dd>
     </div>
     <div>
