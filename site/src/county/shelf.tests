@@ -43,3 +43,11 @@ test "however it's typed, a name is refused just if it looks blank or like one i
   for name in ["Snowday", "Snow days", "Snów day", "❄️"] { shelf.save(named(second.of_name(name))) }
   expect shelf.policies.size == 5
 }
+
+test "what a browser has stored is read back as it was written" {
+  stored =
+    `{"policies":[{"name":"School day","weights":{"traffic":2,"buses":9,"homes":4,"hills":7}}]}`
+  shelf = json.decode<Shelf>(stored)
+  expect shelf.policies.map(policy => policy.id()) == ["2 9 4 7 School day"]
+  expect json.encode(shelf) == stored
+}
