@@ -12,36 +12,41 @@ villages wait longer for your choice.
 It's written in Stet and has no server. Stet's pages are experimental, and this one has only been
 tried in Chromium.
 
-## Questions for the owner
-
-The brief doesn't settle these. The figures are for the fleet and closure that the page opens with.
-
-1. **Should a detour to the hospital go first too?** Hospital access is seven fixed stretches. Close
-   Hospital Drive #1, and the only way in is Mill Street, which Even-handed clears after three hours.
-   The page then says "blocked". It could instead promote the quickest way round.
-2. **Should points be finer?** Each stretch's share of a notch is rounded down, so Tower Road gets
-   nothing for its traffic. Shares a thousand times as fine would move a village's wait under Traffic
-   first by 41 minutes, and leave the waits under the other ready-made policies as they are.
-3. **Should *Find fairest* try every setting?** It finds a longest wait of 2h 36m. Of all 14,641
-   settings, 31 do better, and 1, 1, 9, 5 gives 2h 14m. Trying them takes 57 times as long.
-4. **Should more be kept?** A reload loses the sliders, the fleet and the closures. A browser that's
-   killed can lose its last minute of saves, and of two tabs that save in the same few milliseconds,
-   one may lose. Stet's `storage.records` would stop those two, but stored policies would have to move.
-5. **Should one damaged policy hide the rest?** The page says that none could be read, and the next
-   save starts a new list. The old text is kept under "policies.unread", which the page never shows.
-
 ## Using it
 
 - **Move the sliders,** or pick a ready-made policy. The map colors each road by when it's cleared,
   or by how that differs from the policy that you compare with. *Watch the plows* replays the shift.
 - **Click a road** to see when it's cleared and why, or to close it. From the keyboard, choose it
-  under *Plowing order*.
+  under *Plowing order* or *Unreachable*. Closing its card returns the focus to that name, or to the
+  open report's tab if the name has gone.
 - **Save** your weights under a name, and *Compare policies* ranks them by each village's wait.
   *Who pays for what* shows the winners and losers of each weight by itself.
-- ***Find fairest*** tries 256 mixes of 0, 3, 6 and 10, for the one whose worst-off village waits
-  least. There may be a fairer one in between.
+- ***Find fairest*** tries all 14,641 settings of the sliders. The longest wait of any village
+  decides, and then the county's average, both in whole minutes. If nothing is fairer, the sliders
+  stay. Otherwise a tie goes to the lowest Traffic, then School buses, Homes and Steep hills. It takes
+  some seconds, and changing the sliders, the fleet or the closures calls it off.
+
+### Hospital access
+
+The hospital is approached from the west end of Main Street and the east end of Route 9 East.
+
+- The seven stretches of Main Street, Route 9 East and Hospital Drive are always hospital access. So
+  is every stretch on the quickest drive over open roads, with the blade up, from each end to the
+  hospital's door. Where drives tie, all of them count.
+- Those beyond the seven are the *detour*, which depends on the closures alone. They rank equally
+  with the seven, and are marked in the same way.
+- *Hospital access clear* is when the last of them all that a plow can reach is cleared. If just one
+  end has no open drive to the door, that's said beside the time. It's "blocked" only when neither
+  has one, or no plow can reach the door.
+
+### What's stored
 
 Saved policies stay in this browser. The sliders, the fleet and the closures start over at a reload.
+A browser that's killed can lose its last minute of saves, and of two tabs that save in the same few
+milliseconds, one may lose.
+
+If one stored policy is damaged, the page says that none could be read, and the next save starts a
+new list. The old text is kept under "policies.unread", which the page never shows.
 
 ## The rules, and what's proved
 
@@ -83,7 +88,8 @@ These are proved of the figures that the views are given (site/src/county).
 
 - A network has at most 10,000 junctions and 10,000 stretches. A stretch takes at most a day to drive
   or plow, and is worth at most a billion points. The types refuse more, and the county is checked
-  against them as the page is built. No proof is about how much time or memory planning takes.
+  against them as the page is built. The owner has confirmed these limits.
+- No proof is about how much time or memory planning takes.
 - The proofs take the county's lengths, times, salt and points as they're given.
 - No proof is about the page's state or views, so none says that a slider or a figure is wired to
   the right value.
@@ -117,12 +123,15 @@ ones as the page words them, and the second lists every job, which the rest come
 
 ## Where the brief was silent
 
+The owner has confirmed these choices.
+
 - *Claimed* first isn't *finished* first. Once the last hospital stretch is claimed, a free plow goes
   on to other roads, and may finish one sooner.
 - A village's wait is the time until a home's own stretch is cleared, averaged over its homes. Homes
   that are cut off are left out of the average, and counted beside it or above its report.
 - Each notch of a weight shares out 10,000 points over the county, less up to 67 that are lost in
-  rounding down. Only the balance of the weights matters.
+  rounding each stretch's share down. So Tower Road gets nothing for its traffic. Only the balance of
+  the weights matters.
 - Of two stretches with equal points a minute, the quicker job wins. So roads that are worth nothing
   are still cleared.
 - A plow may drive over uncleared roads with its blade up, at full speed, and gets no credit for it.
