@@ -52,7 +52,7 @@ fn compare(atlas: CountyAtlas, reference: Survey, weights: Weights, plows: Size,
   expect ways_of(outcome.plan) == storm.order
   expect outcome.cleared_at == List.filled_by(pieces.size, id => storm.cleared_at(id))
   expect (outcome.finish, outcome.salt_trips()) == (storm.finish(), storm.salt_trips())
-  expect outcome.hospital_cleared_at() == storm.hospital_cleared_at()
+  expect outcome.hospital_cleared_at() == storm.hospital_cleared_at
   expect figures_of(outcome.county_wait()) == storm.wait_in(Village.all)
   for village in Village.all {
     expect figures_of(outcome.wait_in(village)) == storm.wait_in([village])
@@ -98,6 +98,50 @@ test "it agrees for any closures, weights and fleet" (
   }
 
   compare_without(closed, weights, plows: plows, tons: tons)
+}
+
+type Few = Int where 0 <= it <= 20
+
+// A detour needs one of the seven closed, and most other roads open. So this closes about a third
+// of the seven, and up to a fifth of the rest.
+fn closures_near_the_hospital(seed: u32, closing: Few) -> List<Text> {
+  var draws = random.new(seed), closed = List<Text>()
+  for piece in pieces {
+    if draws.below(100) < if piece.is_for_hospital() { 30 } else { closing } {
+      closed.push(piece.name)
+    }
+  }
+
+  closed
+}
+
+test "it agrees where the hospital needs a detour" (
+  seed: u32,
+  closing: Few,
+  weights: Weights,
+  plows: Plows,
+  tons: Tons,
+) {
+  compare_without(closures_near_the_hospital(seed, closing), weights, plows: plows, tons: tons)
+}
+
+// This doesn't ask which stretches are hospital access, but only whether an ambulance gets through.
+test "if there's a way to the hospital, it's plowed by the time that's given" (
+  seed: u32,
+  closing: Few,
+  weights: Weights,
+) {
+  closed = closures_near_the_hospital(seed, closing)
+  (roads, outcome) = (survey(closed), without(closed.map(name => name[..]), weights))
+  expect (outcome.hospital_cleared_at() is none) == roads.is_blocked()
+
+  time = outcome.hospital_cleared_at() else return
+  unplowed = pieces.filter(piece => {
+    outcome.cleared_at[section_named(piece.name)].map(cleared_at => cleared_at > time) else true
+  })
+
+  plowed = survey(unplowed.map(piece => piece.name))
+  for end in roads.ends { expect plowed.has_way_in(end) == roads.has_way_in(end) }
 }
 
 type HalfWeight = Int where 0 <= it <= 5

@@ -2,7 +2,7 @@
 // those tables and the network's types with the page, but none of its arithmetic.
 import ../rules/model { Drives, Way, slow_drives, slow_order }
 import ../rules/network { Network, Stretch }
-import ./courses { Point, course, yard }
+import ./courses { Point, course, hospital, yard }
 import ./roads { Road, Village }
 
 // One stretch of a road. Its length is in hundredths of a mile.
@@ -59,7 +59,8 @@ pub fn slow_points(weights: [Int]) -> List<Int> {
   points
 }
 
-pub data Survey { network: Network, drives: Drives }
+// `ends` has the junctions that the hospital is approached from, with the west first.
+pub data Survey { network: Network, drives: Drives, ends: List<Size>, door: Size }
 
 // The county, with the stretches that have these names closed.
 pub fn survey(closed: [Text]) -> Survey {
@@ -80,15 +81,42 @@ pub fn survey(closed: [Text]) -> Survey {
     })
   }
 
-  network = Network { junction_count: numbers.size, yard: numbers[yard], stretches }
-  Survey { network, drives: slow_drives(network) }
+  ends: List<Size> = [numbers[Point { x: 360, y: 335 }], numbers[Point { x: 715, y: 318 }]]
+  door = numbers[hospital]
+  roads = Network { junction_count: numbers.size, yard: numbers[yard], stretches }
+  drives = slow_drives(roads)
+  for end in ends { mark_drives(edit stretches, drives, end, door) }
+  Survey { network: Network { ..roads, stretches }, drives, ends, door }
 }
 
-pub data Storm { order: List<Way> }
+// Drives to the door, taking every turn that loses no time, and marks the stretches on the way.
+fn mark_drives(edit stretches: List<Stretch>, drives: Drives, here: Size, door: Size) {
+  left = drives[here][door] else return
+  for id in 0..stretches.size {
+    stretch = stretches[id]
+    for (entry, exit) in [(stretch.from, stretch.to), (stretch.to, stretch.from)] {
+      if stretch.is_open and entry == here and drives[exit][door] == left - stretch.drive_seconds {
+        stretches[id].is_hospital_access = true
+        mark_drives(edit stretches, drives, exit, door)
+      }
+    }
+  }
+}
+
+pub fn Survey.has_way_in(self, end: Size) -> Bool { @drives[end][@door] is not none }
+
+pub fn Survey.is_blocked(self) -> Bool {
+  not @ends.any(end => @has_way_in(end)) or @drives[@network.yard][@door] is none
+}
+
+pub data Storm { order: List<Way>, hospital_cleared_at: Int? }
 
 // The defaults are what the page opens with.
 pub fn Survey.storm(self, weights: [Int], plows: Int = 3, tons: Int = 4) -> Storm {
-  Storm { order: slow_order(@network, @drives, slow_points(weights), plows, tons * 2000) }
+  order = slow_order(@network, @drives, slow_points(weights), plows, tons * 2000)
+  access = order.filter(way => @network.stretches[way.id].is_hospital_access)
+  last = access.map(way => way.after.time).max()
+  Storm { order, hospital_cleared_at: if @is_blocked() { none } else { last } }
 }
 
 pub fn Storm.cleared_at(self, id: Int) -> Int? {
@@ -98,11 +126,6 @@ pub fn Storm.cleared_at(self, id: Int) -> Int? {
 pub fn Storm.finish(self) -> Int { @order.map(way => way.after.time).max() else 0 }
 
 pub fn Storm.salt_trips(self) -> Int { @order.count(way => way.reloads) }
-
-pub fn Storm.hospital_cleared_at(self) -> Int? {
-  times = @order.filter(way => pieces[way.id].is_for_hospital()).map(way => way.after.time)
-  if times.size == pieces.count(piece => piece.is_for_hospital()) { times.max() } else { none }
-}
 
 // The average minutes, the homes that are served and those that are cut off, going home by home.
 pub fn Storm.wait_in(self, villages: [Village]) -> (Int?, Int, Int) {

@@ -71,7 +71,7 @@ fn clock(seconds: Int) -> Text { in_words((seconds + 59) / 60) }
 fn wait_words(minutes: Int?) -> Text { minutes.map(in_words) else "cut off" }
 
 fn totals_of(storm: Storm) -> Text {
-  hospital = storm.hospital_cleared_at().map(clock) else "blocked"
+  hospital = storm.hospital_cleared_at.map(clock) else "blocked"
   last: Text = if storm.order.is_empty() { "none" } else { clock(storm.finish()) }
   "{hospital}, {wait_words(storm.wait_in(Village.all).0)}, {last}, {storm.salt_trips()}"
 }
