@@ -1,7 +1,7 @@
 // Cuts the county's roads into numbered stretches, and works out what each takes to plow.
 import ../rules/atlas { Atlas }
 import ../rules/network { Network, Stretch }
-import ./courses { Point, course, units_per_mile, yard }
+import ./courses { Approach, Point, course, hospital, units_per_mile, yard }
 import ./roads { Road, hospital_access }
 
 // One stretch, as people know it. It's the `part`th of its road, counting from 1, and its length is
@@ -10,10 +10,13 @@ pub data Section { road: Road, part: Int, name: Text, from: Point, to: Point, le
 
 // A section has the same number here as its stretch has in the network.
 pub const sections: List<Section> = Road.all.flat_map(road => sections_of(road))
+pub const stretch_ids: List<Size> = List.filled_by(sections.size, id => Size(id))
 pub const junctions: List<Point> = list_junctions()
 
-pub const hospital_stretches: List<Size> =
-  List.filled_by(sections.size, id => Size(id)).filter(id => sections[id].is_hospital_access())
+pub const door: Size = junction_at(hospital)
+const ends: List<Size> = Approach.all.map(approach => junction_at(approach.end()))
+
+pub fn end_of(approach: Approach) -> Size { ends[Int(approach)] }
 
 fn sections_of(road: Road) -> List<Section> {
   points = course(road)
@@ -44,11 +47,13 @@ pub fn section_named(name: Str) -> Size {
   sections.find_where(section => section.name == name) else panic("no stretch has that name")
 }
 
-pub fn Section.is_hospital_access(self) -> Bool { hospital_access.has(@road) }
+// These are hospital access whatever is closed. A detour adds to them.
+pub fn Section.is_hospital_road(self) -> Bool { hospital_access.has(@road) }
 
 pub fn Section.is_highway(self) -> Bool { @road.vehicles >= 5000 }
 
-pub type CountyAtlas = Atlas where it.network.stretches.size == sections.size
+pub type CountyAtlas = Atlas
+  where it.network.stretches.size == sections.size and it.network.junction_count == junctions.size
 
 // The build works this out, so a road that breaks a limit stops the build and not the page.
 const all_open = Network {
@@ -57,19 +62,24 @@ const all_open = Network {
   stretches: sections.map(section => section.stretch()),
 }
 
-// The county with these stretches closed, and nothing else about it changed.
+// The county with these stretches closed, and any detour to the hospital that they call for.
 pub fn atlas_without(closed: [Size]) -> CountyAtlas {
   claim never panics
   claim terminates
   claim result.network.yard == all_open.yard
   claim every id, stretch in all_open.stretches {
-    result.network.stretches[id] == Stretch { ..stretch, is_open: not closed.has(id) }
+    result.network.stretches[id] == Stretch {
+      ..stretch,
+      is_open: not closed.has(id),
+      is_hospital_access: result.network.stretches[id].is_hospital_access,
+    }
   }
 
-  // The dispatcher and the map both have the hospital roads that the table of roads names.
+  // Hospital access is the roads that the table of roads names, and the quickest drives to the
+  // door.
   claim every id, section in sections {
-    result.network.stretches[id].is_hospital_access == hospital_access.has(section.road)
-      and hospital_stretches.has(id) == hospital_access.has(section.road)
+    result.network.stretches[id].is_hospital_access
+      == (hospital_access.has(section.road) or leads_to_the_door(result, id))
   }
 
   prove every id in 0..sections.size {
@@ -81,7 +91,13 @@ pub fn atlas_without(closed: [Size]) -> CountyAtlas {
     is_open: not closed.has(id),
   })
 
-  Atlas(Network { ..all_open, stretches })
+  atlas: CountyAtlas = Atlas(Network { ..all_open, stretches })
+  ways_in = stretch_ids.filter(id => leads_to_the_door(atlas, id))
+  atlas.promoting(ways_in)
+}
+
+fn leads_to_the_door(atlas: CountyAtlas, id: Size) -> Bool {
+  Approach.all.any(approach => atlas.is_on_the_way(id, end_of(approach), door))
 }
 
 fn Section.stretch(self) -> Stretch {
@@ -93,7 +109,7 @@ fn Section.stretch(self) -> Stretch {
     drive_seconds: @seconds_at(drive_mph),
     plow_seconds: @seconds_at(plow_mph),
     salt: @length * pounds_a_mile / 100,
-    is_hospital_access: @is_hospital_access(),
+    is_hospital_access: @is_hospital_road(),
   }
 }
 

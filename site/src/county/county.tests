@@ -25,3 +25,11 @@ test "no two stretches share a name, or both their ends" {
 }
 
 expect Village.all.all(village => Road.all.any(road => road.village == village and road.homes > 0))
+
+// Closing any other road can only slow another drive, so it makes no detour either.
+test "with nothing closed, the quickest drives to the door are just the seven stretches" {
+  atlas = atlas_without([])
+  for id, section in sections {
+    expect leads_to_the_door(atlas, id) == section.is_hospital_road()
+  }
+}

@@ -9,6 +9,18 @@ pub const yard = Point { x: 352, y: 228 }
 pub const hospital = Point { x: 472, y: 432 }
 pub const school = Point { x: 760, y: 150 }
 
+// The hospital is approached from the west end of Main Street, and the east end of Route 9 East.
+pub type Approach = west | east
+
+pub fn Approach.end(self) -> Point {
+  end = match self {
+    :west => course(:main_street).first()
+    :east => course(:route_9_east).last()
+  }
+
+  end else panic("a road has two ends")
+}
+
 // A road's junctions, in order. Two roads meet wherever they have the same point.
 pub fn course(road: Road) -> List<Point> {
   written_course(road).words().list().map(word => read_point(word) else panic("a point is x,y"))

@@ -1,7 +1,9 @@
 // What a policy comes to in Tamarack County: the plan, and who waits how long.
 import ../rules/dispatch { Fleet, Job, Plan, credits, dispatch }
 import ../rules/wait { Frontage, Wait, wait_of }
-import ./county { CountyAtlas, atlas_without, hospital_stretches, sections }
+import ./county { CountyAtlas, atlas_without, door, sections }
+import ./courses { Approach }
+import ./hospital { has_way_in, hospital_stretches }
 import ./roads { Village }
 import ./weights { Weights }
 
@@ -40,11 +42,11 @@ pub fn Outcome.new(atlas: CountyAtlas, fleet: Fleet, weights: Weights) -> Outcom
 // Whatever the dispatcher sets, no road is claimed ahead of one that the map marks as hospital
 // access.
 pub proof fn hospital_roads_go_first(closed: [Size], fleet: Fleet, weights: Weights) {
+  spec marked = hospital_stretches(atlas_without(closed))
   spec order = Outcome(atlas_without(closed), fleet, weights).plan.order
   claim every later in 0..order.size {
     every earlier in 0..later {
-      hospital_stretches.has(order[earlier].offer.stretch)
-        or not hospital_stretches.has(order[later].offer.stretch)
+      marked.has(order[earlier].offer.stretch) or not marked.has(order[later].offer.stretch)
     }
   }
 }
@@ -163,19 +165,25 @@ pub fn Outcome.longest_wait(self) -> (Village, Int)? {
     .max_by(it => it.1)
 }
 
-// The second at which the last hospital access road is cleared, or none if one never is.
-pub fn Outcome.hospital_cleared_at(self) -> Int? {
-  claim (result is none) == any id in hospital_stretches { @cleared_at[id] is none }
+// The second at which the last hospital access stretch that a plow can reach is cleared. It's none
+// if the hospital is blocked.
+pub fn Outcome.hospital_cleared_at(self, atlas: CountyAtlas) -> Int? {
+  claim (result is none)
+    == (not atlas.reaches(door) or every approach: Approach { not has_way_in(atlas, approach) })
   claim if result is some(last) {
-    every id in hospital_stretches { @cleared_at[id] is some(time) and time <= last }
+    every id in hospital_stretches(atlas) { (@cleared_at[id] else last) <= last }
   }
 
   claim if result is some(last) and last != 0 {
-    any id in hospital_stretches { @cleared_at[id] == last }
+    any id in hospital_stretches(atlas) { @cleared_at[id] == last }
   }
 
+  if not atlas.reaches(door) or not Approach.all.any(it => has_way_in(atlas, it)) { return none }
   var last = 0
-  for id in hospital_stretches { last = max(last, try @cleared_at[id]) }
+  for id in hospital_stretches(atlas) {
+    if @cleared_at[id] is some(time) { last = max(last, time) }
+  }
+
   last
 }
 

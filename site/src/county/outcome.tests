@@ -6,26 +6,26 @@ import ./reference { Survey, pieces, slow_points, survey }
 const fleet = Fleet { plows: 3, hopper: 8000 }
 const even = Weights { traffic: 5, buses: 5, homes: 5, hills: 5 }
 
-fn without(names: [Str], weights: Weights) -> Outcome {
-  Outcome(atlas_without(names.map(name => section_named(name))), fleet, weights)
-}
+fn without(names: [Text]) -> CountyAtlas { atlas_without(names.map(name => section_named(name))) }
 
 test "even weights give each village the wait that the reference does" {
   compare_without(["Camp Road #1"], even)
-  outcome = without(["Camp Road #1"], even)
+  atlas = without(["Camp Road #1"])
+  outcome = Outcome(atlas, fleet, even)
   expect Village.all.filter_map(it => outcome.wait_in(it).minutes)
     == [154, 59, 136, 130, 74, 224, 51]
   expect outcome.county_wait() == Wait { minutes: 132, served: 2572, cut_off: 6 }
   expect outcome.longest_wait() == some((Village.loon_lake, 224))
   expect (outcome.finish, outcome.salt_trips()) == (16_872, 7)
-  expect outcome.hospital_cleared_at() == 1046
+  expect outcome.hospital_cleared_at(atlas) == 1046
 }
 
 test "if the yard is shut in, nothing is cleared" {
-  outcome = without(["Depot Street #1", "North Street #1", "Ledge Road #1"], even)
+  atlas = without(["Depot Street #1", "North Street #1", "Ledge Road #1"])
+  outcome = Outcome(atlas, fleet, even)
   expect outcome.plan.unreachable.size == 141 and outcome.finish == 0
   expect outcome.county_wait() == Wait { minutes: none, served: 0, cut_off: 2578 }
-  expect outcome.longest_wait() is none and outcome.hospital_cleared_at() is none
+  expect outcome.longest_wait() is none and outcome.hospital_cleared_at(atlas) is none
 }
 
 const open_county = atlas_without([])
@@ -52,7 +52,7 @@ fn compare(atlas: CountyAtlas, reference: Survey, weights: Weights, plows: Size,
   expect ways_of(outcome.plan) == storm.order
   expect outcome.cleared_at == List.filled_by(pieces.size, id => storm.cleared_at(id))
   expect (outcome.finish, outcome.salt_trips()) == (storm.finish(), storm.salt_trips())
-  expect outcome.hospital_cleared_at() == storm.hospital_cleared_at
+  expect outcome.hospital_cleared_at(atlas) == storm.hospital_cleared_at
   expect figures_of(outcome.county_wait()) == storm.wait_in(Village.all)
   for village in Village.all {
     expect figures_of(outcome.wait_in(village)) == storm.wait_in([village])
@@ -60,13 +60,7 @@ fn compare(atlas: CountyAtlas, reference: Survey, weights: Weights, plows: Size,
 }
 
 fn compare_without(names: [Text], weights: Weights, plows: Size = 3, tons: Int = 4) {
-  compare(
-    atlas_without(names.map(name => section_named(name))),
-    survey(names),
-    weights,
-    plows,
-    tons,
-  )
+  compare(without(names), survey(names), weights, plows, tons)
 }
 
 test "the county agrees with the reference for each fleet that the page allows" {
@@ -132,10 +126,11 @@ test "if there's a way to the hospital, it's plowed by the time that's given" (
   weights: Weights,
 ) {
   closed = closures_near_the_hospital(seed, closing)
-  (roads, outcome) = (survey(closed), without(closed.map(name => name[..]), weights))
-  expect (outcome.hospital_cleared_at() is none) == roads.is_blocked()
+  (roads, atlas) = (survey(closed), without(closed))
+  outcome = Outcome(atlas, fleet, weights)
+  expect (outcome.hospital_cleared_at(atlas) is none) == roads.is_blocked()
 
-  time = outcome.hospital_cleared_at() else return
+  time = outcome.hospital_cleared_at(atlas) else return
   unplowed = pieces.filter(piece => {
     outcome.cleared_at[section_named(piece.name)].map(cleared_at => cleared_at > time) else true
   })

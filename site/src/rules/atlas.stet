@@ -1,6 +1,6 @@
 // The quickest way from every junction to every other. It depends only on which roads are open, so
 // one atlas serves for any number of policies.
-import ./network { Network, max_junctions, max_stretch_seconds }
+import ./network { Network, Stretch, max_junctions, max_stretch_seconds }
 
 pub const max_drive_seconds = max_junctions * max_stretch_seconds
 
@@ -37,6 +37,33 @@ pub fn Atlas.reaches(self, junction: Size) -> Bool {
 pub fn Atlas.can_clear(self, id: Size) -> Bool {
   stretch = @network.stretches.get(id) else return false
   stretch.is_open and @reaches(stretch.from) and @reaches(stretch.to)
+}
+
+// Whether stretch `id` is on the quickest drive. Where drives tie, all of them count.
+pub fn Atlas.is_on_the_way(self, id: Size, start: Size, goal: Size) -> Bool {
+  require start < @network.junction_count and goal < @network.junction_count
+
+  stretch = @network.stretches.get(id) else return false
+  quickest = @seconds(start, goal) else return false
+  @seconds_by(stretch, stretch.from, start, goal) == quickest
+    or @seconds_by(stretch, stretch.to, start, goal) == quickest
+}
+
+// How long the quickest drive takes that goes along this stretch from `entry`.
+fn Atlas.seconds_by(self, stretch: Stretch, entry: Size, start: Size, goal: Size) -> Int? {
+  if not stretch.is_open { return none }
+  (before, after) = (try @seconds(start, entry), try @seconds(stretch.other_end(entry), goal))
+  before + stretch.drive_seconds + after
+}
+
+// Makes these stretches hospital access too. That changes no drive, so the signs stand.
+pub fn Atlas.promoting(take self, ids: [Size]) -> Atlas {
+  stretches = List.filled_by(@network.stretches.size, id => Stretch {
+    ..@network.stretches[id],
+    is_hospital_access: @network.stretches[id].is_hospital_access or ids.has(id),
+  })
+
+  Atlas { ..self, network: Network { ..@network, stretches } }
 }
 
 // The first stretch of the quickest drive.

@@ -1,5 +1,6 @@
 // What the dispatcher has set, and the storm that follows from it.
 import ../county/county { atlas_without, section_named }
+import ../county/hospital { hospital_stretches }
 import ../county/outcome { Outcome }
 import ../county/policy { even_handed }
 import ../county/weights { Factor, Weight, Weights }
@@ -24,6 +25,7 @@ pub var closed: List<Size> = [section_named("Camp Road #1")]
 
 pub live fleet = Fleet { plows: @plows, hopper: @tons * pounds_per_ton }
 pub live atlas = atlas_without(@closed)
+pub live hospital_access = hospital_stretches(@atlas)
 pub live outcome = Outcome(@atlas, @fleet, @weights)
 
 // These don't depend on the weights, so a color keeps its meaning while a slider is dragged.

@@ -29,6 +29,7 @@ data CutOff { in_all: Text, by_village: Text, note: Text }
 
 data Figures {
   totals: Text,
+  no_way_in: Text,
   waits: Text,
   cut_off: CutOff,
   changes: Text,
@@ -51,6 +52,7 @@ fn figures(setting: Setting) -> Figures {
   others = ready_made.map(weights => setting.storm(roads, weights))
   Figures {
     totals: totals_of(storm),
+    no_way_in: no_way_in(roads),
     waits: storm.waits().map(wait_words).join(", "),
     cut_off: cut_off_in(storm),
     changes: changes_between(others[0], storm).join(", "),
@@ -74,6 +76,13 @@ fn totals_of(storm: Storm) -> Text {
   hospital = storm.hospital_cleared_at.map(clock) else "blocked"
   last: Text = if storm.order.is_empty() { "none" } else { clock(storm.finish()) }
   "{hospital}, {wait_words(storm.wait_in(Village.all).0)}, {last}, {storm.salt_trips()}"
+}
+
+fn no_way_in(roads: Survey) -> Text {
+  if roads.is_blocked() { return "" }
+  if not roads.has_way_in(roads.ends[0]) { return "no way in from the west" }
+  if not roads.has_way_in(roads.ends[1]) { return "no way in from the east" }
+  ""
 }
 
 fn cut_off_in(storm: Storm) -> CutOff {
@@ -166,6 +175,12 @@ const settings: List<Setting> = [
   Setting { plows: 1, tons: 1 },
   Setting { plows: 8, tons: 10 },
   Setting { closed: ["Route 9 East #1"] },
+  // There's no way in to the hospital from the west, and a detour from the east.
+  Setting {
+    closed: [
+      "Main Street #1", "Route 9 West #4", "Depot Street #2", "Depot Street #3", "Main Street #3",
+    ],
+  },
   // Loon Lake alone is cut off.
   Setting { weights: [1, 1, 1, 10], plows: 5, closed: ["Lake Road #1", "Sawmill Road #2"] },
   // There's one stretch for eight plows, and then none.
@@ -178,6 +193,7 @@ test "the page shows the reference's figures" with test_tabs {
   setting = settings[each(0..settings.size)]
   (tab, expected) = (open_with(setting), figures(setting))
   expect totals(tab) == expected.totals
+  expect listed(tab, ".totals .no-way-in") == expected.no_way_in
   expect listed(tab, ".totals .cut-off") == expected.cut_off.in_all
   expect listed(tab, ".waits .minutes") == expected.waits
   expect listed(tab, ".waits .cut-off") == expected.cut_off.by_village

@@ -34,11 +34,11 @@ test "reopening a stretch brings back the one beyond it too" {
   expect waits(tab) == "2h 34m, 59m, 2h 16m, 2h 10m, 1h 14m, 3h 44m, 51m"
 }
 
-test "with the highway bridge closed, plows go round, and the hospital isn't called clear" {
+test "with the highway bridge closed, plows go round, and clear that way to the hospital first" {
   tab = open_tab("/")
   close(tab, ["Route 9 East #1"])
-  expect totals(tab) == "blocked, 2h 21m, 4h 48m, 7"
-  expect waits(tab) == "2h 38m, 50m, 2h 33m, 2h 36m, 1h 38m, 3h 03m, 51m"
+  expect totals(tab) == "41m, 2h 40m, 5h 09m, 7"
+  expect waits(tab) == "2h 44m, 45m, 2h 58m, 2h 00m, 1h 43m, 4h 01m, 1h 26m"
   expect tab.count(css(".closed-sign")) == 2
 }
 

@@ -1,5 +1,5 @@
 // The roads on the map, colored by when they're cleared or by how the policy changes that.
-import ../county/county { hospital_stretches, junctions, sections }
+import ../county/county { junctions, sections }
 import ../drawing/bands { Swing }
 import ../drawing/curve { curves }
 import ../drawing/words { minute_of, moment }
@@ -10,8 +10,8 @@ import ../state/selection
 
 pub view Roads(shows_change: Bool) {
   <g>
-    for id in hospital_stretches { <path class="hospital-access" d={curves[id].path()}/> }
-    for id in hospital_stretches { <path class="hospital-gap" d={curves[id].path()}/> }
+    for id in desk.hospital_access { <path class="hospital-access" d={curves[id].path()}/> }
+    for id in desk.hospital_access { <path class="hospital-gap" d={curves[id].path()}/> }
     if selection.stretch is some(id) {
       <path class="halo" d={curves[id].path()}/>
       <path class="halo inner" d={curves[id].path()}/>

@@ -1,4 +1,6 @@
 // The storm in four figures.
+import ../county/courses { Approach }
+import ../county/hospital { has_way_in }
 import ../drawing/words { moment, wait_text }
 import ../state/desk
 
@@ -9,8 +11,13 @@ pub view Totals() {
   <dl class="totals">
     <div>
       <dt>"Hospital access clear"</dt>
-      if outcome.hospital_cleared_at() is some(time) {
+      if outcome.hospital_cleared_at(desk.atlas) is some(time) {
         <dd>{moment(time)}</dd>
+        for approach in Approach.all {
+          if not has_way_in(desk.atlas, approach) {
+            <dd class="no-way-in danger">"no way in from the {approach.name}"</dd>
+          }
+        }
       } else {
         <dd class="danger">"blocked"</dd>
       }
