@@ -93,4 +93,20 @@ test "a detour is marked even if no plow can get to it" {
   close(tab, ["Hospital Drive #1", "Depot Street #1", "North Street #1", "Ledge Road #1"])
   expect hospital_total(tab) == "blocked"
   expect tab.count(css(".hospital-access")) == 11
+  tab.click(stretch("Mill Street #2"))
+  expect listed(tab, ".fate, .detour") == "Unreachable, It's on a detour to the hospital."
+}
+
+test "only a detour's cards say that they're on one, and How it works explains it" {
+  set_time_limit(120s)
+  tab = open_tab("/")
+  close(tab, ["Hospital Drive #1"])
+  for name in ["Mill Street #1", "Hospital Drive #2", "Mill Street #2"] {
+    tab.click(stretch(name))
+    expect tab.is_visible("It's on a detour to the hospital.") == (name == "Mill Street #2")
+  }
+
+  expect tab.has_text(css(".reason"), "because hospital access goes first")
+  tab.click("How it works")
+  expect tab.is_visible("A detour to the hospital goes first too")
 }

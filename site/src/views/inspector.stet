@@ -1,6 +1,7 @@
 // The answer to a complaint: when one stretch is cleared, and why then.
 import icons { Icon }
 import ../county/county { sections }
+import ../county/hospital { is_on_detour }
 import ../county/roads { Road }
 import ../county/weights { Factor }
 import ../drawing/words { exact_span, moment }
@@ -29,6 +30,7 @@ pub view Inspector(id: Size) {
       "{desk.atlas.network.stretches[id].salt.with_commas()} lb of salt"
     </p>
     <Fate id={id}/>
+    if is_on_detour(desk.atlas, id) { <p class="detour">"It's on a detour to the hospital."</p> }
     <ul class="worth">
       for factor in Factor.all {
         <li data-factor={factor.name}>

@@ -23,6 +23,23 @@ pub view Method() {
       </dd>
     </div>
     <div>
+      <dt>"A detour to the hospital goes first too"</dt>
+      <dd>
+        "Main Street, Route 9 East and Hospital Drive are always hospital access. So is the quickest "
+        "drive over open roads, with the blade up, to the hospital's door from the west end of Main "
+        "Street and from the east end of Route 9 East. If a closure sends that drive another way, the "
+        "detour ranks equally with those roads until they reopen. Where drives tie, all of them count."
+      </dd>
+    </div>
+    <div>
+      <dt>"When hospital access is clear"</dt>
+      <dd>
+        "It's clear once every hospital access stretch that a plow can reach is cleared, detours "
+        "included. If one end has no open drive to the door, that's said beside the time. It's blocked "
+        "only when neither end has one, or no plow can reach the door."
+      </dd>
+    </div>
+    <div>
       <dt>"Salt runs out"</dt>
       <dd>
         "If a plow hasn't enough for a stretch, the minutes also count the way round by the yard, and "
