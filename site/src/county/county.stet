@@ -1,6 +1,7 @@
 // Cuts the county's roads into numbered stretches, and works out what each takes to plow.
 import ../rules/atlas { Atlas }
 import ../rules/network { Network, Stretch }
+import ../rules/quickest { is_on_the_way, promoting_moves_no_drive }
 import ./courses { Approach, Point, course, hospital, units_per_mile, yard }
 import ./roads { Road, hospital_access }
 
@@ -10,7 +11,6 @@ pub data Section { road: Road, part: Int, name: Text, from: Point, to: Point, le
 
 // A section has the same number here as its stretch has in the network.
 pub const sections: List<Section> = Road.all.flat_map(road => sections_of(road))
-pub const stretch_ids: List<Size> = List.filled_by(sections.size, id => Size(id))
 pub const junctions: List<Point> = list_junctions()
 
 pub const door: Size = junction_at(hospital)
@@ -91,13 +91,26 @@ pub fn atlas_without(closed: [Size]) -> CountyAtlas {
     is_open: not closed.has(id),
   })
 
-  atlas: CountyAtlas = Atlas(Network { ..all_open, stretches })
-  ways_in = stretch_ids.filter(id => leads_to_the_door(atlas, id))
+  with_detours(Atlas(Network { ..all_open, stretches }))
+}
+
+fn with_detours(take atlas: CountyAtlas) -> CountyAtlas {
+  claim result.network.yard == atlas.network.yard
+  claim every id, stretch in atlas.network.stretches {
+    result.network.stretches[id] == Stretch {
+      ..stretch,
+      is_hospital_access: stretch.is_hospital_access or leads_to_the_door(result, id),
+    }
+  }
+
+  ways_in = List.filled_by(sections.size, id => leads_to_the_door(atlas, id))
+  proof promoting_moves_no_drive(atlas, ways_in, end_of(:west), door)
+  proof promoting_moves_no_drive(atlas, ways_in, end_of(:east), door)
   atlas.promoting(ways_in)
 }
 
 fn leads_to_the_door(atlas: CountyAtlas, id: Size) -> Bool {
-  Approach.all.any(approach => atlas.is_on_the_way(id, end_of(approach), door))
+  is_on_the_way(atlas, id, end_of(:west), door) or is_on_the_way(atlas, id, end_of(:east), door)
 }
 
 fn Section.stretch(self) -> Stretch {

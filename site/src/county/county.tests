@@ -1,3 +1,4 @@
+import random
 import ./roads { Village }
 
 test "with nothing closed, a plow can reach every stretch" {
@@ -26,10 +27,15 @@ test "no two stretches share a name, or both their ends" {
 
 expect Village.all.all(village => Road.all.any(road => road.village == village and road.homes > 0))
 
-// Closing any other road can only slow another drive, so it makes no detour either.
-test "with nothing closed, the quickest drives to the door are just the seven stretches" {
-  atlas = atlas_without([])
+test "with none of the seven closed, there's no detour" (seed: u32, closing: u8) {
+  var draws = random.new(seed), closed = List<Size>()
   for id, section in sections {
-    expect leads_to_the_door(atlas, id) == section.is_hospital_road()
+    if not section.is_hospital_road() and draws.below(256) < closing { closed.push(id) }
+  }
+
+  for atlas in [atlas_without([]), atlas_without(closed)] {
+    for id, section in sections {
+      expect leads_to_the_door(atlas, id) == section.is_hospital_road()
+    }
   }
 }

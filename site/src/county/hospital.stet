@@ -1,6 +1,8 @@
 // The ways to the hospital, with some roads closed.
-import ./county { CountyAtlas, door, end_of, sections, stretch_ids }
+import ./county { CountyAtlas, door, end_of, sections }
 import ./courses { Approach }
+
+const stretch_ids: List<Size> = List.filled_by(sections.size, id => Size(id))
 
 // What the page marks as hospital access.
 pub fn hospital_stretches(atlas: CountyAtlas) -> List<Size> {

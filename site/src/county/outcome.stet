@@ -1,7 +1,9 @@
 // What a policy comes to in Tamarack County: the plan, and who waits how long.
+import ../rules/atlas { can_clear_route, no_route_is_quicker }
 import ../rules/dispatch { Fleet, Job, Plan, credits, dispatch }
+import ../rules/quickest { all_of_a_drive_counts, signposted, signs_are_quickest }
 import ../rules/wait { Frontage, Wait, wait_of }
-import ./county { CountyAtlas, atlas_without, door, sections }
+import ./county { CountyAtlas, atlas_without, door, end_of, sections }
 import ./courses { Approach }
 import ./hospital { has_way_in, hospital_stretches }
 import ./roads { Village }
@@ -49,6 +51,32 @@ pub proof fn hospital_roads_go_first(closed: [Size], fleet: Fleet, weights: Weig
       marked.has(order[earlier].offer.stretch) or not marked.has(order[later].offer.stretch)
     }
   }
+}
+
+// By the time that's given for hospital access, cleared roads join the door to each end that has
+// any open drive to it.
+pub proof fn the_way_in_is_clear(
+  closed: [Size],
+  fleet: Fleet,
+  weights: Weights,
+  approach: Approach,
+  open_drive: [Size],
+) {
+  spec atlas = atlas_without(closed)
+  spec outcome = Outcome(atlas, fleet, weights)
+  spec route = signposted(atlas, end_of(approach), door)
+
+  require atlas.network.is_route(end_of(approach), door, open_drive)
+
+  claim atlas.network.is_route(end_of(approach), door, route)
+  claim if outcome.hospital_cleared_at(atlas) is some(given) {
+    every id in route { outcome.cleared_at[id] is some(time) and time <= given }
+  }
+
+  no_route_is_quicker(atlas, end_of(approach), door, open_drive)
+  signs_are_quickest(atlas, end_of(approach), door)
+  all_of_a_drive_counts(atlas, end_of(approach), door, route)
+  if atlas.reaches(door) { can_clear_route(atlas, end_of(approach), door, route) }
 }
 
 fn clearing_times(order: [Job], stretch_count: Size) -> List<Int?> {

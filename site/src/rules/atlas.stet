@@ -39,28 +39,18 @@ pub fn Atlas.can_clear(self, id: Size) -> Bool {
   stretch.is_open and @reaches(stretch.from) and @reaches(stretch.to)
 }
 
-// Whether stretch `id` is on the quickest drive. Where drives tie, all of them count.
-pub fn Atlas.is_on_the_way(self, id: Size, start: Size, goal: Size) -> Bool {
-  require start < @network.junction_count and goal < @network.junction_count
+// Makes the chosen stretches hospital access too. That changes no drive, so the signs stand.
+pub fn Atlas.promoting(take self, chosen: [Bool]) -> Atlas {
+  require chosen.size == @network.stretches.size
+  claim every start in 0..@network.junction_count {
+    every goal in 0..@network.junction_count {
+      result.seconds(start, goal) == @seconds(start, goal)
+    }
+  }
 
-  stretch = @network.stretches.get(id) else return false
-  quickest = @seconds(start, goal) else return false
-  @seconds_by(stretch, stretch.from, start, goal) == quickest
-    or @seconds_by(stretch, stretch.to, start, goal) == quickest
-}
-
-// How long the quickest drive takes that goes along this stretch from `entry`.
-fn Atlas.seconds_by(self, stretch: Stretch, entry: Size, start: Size, goal: Size) -> Int? {
-  if not stretch.is_open { return none }
-  (before, after) = (try @seconds(start, entry), try @seconds(stretch.other_end(entry), goal))
-  before + stretch.drive_seconds + after
-}
-
-// Makes these stretches hospital access too. That changes no drive, so the signs stand.
-pub fn Atlas.promoting(take self, ids: [Size]) -> Atlas {
   stretches = List.filled_by(@network.stretches.size, id => Stretch {
     ..@network.stretches[id],
-    is_hospital_access: @network.stretches[id].is_hospital_access or ids.has(id),
+    is_hospital_access: @network.stretches[id].is_hospital_access or chosen[id],
   })
 
   Atlas { ..self, network: Network { ..@network, stretches } }
@@ -99,6 +89,16 @@ pub proof fn no_way_is_overlooked(atlas: Atlas, id: Size, end: Size, route: [Siz
   claim atlas.can_clear(id)
 
   no_route_is_quicker(atlas, end, atlas.network.yard, route)
+}
+
+// If a plow can get to the end of a route, it can clear all of it.
+pub proof fn can_clear_route(atlas: Atlas, start: Size, goal: Size, route: [Size]) {
+  require atlas.network.is_route(start, goal, route) and atlas.reaches(goal)
+  claim atlas.reaches(start) and every id in route { atlas.can_clear(id) }
+
+  if route.first() is some(first) {
+    can_clear_route(atlas, atlas.network.stretches[first].other_end(start), goal, route[1..])
+  }
 }
 
 // Two junctions that are connected with the yard are connected with each other.
