@@ -1,20 +1,22 @@
 import test_tabs { css, open_tab, wait }
-import ./reading { close, listed, waits }
+import ./reading { close, finish_search, listed, waits }
 
 with test_tabs
 
-test "the search finds the mix that the reference does, and a second can't better it" {
+test "the search finds the fairest of all settings, and a second leaves it alone" {
+  set_time_limit(5m)
   tab = open_tab("/")
   tab.click(css(".fairest"))
   tab.click(css(".fairest"))
-  wait(2s)
-  expect listed(tab, ".caption b") == "3, 3, 6, 10, 3, 4 tons"
-  expect waits(tab) == "1h 53m, 1h 43m, 2h 34m, 1h 47m, 2h 36m, 1h 21m, 53m"
-  expect tab.count(css(".toast")) == 1 and tab.has_text(css(".toast"), "within 2h 36m.")
+  finish_search(tab)
+  expect listed(tab, ".caption b") == "1, 1, 9, 5, 3, 4 tons"
+  expect waits(tab) == "2h 04m, 1h 49m, 1h 36m, 2h 14m, 1h 46m, 1h 35m, 1h 02m"
+  expect tab.count(css(".toast")) == 1 and tab.has_text(css(".toast"), "within 2h 14m.")
 
   tab.click("Find fairest")
-  wait(2s)
-  expect tab.is_visible("None of the 256 mixes tried is fairer than yours.")
+  finish_search(tab)
+  expect listed(tab, ".caption b") == "1, 1, 9, 5, 3, 4 tons"
+  expect tab.is_visible("No setting of the sliders is fairer than yours.")
 }
 
 test "moving a slider during the search calls it off" {

@@ -1,5 +1,5 @@
 // Helpers for the page tests. To work out the figures that those expect, see figures.tests.
-import test_tabs { BrowserTab, css }
+import test_tabs { BrowserTab, becomes_true, css }
 
 pub fn stretch(name: Str) -> Text { css(".stretch[data-name='{name}']") }
 
@@ -39,3 +39,7 @@ pub fn save_as(tab: BrowserTab, name: Str) {
 }
 
 pub fn saved_names(tab: BrowserTab) -> List<Text> { tab.texts(css(".policy-name"))[6..] }
+
+pub fn finish_search(tab: BrowserTab) {
+  expect becomes_true(1m, () => tab.is_visible("Find fairest"))
+}
