@@ -5,7 +5,7 @@
 import test_tabs { BrowserTab, css, open_tab, wait }
 import ../county/reference { Storm, Survey, pieces, slow_points, survey }
 import ../county/roads { Village }
-import ./reading { band_counts, close, listed, set_weights, stretch, totals }
+import ./reading { band_counts, close, finish_search, listed, set_weights, stretch, totals }
 
 // The defaults are what the page opens with. `closed` is besides the tree on Camp Road.
 data Setting {
@@ -234,10 +234,11 @@ fn swing_of(id: Int, before: Storm, after: Storm) -> Text? {
   }
 }
 
+// Of settings that tie, the first wins. So the sliders' own goes first, and then the lowest.
 fn fairest_mix(setting: Setting) -> List<Int> {
   roads = setting.roads()
-  mixes =
-    List.filled_by(256, number => [64, 16, 4, 1].map(place => [0, 3, 6, 10][number / place % 4]))
+  mixes = [setting.weights]
+    + List.filled_by(14_641, number => [1331, 121, 11, 1].map(place => number / place % 11))
   fairest = mixes.min_by(mix => {
     storm = setting.storm(roads, mix)
     (storm.waits().filter_map(it => it).max() else 0, storm.wait_in(Village.all).0 else 0)
@@ -247,12 +248,12 @@ fn fairest_mix(setting: Setting) -> List<Int> {
 }
 
 test "the fairest mix is the reference's" with test_tabs {
-  set_time_limit(120s)
+  set_time_limit(10m)
   setting =
     each(Setting {}, Setting { plows: 6, tons: 2, closed: ["Lake Road #1", "Sawmill Road #2"] })
   tab = open_with(setting)
   tab.click("Find fairest")
-  wait(2s)
+  finish_search(tab)
   mix = fairest_mix(setting)
   expect tab.texts(css(".caption b"))[..4] == mix.map(weight => "{weight}")
 
