@@ -1,43 +1,48 @@
 // A button that searches for the weights that are kindest to whichever village waits longest.
+import worker
 import widgets/toasts
-import ../county/fairness { mixes, unfairness }
-import ../county/outcome { Outcome }
+import ../county/fairness { Search, setting_count }
 import ../drawing/words { span }
 import ../state/desk
 
-const mixes_a_frame = 8
+// A worker takes about a tenth of a second over this many.
+const settings_a_job = 200
+const settings_a_frame = 16
 
 var tried = 0
 
-action search() {
+action find_fairest() {
   skip if running
 
-  question = (desk.weights, desk.fleet, desk.closed)
-  var best = desk.weights, least = unfairness(desk.outcome)
-  for at, mix in mixes {
-    if at % mixes_a_frame == 0 {
-      @tried = at
-      _ = await Window.next_frame()
+  var search = Search(desk.weights, desk.fleet, desk.closed)
+  while not search.is_finished() {
+    @tried = search.tried
+    search = await carry_on(search)
 
-      // An answer to an old question mustn't overwrite what the person has set since.
-      if (desk.weights, desk.fleet, desk.closed) != question { return }
+    // An answer to an old question mustn't overwrite what the person has set since.
+    if (desk.weights, desk.fleet, desk.closed) != (search.start, search.fleet, search.closed) {
+      return
     }
-
-    score = unfairness(Outcome(desk.atlas, desk.fleet, mix))
-    if score < least { (best, least) = (mix, score) }
   }
 
-  if best == desk.weights {
-    toasts.show("None of the {mixes.size} mixes tried is fairer than yours.")
+  if search.best == desk.weights {
+    toasts.show("No setting of the sliders is fairer than yours.")
   } else {
-    desk.set_weights(best)
-    toasts.show(announcement(least.0, desk.outcome.county_wait().cut_off), duration: 8s)
+    desk.set_weights(search.best)
+    toasts.show(announcement(search.least.0, desk.outcome.county_wait().cut_off), duration: 8s)
   }
 }
 
+fn carry_on(search: Search) -> Search {
+  if await worker.run(() => search.after(settings_a_job)) is some(further) { return further }
+
+  // The worker's script couldn't be loaded, as when the page has gone offline.
+  _ = await Window.next_frame()
+  search.after(settings_a_frame)
+}
+
 fn announcement(longest_wait: Int, cut_off: Int) -> Text {
-  promise =
-    "The fairest of {mixes.size} mixes keeps every village's wait within {span(longest_wait)}."
+  promise = "The fairest of all {setting_count.with_commas()} settings keeps every village's wait within {span(longest_wait)}."
   if cut_off == 0 { return promise }
   "{promise} That leaves out {cut_off.with_noun("home", "homes")} that no plow can reach."
 }
@@ -46,8 +51,8 @@ pub view Fairest() {
   <button
     class="small fairest"
     data-tip="Search for weights that shorten the longest wait of any village"
-    on.click={search()}
+    on.click={find_fairest()}
   >
-    if search.running { "{@tried} of {mixes.size}…" } else { "Find fairest" }
+    if find_fairest.running { "Trying… {100 * @tried / setting_count}%" } else { "Find fairest" }
   </button>
 }

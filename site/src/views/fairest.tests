@@ -1,5 +1,5 @@
-import test_tabs { css, open_tab, wait }
-import ./reading { close, finish_search, listed, waits }
+import test_tabs { becomes_true, css, open_tab, wait }
+import ./reading { close, finish_search, listed, set_weights, stretch, waits }
 
 with test_tabs
 
@@ -19,9 +19,47 @@ test "the search finds the fairest of all settings, and a second leaves it alone
   expect tab.is_visible("No setting of the sliders is fairer than yours.")
 }
 
-test "moving a slider during the search calls it off" {
+test "of two settings with the same longest wait, the county's average decides" {
+  set_time_limit(5m)
   tab = open_tab("/")
-  for slider in ["Traffic", "Plows"] {
+  tab.type("Plows", "5")
+  tab.type("Salt in a load", "6")
+  close(tab, ["Hospital Drive #1"])
+  set_weights(tab, 3, 1, 6, 6)
+  expect tab.is_visible("1h 19m") and tab.texts(css(".totals dt + dd"))[1] == "1h 07m"
+
+  tab.click("Find fairest")
+  finish_search(tab)
+  expect listed(tab, ".caption b") == "1, 1, 10, 3, 5, 6 tons"
+  expect tab.has_text(css(".toast"), "within 1h 19m.")
+  expect tab.texts(css(".totals dt + dd"))[1] == "45m"
+}
+
+test "where every setting ties, the sliders stay" {
+  set_time_limit(5m)
+  tab = open_tab("/")
+  close(tab, ["Depot Street #1", "North Street #1", "Ledge Road #1"])
+  tab.click("Find fairest")
+  finish_search(tab)
+  expect listed(tab, ".caption b") == "5, 5, 5, 5, 3, 4 tons"
+  expect tab.is_visible("No setting of the sliders is fairer than yours.")
+}
+
+test "the search shows its progress, and goes on while the page is used" {
+  set_time_limit(120s)
+  tab = open_tab("/")
+  tab.click("Find fairest")
+  expect listed(tab, ".fairest") == "Trying… 0%"
+  tab.click("How it works")
+  tab.click(stretch("School Road #2"))
+  expect listed(tab, ".inspector h2") == "School Road #2"
+  expect becomes_true(1s, () => listed(tab, ".fairest") == "Trying… 9%")
+}
+
+test "moving a slider during the search calls it off" {
+  set_time_limit(120s)
+  tab = open_tab("/")
+  for slider in ["Traffic", "Plows", "Salt in a load"] {
     tab.click("Find fairest")
     wait(100ms)
     expect not tab.is_visible("Find fairest")
@@ -29,16 +67,27 @@ test "moving a slider during the search calls it off" {
     wait(2s)
   }
 
-  expect listed(tab, ".caption b") == "7, 5, 5, 5, 7, 4 tons"
+  expect listed(tab, ".caption b") == "7, 5, 5, 5, 7, 7 tons"
+}
+
+test "so does closing a road" {
+  set_time_limit(120s)
+  tab = open_tab("/")
+  tab.click("Find fairest")
+  close(tab, ["Tower Road"])
+  wait(2s)
+  expect listed(tab, ".caption b") == "5, 5, 5, 5, 3, 4 tons"
+  expect tab.is_visible("Find fairest") and tab.count(css(".toast")) == 0
 }
 
 test "the search promises no wait to a village that's cut off" {
+  set_time_limit(5m)
   tab = open_tab("/")
   close(tab, ["Lake Road #1", "Sawmill Road #2"])
   tab.click("Find fairest")
-  wait(2s)
+  finish_search(tab)
   expect tab.has_text(
     css(".toast"),
-    "within 2h 23m. That leaves out 203 homes that no plow can reach.",
+    "within 1h 43m. That leaves out 203 homes that no plow can reach.",
   )
 }
