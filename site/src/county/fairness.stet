@@ -1,7 +1,8 @@
 // What it means for one policy to be fairer than another, and the search for the fairest.
 import ../rules/dispatch { Fleet }
-import ./county { atlas_without }
+import ./county { CountyAtlas, atlas_without }
 import ./outcome { Outcome }
+import ./roads { Village }
 import ./weights { Weights, max_weight }
 
 const notches = max_weight + 1
@@ -9,8 +10,13 @@ const notches = max_weight + 1
 pub const setting_count = notches * notches * notches * notches
 
 // Settings are numbered from the lowest Traffic, then School buses, Homes and Steep hills.
+spec fn number_of(weights: Weights) -> Int {
+  ((weights.traffic * notches + weights.buses) * notches + weights.homes) * notches + weights.hills
+}
+
 fn setting_at(number: Size) -> Weights {
   require number < setting_count
+  claim every weights: Weights { (number_of(weights) == number) == (weights == result) }
 
   Weights {
     traffic: number / (notches * notches * notches),
@@ -21,8 +27,16 @@ fn setting_at(number: Size) -> Weights {
 }
 
 // Less is fairer. The village that waits longest decides it, and the county's average breaks a tie.
-pub fn unfairness(outcome: Outcome) -> (Int, Int) {
+fn unfairness(outcome: Outcome) -> (Int, Int) {
+  spec waits = Village.all.map(village => outcome.wait_in(village).minutes)
+  claim every wait in waits { (wait else result.0) <= result.0 }
+  claim waits.has(result.0) or every wait in waits { wait is none }
+
   (outcome.longest_wait()?.1 else 0, outcome.county_wait().minutes else 0)
+}
+
+fn score(atlas: CountyAtlas, fleet: Fleet, weights: Weights) -> (Int, Int) {
+  unfairness(Outcome(atlas, fleet, weights))
 }
 
 // A search through every setting of the sliders, which can be done a part at a time. `best` is the
@@ -35,9 +49,32 @@ pub type Search {
   pub readonly best: Weights,
   pub readonly least: (Int, Int),
 }
+  claim @tried <= setting_count
+  claim is_best_of(@tried, atlas_without(@closed), @fleet, @start, @best, @least)
+
+spec fn is_best_of(
+  tried: Int,
+  atlas: CountyAtlas,
+  fleet: Fleet,
+  start: Weights,
+  best: Weights,
+  least: (Int, Int),
+) -> Bool {
+  least == score(atlas, fleet, best)
+    and (best == start or (number_of(best) < tried and least < score(atlas, fleet, start)))
+    and every other: Weights {
+      if number_of(other) < tried {
+        least < score(atlas, fleet, other)
+          or (least == score(atlas, fleet, other)
+            and (best == start or number_of(best) <= number_of(other)))
+      }
+    }
+}
 
 pub fn Search.new(start: Weights, fleet: Fleet, closed: List<Size>) -> Search {
-  least = unfairness(Outcome(atlas_without(closed), fleet, start))
+  claim result.start == start and result.fleet == fleet and result.closed == closed
+
+  least = score(atlas_without(closed), fleet, start)
   Search { start, fleet, closed, tried: 0, best: start, least }
 }
 
@@ -45,14 +82,36 @@ pub fn Search.is_finished(self) -> Bool { @tried == setting_count }
 
 // The search once it has tried `count` more settings, or all that are left.
 pub fn Search.after(self, count: Size) -> Search {
+  claim result.start == @start and result.fleet == @fleet and result.closed == @closed
+  claim result.tried == min(@tried + count, setting_count)
+
   atlas = atlas_without(@closed)
   tried = min(@tried + count, setting_count)
   var best = @best, least = @least
   for number in @tried..tried {
+    invariant is_best_of(number, atlas, @fleet, @start, best, least)
+
     weights = setting_at(number)
-    score = unfairness(Outcome(atlas, @fleet, weights))
-    if score < least { (best, least) = (weights, score) }
+    found = score(atlas, @fleet, weights)
+    if found < least { (best, least) = (weights, found) }
   }
 
   Search { ..self, tried, best, least }
+}
+
+// Once a search is finished, no other setting is fairer than the one that it found.
+pub proof fn none_is_fairer(search: Search, other: Weights) {
+  require search.is_finished()
+
+  spec atlas = atlas_without(search.closed)
+  spec (best, start) = (search.best, search.start)
+  claim search.least == score(atlas, search.fleet, best)
+  claim search.least <= score(atlas, search.fleet, other)
+
+  // The sliders only move to something fairer, and then a tie goes to the lowest weights.
+  claim best == start or search.least < score(atlas, search.fleet, start)
+  claim if best != start and search.least == score(atlas, search.fleet, other) {
+    (best.traffic, best.buses, best.homes, best.hills)
+      <= (other.traffic, other.buses, other.homes, other.hills)
+  }
 }
