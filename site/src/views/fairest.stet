@@ -15,9 +15,18 @@ action find_fairest() {
   skip if running
 
   var search = Search(desk.weights, desk.fleet, desk.closed)
+  var has_worker = true
   while not search.is_finished() {
     @tried = search.tried
-    search = await carry_on(search)
+    so_far = search
+    if has_worker and await worker.run(() => so_far.after(settings_a_job)) is some(further) {
+      search = further
+    } else {
+      // The worker's script couldn't be loaded, as when the page has gone offline.
+      has_worker = false
+      _ = await Window.next_frame()
+      search = so_far.after(settings_a_frame)
+    }
 
     // An answer to an old question mustn't overwrite what the person has set since.
     if (desk.weights, desk.fleet, desk.closed) != (search.start, search.fleet, search.closed) {
@@ -31,14 +40,6 @@ action find_fairest() {
     desk.set_weights(search.best)
     toasts.show(announcement(search.least.0, desk.outcome.county_wait().cut_off), duration: 8s)
   }
-}
-
-fn carry_on(search: Search) -> Search {
-  if await worker.run(() => search.after(settings_a_job)) is some(further) { return further }
-
-  // The worker's script couldn't be loaded, as when the page has gone offline.
-  _ = await Window.next_frame()
-  search.after(settings_a_frame)
 }
 
 fn announcement(longest_wait: Int, cut_off: Int) -> Text {
