@@ -1,4 +1,5 @@
-import test_tabs { css, open_tab }
+import test_tabs { BrowserTab, css, open_tab }
+import ../views/reading { stretch }
 
 with test_tabs
 
@@ -14,4 +15,72 @@ test "closing a card returns the focus to its name, or to the report's tab if th
   tab.press_in("Reopen this stretch", "enter")
   tab.press("escape")
   expect tab.is_focused("Unreachable (0)")
+}
+
+type Report = order | unreachable | method
+type Meanwhile = show(Report) | close_or_reopen | change_policy | ask_the_map | ask_the_first_name
+type Visit = List<Meanwhile> where it.size <= 4
+
+const open_report = "[role=tab][aria-selected=true]"
+
+fn show(tab: BrowserTab, report: Report) {
+  match report {
+    :order => tab.click("Plowing order")
+    :unreachable => tab.click(css("[role=tab]:nth-of-type(5)"))
+    :method => tab.click("How it works")
+  }
+}
+
+fn names(tab: BrowserTab) -> List<Text> { tab.texts(css(".report .link")) }
+
+test "whatever happens while a card is open, closing it keeps the keyboard's place" (
+  starts_in_order: Bool,
+  steps: Visit,
+  by_escape: Bool,
+) {
+  set_time_limit(120s)
+  tab = open_tab("/")
+  var report: Report = if starts_in_order { :order } else { :unreachable }
+  show(tab, report)
+
+  // A change of policy may send the last name in the order to another page.
+  last = names(tab).last() else panic("both tables start with rows")
+  tab.press_in(last, "enter")
+  var opener: (Report, Text)? = (report, last)
+  for step in steps {
+    match step {
+      :show(next) => {
+        show(tab, next)
+        report = next
+      }
+      :close_or_reopen => tab.press_in(css(".inspector > button"), "enter")
+      :change_policy => tab.click("Hills first")
+      :ask_the_map => {
+        tab.click(stretch("Main Street #1"))
+        opener = none
+      }
+      :ask_the_first_name => if names(tab).first() is some(name) {
+        tab.press_in(name, "enter")
+        opener = (report, name)
+      }
+    }
+  }
+
+  if by_escape {
+    tab.press_in(css(".inspector"), "escape")
+  } else {
+    tab.click("Back to the villages")
+  }
+
+  expect tab.count(css(".inspector")) == 0
+  if opener is some((opened_in, name)) {
+    is_there = opened_in == report and names(tab).has(name)
+    expect tab.is_focused(if is_there { name } else { css(open_report) })
+  } else {
+    expect tab.count(css(".reports :focus")) == 0
+  }
+
+  // With no card to close, Escape leaves the focus where it is.
+  tab.press_in("Traffic", "escape")
+  expect tab.is_focused("Traffic")
 }
