@@ -2,9 +2,22 @@
 
 pub var stretch: Size? = none
 
-pub fn select(id: Size) {
+// The element id of the name in a table that opened the card. It's none if the map did.
+var opener: Text? = none
+
+pub fn select(id: Size, by: Text? = none) {
   @stretch = id
+  @opener = by
   Window.focus("inspector")
 }
 
-pub fn clear() { @stretch = none }
+// Closes the card, and puts the keyboard back where it was.
+pub fn clear() {
+  @stretch = none
+  name = @opener.take() else return
+  if Window.find("#{name}", "id").is_empty() {
+    Window.focus_match(".reports [role=tab][aria-selected=true]", 0)
+  } else {
+    Window.focus(name)
+  }
+}

@@ -11,6 +11,10 @@ test "closing a card returns the focus to its name, or to the report's tab if th
   expect tab.is_focused("Turnpike #1")
 
   tab.click("Unreachable (2)")
+  tab.press_in("Camp Road #2", "enter")
+  tab.click("Back to the villages")
+  expect tab.is_focused("Camp Road #2")
+
   tab.press_in("Camp Road #1", "enter")
   tab.press_in("Reopen this stretch", "enter")
   tab.press("escape")
@@ -46,7 +50,7 @@ test "whatever happens while a card is open, closing it keeps the keyboard's pla
   // A change of policy may send the last name in the order to another page.
   last = names(tab).last() else panic("both tables start with rows")
   tab.press_in(last, "enter")
-  var opener: (Report, Text)? = (report, last)
+  var asked: (Report, Text)? = (report, last)
   for step in steps {
     match step {
       :show(next) => {
@@ -57,11 +61,11 @@ test "whatever happens while a card is open, closing it keeps the keyboard's pla
       :change_policy => tab.click("Hills first")
       :ask_the_map => {
         tab.click(stretch("Main Street #1"))
-        opener = none
+        asked = none
       }
       :ask_the_first_name => if names(tab).first() is some(name) {
         tab.press_in(name, "enter")
-        opener = (report, name)
+        asked = (report, name)
       }
     }
   }
@@ -73,7 +77,7 @@ test "whatever happens while a card is open, closing it keeps the keyboard's pla
   }
 
   expect tab.count(css(".inspector")) == 0
-  if opener is some((opened_in, name)) {
+  if asked is some((opened_in, name)) {
     is_there = opened_in == report and names(tab).has(name)
     expect tab.is_focused(if is_there { name } else { css(open_report) })
   } else {

@@ -51,7 +51,7 @@ pub view Order() {
   <DataTable table={@table} label="Stretches" class="order" empty="No plow can leave the yard.">
     view cell(row, field) {
       match field {
-        "name" => <StretchLink id={row.id}/>
+        "name" => <StretchLink id={row.id} table="order"/>
         "rate" => "{row.rate.to_fixed(1)}"
         "claimed_at" => "{moment(row.claimed_at)}"
         "cleared_at" => <span

@@ -3,7 +3,10 @@ import ../county/county { sections }
 import ../state/desk
 import ../state/selection
 
-pub view StretchLink(id: Size) {
-  <button class="link" on.click={selection.select(id)}>{sections[id].name}</button>
+// `table` tells apart one stretch's names in different tables.
+pub view StretchLink(id: Size, table: Literal) {
+  name: HtmlName = "name-{table}-{id}"
+
+  <button class="link" id={name} on.click={selection.select(id, by: "{name}")}>{sections[id].name}</button>
   if desk.hospital_access.has(id) { " " <span class="badge primary">"hospital"</span> }
 }
