@@ -34,3 +34,12 @@ test "a stretch can be closed and reopened with the keyboard alone" {
   tab.press("enter")
   expect listed(tab, ".fate") == "Cleared after 15m"
 }
+
+test "there's no wide gap before Cleared" {
+  tab = open_tab("/")
+  tab.resize(1440, 900)
+  tab.click("Plowing order")
+  (claimed, cleared) =
+    (tab.bounding_box("Claimed"), tab.bounding_box(css(".order tbody tr:first-child .swatch")))
+  expect cleared.x - (claimed.x + claimed.width) < 100.0
+}
