@@ -1,4 +1,4 @@
-import test_tabs { css, open_tab }
+import test_tabs { BrowserTab, css, open_tab }
 import ./county/shelf { max_name_length }
 import ./views/reading { save_as, set_weights, stretch, waits }
 
@@ -23,6 +23,27 @@ test "every report fits a phone, and a stretch's story comes right under the map
 
   tab.click(stretch("School Road #2"))
   expect tab.bounding_box(css(".inspector")).y < tab.bounding_box(css(".controls")).y
+}
+
+// Each column's part of the open report's table.
+fn column_shares(tab: BrowserTab) -> List<F64> {
+  whole = tab.bounding_box(css(".report table")).width
+  List.filled_by(
+    tab.count(css(".report thead th")),
+    at => tab.bounding_box(css(".report thead th:nth-child({at + 1})")).width / whole,
+  )
+}
+
+test "in a wide window, every table shares its spare room among its columns" {
+  set_time_limit(120s)
+  tab = open_tab("/")
+  tab.click(each("Compare policies", "Plowing order", "Unreachable (2)"))
+  tab.resize(800, 900)
+  snug = column_shares(tab)
+  for width in [1200, 1440, 1920] {
+    tab.resize(width, 900)
+    for at, share in column_shares(tab) { expect share < 1.5 * snug[at] }
+  }
 }
 
 test "Undo is on the screen, however long the deleted policy's name was" {
