@@ -38,13 +38,13 @@ pub view Order() {
   live order = desk.outcome.plan.order
   live rows = List.filled_by(@order.size, at => row_for(at + 1, @order[at]))
   live columns = [
-    data_table.column("number", "No.", width: 60, searchable: false),
-    data_table.column("name", "Stretch", width: 270, cell_class: "card-top"),
-    data_table.column("village", "Village", filter: true, width: 124),
-    data_table.column("plow", "Plow", filter: true, width: 92, searchable: false),
-    data_table.column("rate", "Points/min", width: 124, searchable: false),
-    data_table.column("claimed_at", "Claimed", width: 108, searchable: false),
-    data_table.column("cleared_at", "Cleared", width: 96, searchable: false),
+    data_table.column("number", "No.", searchable: false),
+    data_table.column("name", "Stretch", cell_class: "card-top"),
+    data_table.column("village", "Village", filter: true),
+    data_table.column("plow", "Plow", filter: true, searchable: false),
+    data_table.column("rate", "Points/min", searchable: false),
+    data_table.column("claimed_at", "Claimed", searchable: false),
+    data_table.column("cleared_at", "Cleared", searchable: false),
   ]
   live table = data_table.table(@rows, row => row.name, @columns, default_sort: "number")
 
