@@ -1,7 +1,7 @@
 // Cuts the county's roads into numbered stretches, and works out what each takes to plow.
 import ../rules/atlas { Atlas }
 import ../rules/network { Network, Stretch }
-import ../rules/quickest { is_on_the_way, promoting_moves_no_drive }
+import ../rules/quickest { is_on_the_way }
 import ./courses { Approach, Point, course, hospital, units_per_mile, yard }
 import ./roads { Road, hospital_access }
 
@@ -104,8 +104,6 @@ fn with_detours(take atlas: CountyAtlas) -> CountyAtlas {
   }
 
   ways_in = List.filled_by(sections.size, id => leads_to_the_door(atlas, id))
-  proof promoting_moves_no_drive(atlas, ways_in, end_of(:west), door)
-  proof promoting_moves_no_drive(atlas, ways_in, end_of(:east), door)
   atlas.promoting(ways_in)
 }
 

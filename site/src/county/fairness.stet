@@ -89,6 +89,7 @@ pub fn Search.after(self, count: Size) -> Search {
   tried = min(@tried + count, setting_count)
   var best = @best, least = @least
   for number in @tried..tried {
+    // The type's claim holds of the settings so far.
     invariant is_best_of(number, atlas, @fleet, @start, best, least)
 
     weights = setting_at(number)

@@ -44,7 +44,10 @@ pub proof fn nothing_else_counts(atlas: Atlas, id: Size, start: Size, goal: Size
   claim is_quickest(atlas, start, goal, route_by(atlas, id, stretch.from, start, goal))
     or is_quickest(atlas, start, goal, route_by(atlas, id, stretch.to, start, goal))
 
+  // The drive may go along it this way.
   takes_that_long(atlas, id, stretch.from, start, goal)
+
+  // Or it may go the other.
   takes_that_long(atlas, id, stretch.to, start, goal)
 }
 
@@ -93,7 +96,6 @@ proof fn takes_that_long(atlas: Atlas, id: Size, entry: Size, start: Size, goal:
     (before, after) = (signposted(atlas, start, entry), signposted(atlas, exit, goal))
     signs_are_quickest(atlas, start, entry)
     signs_are_quickest(atlas, exit, goal)
-    routes_join(network, entry, exit, goal, [id], after)
     routes_join(network, start, entry, goal, before, [id] + after)
   }
 }
@@ -146,15 +148,5 @@ proof fn routes_join(
 
   if first.first() is some(id) {
     routes_join(network, network.stretches[id].other_end(start), middle, goal, first[1..], second)
-    prove (first + second)[1..] == first[1..] + second
-  }
-}
-
-// So it doesn't matter that a detour is found before it's marked.
-pub proof fn promoting_moves_no_drive(atlas: Atlas, chosen: [Bool], start: Size, goal: Size) {
-  require chosen.size == atlas.network.stretches.size
-  require start < atlas.network.junction_count and goal < atlas.network.junction_count
-  claim every id: Size {
-    is_on_the_way(atlas.promoting(chosen), id, start, goal) == is_on_the_way(atlas, id, start, goal)
   }
 }

@@ -7,6 +7,8 @@ import ../state/selection
 pub view StretchLink(id: Size, table: Literal) {
   name: HtmlName = "name-{table}-{id}"
 
-  <button class="link" id={name} on.click={selection.select(id, by: "{name}")}>{sections[id].name}</button>
+  <button class="link" id={name} on.click={selection.select(id, by: "{name}")}>
+    {sections[id].name}
+  </button>
   if desk.hospital_access.has(id) { " " <span class="badge primary">"hospital"</span> }
 }

@@ -46,7 +46,11 @@ pub view Unreachable() {
     empty="Every road is open. To close one, click it on the map."
   >
     view cell(row, field) {
-      if field == "name" { <StretchLink id={row.id} table="unreachable"/> } else { "{@table.cell_text(row, field)}" }
+      if field == "name" {
+        <StretchLink id={row.id} table="unreachable"/>
+      } else {
+        "{@table.cell_text(row, field)}"
+      }
     }
   </data_table.Table>
   <data_table.Footer table={@table}/>
