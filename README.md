@@ -71,16 +71,24 @@ below.
 
 These are proved of the figures that the views are given (site/src/county).
 
-- **Closing roads** closes just those, and changes no stretch's ends, times, salt or hospital access.
-- **The roads marked as hospital access are the ones that go first,** with any closures, weights and
-  fleet, and they're the ones that the table of roads names.
+- **Closing roads** closes just those, and changes no stretch's ends, times or salt.
+- **Hospital access is just the roads that the table of roads names, and the quickest drives to the
+  door.** Every stretch of every such drive counts, and no other does.
+- **The roads marked as hospital access are the ones that go first,** detours included, with any
+  closures, weights and fleet.
+- **By the time that's given for hospital access, cleared roads join the door to each end** that has
+  an open drive to it. Every hospital access stretch that a plow can reach is cleared by then. No
+  time is given just when neither end has a drive, or no plow can reach the door.
 - **The clearing times are the plan's,** and that's the plan that `dispatch` makes. A stretch has no
-  time just when it's listed as unreachable. The shift ends at the latest of the times, and hospital
-  access isn't called clear until each of its stretches is. The trips for salt are the reloads made.
+  time just when it's listed as unreachable. The shift ends at the latest of the times. The trips for
+  salt are the reloads made.
 - **Each home counts once, in its own village's wait,** as served or as cut off, and the villages'
   homes add up to the county's. A wait is within half a minute of the exact average of the served
   homes' clearing times. The longest wait is the longest of any village, and each change is between
   the same village's two waits.
+- **When the search for the fairest finishes, no setting of the sliders is fairer.** It gives other
+  weights than it began with only if they're fairer, and then the lowest of those that tie. That the
+  county's average is what breaks a tie between longest waits is only tested.
 - **Saving or deleting a policy leaves the others as they were,** in their order. A name is refused
   just when it's too long, or looks blank or like another. Telling how a name looks is only tested.
 
@@ -90,7 +98,8 @@ These are proved of the figures that the views are given (site/src/county).
   or plow, and is worth at most a billion points. The types refuse more, and the county is checked
   against them as the page is built. The owner has confirmed these limits.
 - No proof is about how much time or memory planning takes.
-- The proofs take the county's lengths, times, salt and points as they're given.
+- The proofs take the county's lengths, times, salt and points as they're given, and likewise which
+  junctions are the door and the two ends.
 - No proof is about the page's state or views, so none says that a slider or a figure is wired to
   the right value.
 
@@ -102,16 +111,21 @@ see it. One that failed would panic, and not give a wrong figure.
 
 ### Only tested
 
-- **How ties are broken.** Whole plans are compared with a slow model (rules/model.tests) on generated
+- **How a plow breaks ties.** Whole plans are compared with a slow model (rules/model.tests) on generated
   networks, with 1 to 8 plows and 1 to 10 tons.
 - **Turning the county's roads and your weights into times, salt and points.** A reference
   (county/reference.tests) works those out again from the table of roads, and plays out the storm
   with the slow model. It's compared for all 80 fleets, with each one stretch closed, and for
   generated closures, weights and fleets. It reads the rules as the page does, so it would catch a
   slip but not a misreading.
-- **What the page shows,** which two storms *Who pays for what* compares, and the search for the
-  fairest weights. views/figures.tests compares the main figures with the reference's, and the other
-  page tests have theirs written out.
+- **That there's no detour while the seven stretches are open,** on generated closures.
+- **What the page shows,** and which two storms *Who pays for what* compares. views/figures.tests
+  compares the main figures with the reference's, and the other page tests have theirs written out.
+- **Running *Find fairest*:** its progress, calling it off, and putting its answer on the sliders.
+  The reference tries all the settings too. The search runs in a worker, and takes about 7 seconds in
+  Chromium. If the worker can't be loaded, it runs between the page's frames and takes twice as long.
+  That last part has only been tried by hand.
+- **Where the focus goes** when a card closes, after generated steps (state/selection.tests).
 - **The browser's storage,** including Undo, two tabs, and a save or a deletion that it refuses.
   state/policies.tests mixes those at random, and compares what's stored with a plain list.
 
@@ -148,7 +162,7 @@ The owner has confirmed these choices.
 | In site/src | |
 |-|-|
 | rules/ | The network, the quickest drives, a plow, its choice and the dispatcher, with their claims |
-| county/ | Tamarack County's roads, the weights, the policies and what they come to |
+| county/ | Tamarack County's roads and hospital, the weights, the policies and what they come to |
 | drawing/ | Curves, scenery, bands of color and wording, as plain functions |
 | state/ | The page's vars |
 | views/ | What's drawn, with its styles and page tests |

@@ -28,7 +28,7 @@ pub view Method() {
         "Main Street, Route 9 East and Hospital Drive are always hospital access. So is the quickest "
         "drive over open roads, with the blade up, to the hospital's door from the west end of Main "
         "Street and from the east end of Route 9 East. If a closure sends that drive another way, the "
-        "detour ranks equally with those roads until they reopen. Where drives tie, all of them count."
+        "detour ranks equally with them while the closure lasts. Where drives tie, all of them count."
       </dd>
     </div>
     <div>
