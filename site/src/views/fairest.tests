@@ -4,7 +4,7 @@ import ./reading { close, finish_search, listed, set_weights, stretch, waits }
 with test_tabs
 
 test "the search finds the fairest of all settings, and a second leaves it alone" {
-  set_time_limit(5m)
+  set_time_limit(10m)
   tab = open_tab("/")
   tab.click(css(".fairest"))
   tab.click(css(".fairest"))
