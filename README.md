@@ -17,14 +17,16 @@ tried in Chromium.
 - **Move the sliders,** or pick a ready-made policy. The map colors each road by when it's cleared,
   or by how that differs from the policy that you compare with. *Watch the plows* replays the shift.
 - **Click a road** to see when it's cleared and why, or to close it. From the keyboard, choose it
-  under *Plowing order* or *Unreachable*. Closing its card returns the focus to that name, or to the
-  open report's tab if the name has gone.
+  under *Plowing order*, *Unreachable* or *Hold-ups*. Closing its card returns the focus to that
+  name, or to the open report's tab if the name has gone. Going on from one card to its hold-up's
+  doesn't change where the focus returns.
+- **Choose what to *Wait until*:** a home's own road is cleared, or there's a way out.
 - **Save** your weights under a name, and *Compare policies* ranks them by each village's wait.
   *Who pays for what* shows the winners and losers of each weight by itself.
 - ***Find fairest*** tries all 14,641 settings of the sliders. The longest wait of any village
   decides, and then the county's average, both in whole minutes. If nothing is fairer, the sliders
   stay. Otherwise a tie goes to the lowest Traffic, then School buses, Homes and Steep hills. It takes
-  some seconds, and changing the sliders, the fleet or the closures calls it off.
+  some seconds, and changing the sliders, the fleet, the closures or *Wait until* calls it off.
 
 ### Hospital access
 
@@ -39,9 +41,33 @@ The hospital is approached from the west end of Main Street and the east end of 
   end has no open drive to the door, that's said beside the time. It's "blocked" only when neither
   has one, or no plow can reach the door.
 
+### The way out
+
+A stretch has a *way out* from the first moment when it's cleared and cleared stretches join either
+of its ends to the hospital's door. Only finished stretches count, and those finished in the same
+second count one by one, in plowing order. A stretch is *held up* if its way out shows a later minute
+than its clearing. Its *hold-up* is the stretch whose clearing gave it the way out.
+
+- ***Wait until*** starts on "Own road is cleared", and changes no plan. *Who waits?*, "Average home
+  waits", *Compare policies*, *Who pays for what*, both colorings of the map and *Find fairest* follow
+  it, and each says which wait it shows. The other three totals and *Plowing order* don't.
+- Under "There's a way out", homes that never get one are cut off. If no plow can reach the door,
+  that's every home, and the page gives that as the reason, even if the yard is shut in too. A road
+  that's cleared but has no way out, at that moment of a replay or ever, is striped.
+- In *Who waits?*, each village also shows when its last home's chosen wait ends, rounded up, leaving
+  out those that are cut off.
+- **A cleared stretch's card,** under either choice, says when it has a way out, or that it never
+  does, and names any hold-up. The map traces the quickest drive to the door, with the blade up, from
+  whichever end is quicker, over just the roads cleared when the stretch gets its way out. A stretch
+  that ends at the door has no drive to trace.
+- ***Hold-ups,*** under either choice, lists each stretch that holds up others, with the homes on
+  those and their longest extra wait. That's the difference between the two minutes on a card. Most
+  homes come first, and ties go in plowing order.
+
 ### What's stored
 
-Saved policies stay in this browser. The sliders, the fleet and the closures start over at a reload.
+Saved policies stay in this browser. The sliders, the fleet, the closures and *Wait until* start over
+at a reload.
 A browser that's killed can lose its last minute of saves, and of two tabs that save in the same few
 milliseconds, one may lose.
 
@@ -141,8 +167,9 @@ The owner has confirmed these choices.
 
 - *Claimed* first isn't *finished* first. Once the last hospital stretch is claimed, a free plow goes
   on to other roads, and may finish one sooner.
-- A village's wait is the time until a home's own stretch is cleared, averaged over its homes. Homes
-  that are cut off are left out of the average, and counted beside it or above its report.
+- A village's wait is the time until a home's own stretch is cleared, or has a way out if that's
+  chosen, averaged over its homes. Homes that are cut off are left out of the average, and counted
+  beside it or above its report.
 - Each notch of a weight shares out 10,000 points over the county, less up to 67 that are lost in
   rounding each stretch's share down. So Tower Road gets nothing for its traffic. Only the balance of
   the weights matters.
