@@ -1,4 +1,5 @@
-// A slow dispatcher that follows the brief word for word, with none of the real code.
+// A slow dispatcher that follows the brief word for word, with none of the real code, and a slow
+// search for the ways out.
 import ./network { Network }
 
 // `drives[start][goal]` is the quickest drive, if there is one.
@@ -90,4 +91,38 @@ fn slow_ways(
   }
 
   ways
+}
+
+// The jobs in the order that they finish. Of those in the same second, the first claimed is first.
+pub fn slow_finishes(order: [Way]) -> List<Way> {
+  var left: List<Way> = order, finished = List<Way>()
+  while left.map(way => way.after.time).min() is some(second) {
+    finished += left.filter(way => way.after.time == second)
+    left.retain(way => way.after.time != second)
+  }
+
+  finished
+}
+
+// For each stretch, the job that gives it a way out. After each job, this walks out from the door
+// afresh.
+pub fn slow_ways_out(network: Network, door: Int, order: [Way]) -> List<Way?> {
+  var given_by = List<Way?>.filled(network.stretches.size, none)
+  var roads_at = List.filled(network.junction_count, List<Int>())
+  for way in slow_finishes(order) {
+    roads_at[network.stretches[way.id].from].push(way.id)
+    roads_at[network.stretches[way.id].to].push(way.id)
+
+    var is_visited = List.filled(network.junction_count, false), to_visit: List<Int> = [door]
+    while to_visit.pop() is some(junction) {
+      if is_visited[junction] { continue }
+      is_visited[junction] = true
+      for id in roads_at[junction] {
+        if given_by[id] is none { given_by[id] = way }
+        to_visit.push(network.stretches[id].from + network.stretches[id].to - junction)
+      }
+    }
+  }
+
+  given_by
 }
