@@ -36,7 +36,7 @@ fn unfairness(outcome: Outcome) -> (Int, Int) {
 }
 
 fn score(atlas: CountyAtlas, fleet: Fleet, weights: Weights) -> (Int, Int) {
-  unfairness(Outcome(atlas, fleet, weights))
+  unfairness(Outcome(atlas, fleet, weights, :cleared))
 }
 
 // A search through every setting of the sliders, which can be done a part at a time. `best` is the

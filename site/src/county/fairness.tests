@@ -18,7 +18,8 @@ test "a tie goes to the lowest weights, however the search is cut into parts" {
     for buses in 0..=10 {
       for homes in 0..=10 {
         for hills in 0..=10 {
-          score = unfairness(Outcome(atlas, fleet, Weights { traffic, buses, homes, hills }))
+          score =
+            unfairness(Outcome(atlas, fleet, Weights { traffic, buses, homes, hills }, :cleared))
           expect score >= search.least
           if score == search.least { tied.push((traffic, buses, homes, hills)) }
         }

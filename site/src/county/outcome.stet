@@ -3,19 +3,23 @@ import ../rules/atlas { can_clear_route, no_route_is_quicker }
 import ../rules/dispatch { Fleet, Job, Plan, credits, dispatch }
 import ../rules/quickest { all_of_a_drive_counts, signposted, signs_are_quickest }
 import ../rules/wait { Frontage, Wait, wait_of }
+import ../rules/way_out { WaysOut }
 import ./county { CountyAtlas, atlas_without, door, end_of, sections }
 import ./courses { Approach }
 import ./hospital { has_way_in, hospital_stretches }
 import ./roads { Village }
+import ./until { Until }
 import ./weights { Weights }
 
 // `cleared_at` has the second at which each stretch is cleared, and `finish` is the last of those.
+// `wait_ends_at` has the second at which the chosen wait ends for the homes on each stretch.
 pub type Outcome {
   pub readonly plan: Plan,
   pub readonly cleared_at: List<Int?>,
   pub readonly finish: Int,
+  pub readonly wait_ends_at: List<Int?>,
 }
-  claim @cleared_at.size == sections.size
+  claim @cleared_at.size == sections.size and @wait_ends_at.size == sections.size
   // The times are the plan's, and a stretch has none just when the plan lists it as unreachable.
   claim every job in @plan.order {
     job.offer.stretch < @cleared_at.size and @cleared_at[job.offer.stretch] == job.cleared_at
@@ -26,26 +30,41 @@ pub type Outcome {
   claim if @plan.order.is_empty() { @finish == 0 } else { @cleared_at.has(@finish) }
   claim @plan.plows.sum(plow => plow.reloads()) == @plan.order.count(job => job.offer.needs_salt)
 
-pub fn Outcome.new(atlas: CountyAtlas, fleet: Fleet, weights: Weights) -> Outcome {
-  // So all that's proved of `dispatch` holds of what the page shows.
+pub fn Outcome.new(atlas: CountyAtlas, fleet: Fleet, weights: Weights, until: Until) -> Outcome {
+  // So all that's proved of `dispatch` holds of what the page shows, whichever wait is chosen.
   claim result.plan == dispatch(atlas, weights.points(), fleet)
 
   // No road that a plow could get to is shown as unreachable, and no other is shown as cleared.
   claim every id, time in result.cleared_at { (time is not none) == atlas.can_clear(id) }
+  claim every id, time in result.wait_ends_at {
+    time == match until {
+      :cleared => result.cleared_at[id]
+      :way_out => WaysOut(atlas.network, door, result.plan.order).time(id)
+    }
+  }
+
   claim never panics
   claim terminates
 
   plan = dispatch(atlas, weights.points(), fleet)
   finish = plan.order.map(job => job.cleared_at).max() else 0
   cleared_at = clearing_times(plan.order, sections.size)
-  Outcome { plan, cleared_at, finish }
+  wait_ends_at = match until {
+    :cleared => cleared_at
+    :way_out => {
+      ways = WaysOut(atlas.network, door, plan.order)
+      List.filled_by(sections.size, id => ways.time(id))
+    }
+  }
+
+  Outcome { plan, cleared_at, finish, wait_ends_at }
 }
 
 // Whatever the dispatcher sets, no road is claimed ahead of one that the map marks as hospital
 // access.
-pub proof fn hospital_roads_go_first(closed: [Size], fleet: Fleet, weights: Weights) {
+pub proof fn hospital_roads_go_first(closed: [Size], fleet: Fleet, weights: Weights, until: Until) {
   spec marked = hospital_stretches(atlas_without(closed))
-  spec order = Outcome(atlas_without(closed), fleet, weights).plan.order
+  spec order = Outcome(atlas_without(closed), fleet, weights, until).plan.order
   claim every later in 0..order.size {
     every earlier in 0..later {
       marked.has(order[earlier].offer.stretch) or not marked.has(order[later].offer.stretch)
@@ -59,11 +78,12 @@ pub proof fn the_way_in_is_clear(
   closed: [Size],
   fleet: Fleet,
   weights: Weights,
+  until: Until,
   approach: Approach,
   open_drive: [Size],
 ) {
   spec atlas = atlas_without(closed)
-  spec outcome = Outcome(atlas, fleet, weights)
+  spec outcome = Outcome(atlas, fleet, weights, until)
   spec route = signposted(atlas, end_of(approach), door)
 
   require atlas.network.is_route(end_of(approach), door, open_drive)
@@ -99,8 +119,8 @@ fn clearing_times(order: [Job], stretch_count: Size) -> List<Int?> {
   times
 }
 
-// Each home counts once, in its own village's wait, with the time at which its own stretch is
-// cleared.
+// Each home counts once, in its own village's wait, with the time at which the chosen wait ends on
+// its own stretch.
 pub fn Outcome.wait_in(self, village: Village) -> Wait {
   claim result.served == village_total(village, id => @served_on(id))
   claim result.served + result.cut_off == village_total(village, id => homes_on(id))
@@ -132,7 +152,7 @@ pub proof fn villages_add_up(amount: fn(Int) -> Int) {
 
 spec fn homes_on(id: Int) -> Int { sections.get(id)?.road.homes else 0 }
 
-spec fn Outcome.time_of(self, id: Int) -> Int? { try @cleared_at.get(id) }
+spec fn Outcome.time_of(self, id: Int) -> Int? { try @wait_ends_at.get(id) }
 
 spec fn Outcome.served_on(self, id: Int) -> Int {
   if @time_of(id) is none { 0 } else { homes_on(id) }
@@ -158,9 +178,9 @@ spec fn total_before(end: Int, villages: [Village], amount: fn(Int) -> Int) -> I
 // The frontages stand for just the homes that these villages have on the stretches before `end`.
 spec fn Outcome.are_gathered(self, found: [Frontage], villages: [Village], end: Int) -> Bool {
   found.sum(it => it.homes) == total_before(end, villages, id => homes_on(id))
-    and found.sum(it => if it.cleared_at is none { 0 } else { it.homes })
+    and found.sum(it => if it.wait_ends_at is none { 0 } else { it.homes })
       == total_before(end, villages, id => @served_on(id))
-    and found.sum(it => it.homes * (it.cleared_at else 0))
+    and found.sum(it => it.homes * (it.wait_ends_at else 0))
       == total_before(end, villages, id => @waited_on(id))
 }
 
@@ -172,14 +192,14 @@ fn Outcome.frontages(self, villages: [Village]) -> List<Frontage> {
     invariant @are_gathered(found, villages, id)
 
     if villages.has(section.road.village) {
-      found.push(Frontage { homes: section.road.homes, cleared_at: @cleared_at[id] })
+      found.push(Frontage { homes: section.road.homes, wait_ends_at: @wait_ends_at[id] })
     }
   }
 
   found
 }
 
-// The village that waits longest, of those that a plow gets to, and its wait in minutes.
+// The village that waits longest, of those that aren't cut off, and its wait in minutes.
 pub fn Outcome.longest_wait(self) -> (Village, Int)? {
   claim if result is some((village, longest)) { @wait_in(village).minutes == longest }
   claim every village in Village.all {

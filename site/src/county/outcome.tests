@@ -1,7 +1,7 @@
 import random
 import ../rules/dispatch { ways_of }
 import ./county { atlas_without, section_named }
-import ./reference { Survey, pieces, slow_points, survey }
+import ./reference { Storm, Survey, pieces, slow_points, survey }
 
 const fleet = Fleet { plows: 3, hopper: 8000 }
 const even = Weights { traffic: 5, buses: 5, homes: 5, hills: 5 }
@@ -11,7 +11,7 @@ fn without(names: [Text]) -> CountyAtlas { atlas_without(names.map(name => secti
 test "even weights give each village the wait that the reference does" {
   compare_without(["Camp Road #1"], even)
   atlas = without(["Camp Road #1"])
-  outcome = Outcome(atlas, fleet, even)
+  outcome = Outcome(atlas, fleet, even, :cleared)
   expect Village.all.filter_map(it => outcome.wait_in(it).minutes)
     == [154, 59, 136, 130, 74, 224, 51]
   expect outcome.county_wait() == Wait { minutes: 132, served: 2572, cut_off: 6 }
@@ -20,9 +20,16 @@ test "even weights give each village the wait that the reference does" {
   expect outcome.hospital_cleared_at(atlas) == 1046
 }
 
+test "waiting for a way out takes Crow Hollow from 51 minutes to over three hours" {
+  outcome = Outcome(without(["Camp Road #1"]), fleet, even, :way_out)
+  expect Village.all.filter_map(it => outcome.wait_in(it).minutes)
+    == [155, 60, 137, 131, 75, 242, 191]
+  expect outcome.county_wait() == Wait { minutes: 141, served: 2572, cut_off: 6 }
+}
+
 test "if the yard is shut in, nothing is cleared" {
   atlas = without(["Depot Street #1", "North Street #1", "Ledge Road #1"])
-  outcome = Outcome(atlas, fleet, even)
+  outcome = Outcome(atlas, fleet, even, :cleared)
   expect outcome.plan.unreachable.size == 141 and outcome.finish == 0
   expect outcome.county_wait() == Wait { minutes: none, served: 0, cut_off: 2578 }
   expect outcome.longest_wait() is none and outcome.hospital_cleared_at(atlas) is none
@@ -33,7 +40,7 @@ const open_county = atlas_without([])
 test "whatever the weights, the seven hospital stretches go first and all are cleared" (
   weights: Weights,
 ) {
-  order = Outcome(open_county, fleet, weights).plan.order
+  order = Outcome(open_county, fleet, weights, :cleared).plan.order
   expect order.size == 141
   expect order[..7].all(
     job => sections[job.offer.stretch].road is :hospital_drive | :main_street | :route_9_east
@@ -47,10 +54,16 @@ fn compare(atlas: CountyAtlas, reference: Survey, weights: Weights, plows: Size,
   expect atlas.network == reference.network
   expect weights.points().map(it => Int(it)) == slow_points(notches)
 
-  outcome = Outcome(atlas, Fleet { plows, hopper: tons * 2000 }, weights)
-  storm = reference.storm(notches, plows: plows, tons: tons)
+  for until in Until.all {
+    outcome = Outcome(atlas, Fleet { plows, hopper: tons * 2000 }, weights, until)
+    compare_storm(atlas, outcome, reference.storm(notches, plows: plows, tons: tons, until: until))
+  }
+}
+
+fn compare_storm(atlas: CountyAtlas, outcome: Outcome, storm: Storm) {
   expect ways_of(outcome.plan) == storm.order
   expect outcome.cleared_at == List.filled_by(pieces.size, id => storm.cleared_at(id))
+  expect outcome.wait_ends_at == List.filled_by(pieces.size, id => storm.wait_ends_at(id))
   expect (outcome.finish, outcome.salt_trips()) == (storm.finish(), storm.salt_trips())
   expect outcome.hospital_cleared_at(atlas) == storm.hospital_cleared_at
   expect figures_of(outcome.county_wait()) == storm.wait_in(Village.all)
@@ -127,7 +140,7 @@ test "if there's a way to the hospital, it's plowed by the time that's given" (
 ) {
   closed = closures_near_the_hospital(seed, closing)
   (roads, atlas) = (survey(closed), without(closed))
-  outcome = Outcome(atlas, fleet, weights)
+  outcome = Outcome(atlas, fleet, weights, :cleared)
   expect (outcome.hospital_cleared_at(atlas) is none) == roads.is_blocked()
 
   time = outcome.hospital_cleared_at(atlas) else return
@@ -155,7 +168,7 @@ test "doubling every weight changes no job" (
       hills: times * hills,
     }
 
-    ways_of(Outcome(open_county, fleet, weights).plan)
+    ways_of(Outcome(open_county, fleet, weights, :cleared).plan)
   })
 
   expect plans[0] == plans[1]

@@ -1,9 +1,10 @@
 // Works out the county's figures a second time, from the tables of roads and courses. It shares
 // those tables and the network's types with the page, but none of its arithmetic.
-import ../rules/model { Drives, Way, slow_drives, slow_order }
+import ../rules/model { Drives, Way, slow_drives, slow_order, slow_ways_out }
 import ../rules/network { Network, Stretch }
 import ./courses { Point, course, hospital, yard }
 import ./roads { Road, Village }
+import ./until { Until }
 
 // One stretch of a road. Its length is in hundredths of a mile.
 pub data Piece { road: Road, name: Text, from: Point, to: Point, length: Int }
@@ -109,19 +110,33 @@ pub fn Survey.is_blocked(self) -> Bool {
   not @ends.any(end => @has_way_in(end)) or @drives[@network.yard][@door] is none
 }
 
-pub data Storm { order: List<Way>, hospital_cleared_at: Int? }
+// `waits_for` has, for each stretch, the job that ends the chosen wait.
+pub data Storm { order: List<Way>, hospital_cleared_at: Int?, waits_for: List<Way?> }
 
 // The defaults are what the page opens with.
-pub fn Survey.storm(self, weights: [Int], plows: Int = 3, tons: Int = 4) -> Storm {
+pub fn Survey.storm(
+  self,
+  weights: [Int],
+  plows: Int = 3,
+  tons: Int = 4,
+  until: Until = :cleared,
+) -> Storm {
   order = slow_order(@network, @drives, slow_points(weights), plows, tons * 2000)
   access = order.filter(way => @network.stretches[way.id].is_hospital_access)
   last = access.map(way => way.after.time).max()
-  Storm { order, hospital_cleared_at: if @is_blocked() { none } else { last } }
+  waits_for = match until {
+    :cleared => List.filled_by(pieces.size, id => order.first_where(way => way.id == id))
+    :way_out => slow_ways_out(@network, @door, order)
+  }
+
+  Storm { order, hospital_cleared_at: if @is_blocked() { none } else { last }, waits_for }
 }
 
 pub fn Storm.cleared_at(self, id: Int) -> Int? {
   @order.first_where(way => way.id == id)?.after.time
 }
+
+pub fn Storm.wait_ends_at(self, id: Int) -> Int? { @waits_for[id]?.after.time }
 
 pub fn Storm.finish(self) -> Int { @order.map(way => way.after.time).max() else 0 }
 
@@ -132,9 +147,8 @@ pub fn Storm.wait_in(self, villages: [Village]) -> (Int?, Int, Int) {
   var times = List<Int>(), cut_off = 0
   for id, piece in pieces {
     if not villages.has(piece.road.village) { continue }
-    cleared_at = @cleared_at(id)
     for _ in 0..piece.road.homes {
-      if cleared_at is some(time) { times.push(time) } else { cut_off += 1 }
+      if @wait_ends_at(id) is some(time) { times.push(time) } else { cut_off += 1 }
     }
   }
 

@@ -3,9 +3,10 @@ import ../rules/dispatch { Fleet }
 import ./county { CountyAtlas }
 import ./outcome { Outcome }
 import ./roads { Village }
+import ./until { Until }
 import ./weights { Factor, Weights, max_weight }
 
-// How many minutes longer a village waits. It's none if no plow gets there.
+// How many minutes longer a village waits. It's none if the village is cut off.
 pub data Effect { key village: Village, minutes: Int? }
 
 pub fn effects(before: Outcome, after: Outcome) -> List<Effect> {
@@ -32,8 +33,9 @@ pub fn effects_of(
   atlas: CountyAtlas,
   fleet: Fleet,
   weights: Weights,
+  until: Until,
 ) -> List<Effect> {
-  ignored = Outcome(atlas, fleet, weights.setting(factor, 0))
-  favored = Outcome(atlas, fleet, weights.setting(factor, max_weight))
+  ignored = Outcome(atlas, fleet, weights.setting(factor, 0), until)
+  favored = Outcome(atlas, fleet, weights.setting(factor, max_weight), until)
   effects(ignored, favored)
 }

@@ -1,9 +1,9 @@
 // How long a group of homes waits for a plow.
 
-// The homes on one stretch, and the second at which it's cleared, if it ever is.
-pub data Frontage { homes: Int, cleared_at: Int? } where homes >= 0
+// The homes on one stretch, and the second at which their wait ends, if it ever does.
+pub data Frontage { homes: Int, wait_ends_at: Int? } where homes >= 0
 
-// `minutes` is the average over the homes that a plow gets to, and is none if there aren't any. The
+// `minutes` is the average over the homes whose wait ends, and is none if there aren't any. The
 // others would make it endless, so they're counted beside it.
 pub data Wait { minutes: Int?, served: Int, cut_off: Int }
 
@@ -15,14 +15,14 @@ pub spec fn Wait.is_average_of(self, waited: Int) -> Bool {
 }
 
 pub fn wait_of(frontages: [Frontage]) -> Wait {
-  claim result.served == frontages.sum(it => if it.cleared_at is none { 0 } else { it.homes })
-  claim result.cut_off == frontages.sum(it => if it.cleared_at is none { it.homes } else { 0 })
+  claim result.served == frontages.sum(it => if it.wait_ends_at is none { 0 } else { it.homes })
+  claim result.cut_off == frontages.sum(it => if it.wait_ends_at is none { it.homes } else { 0 })
   claim result.served + result.cut_off == frontages.sum(it => it.homes)
-  claim result.is_average_of(frontages.sum(it => it.homes * (it.cleared_at else 0)))
+  claim result.is_average_of(frontages.sum(it => it.homes * (it.wait_ends_at else 0)))
 
   var served = 0, cut_off = 0, home_seconds = 0
   for frontage in frontages {
-    if frontage.cleared_at is some(seconds) {
+    if frontage.wait_ends_at is some(seconds) {
       served += frontage.homes
       home_seconds += frontage.homes * seconds
     } else {

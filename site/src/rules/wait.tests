@@ -1,17 +1,17 @@
 test "each home counts once, and those that are cut off are counted apart" {
   wait = wait_of([
-    Frontage { homes: 9, cleared_at: 600 },
-    Frontage { homes: 1, cleared_at: 6600 },
-    Frontage { homes: 0, cleared_at: 99_000 },
-    Frontage { homes: 4, cleared_at: none },
+    Frontage { homes: 9, wait_ends_at: 600 },
+    Frontage { homes: 1, wait_ends_at: 6600 },
+    Frontage { homes: 0, wait_ends_at: 99_000 },
+    Frontage { homes: 4, wait_ends_at: none },
   ])
   expect wait == Wait { minutes: 20, served: 10, cut_off: 4 }
 }
 
 test "homes that no plow gets to have no wait to report, rather than a wait of nothing" {
-  expect wait_of([Frontage { homes: 4, cleared_at: none }]).minutes is none
+  expect wait_of([Frontage { homes: 4, wait_ends_at: none }]).minutes is none
   expect wait_of([]).minutes is none
 }
 
-expect wait_of([Frontage { homes: 1, cleared_at: 89 }]).minutes == 1
-expect wait_of([Frontage { homes: 1, cleared_at: 90 }]).minutes == 2
+expect wait_of([Frontage { homes: 1, wait_ends_at: 89 }]).minutes == 1
+expect wait_of([Frontage { homes: 1, wait_ends_at: 90 }]).minutes == 2

@@ -3,6 +3,7 @@ import ../county/county { atlas_without, section_named }
 import ../county/hospital { hospital_stretches }
 import ../county/outcome { Outcome }
 import ../county/policy { even_handed }
+import ../county/until { Until }
 import ../county/weights { Factor, Weight, Weights }
 import ../drawing/bands { Bands }
 import ../drawing/words { minute_of }
@@ -19,6 +20,7 @@ pub type Tons = Int where 1 <= it <= max_tons
 pub var weights = even_handed.weights
 pub var plows: Plows = 3
 pub var tons: Tons = 4
+pub var until = Until.cleared
 
 // The storm has already brought one tree down.
 pub var closed: List<Size> = [section_named("Camp Road #1")]
@@ -26,10 +28,11 @@ pub var closed: List<Size> = [section_named("Camp Road #1")]
 pub live fleet = Fleet { plows: @plows, hopper: @tons * pounds_per_ton }
 pub live atlas = atlas_without(@closed)
 pub live hospital_access = hospital_stretches(@atlas)
-pub live outcome = Outcome(@atlas, @fleet, @weights)
+pub live outcome = Outcome(@atlas, @fleet, @weights, @until)
 
 // These don't depend on the weights, so a color keeps its meaning while a slider is dragged.
-pub live bands = Bands.for_shift(minute_of(Outcome(@atlas, @fleet, even_handed.weights).finish))
+pub live bands =
+  Bands.for_shift(minute_of(Outcome(@atlas, @fleet, even_handed.weights, :cleared).finish))
 
 pub fn set_weight(factor: Factor, weight: Weight) { @weights = @weights.setting(factor, weight) }
 

@@ -18,8 +18,8 @@ pub live are_unreadable = @reader.is_unreadable
 pub live all: List<Policy> = presets + @saved
 pub live baseline = @all.first_where(it => it.id() == @baseline_id) else traffic_first
 
-// It has the same fleet and closures as the desk, so any difference is down to the weights.
-pub live baseline_outcome = Outcome(desk.atlas, desk.fleet, @baseline.weights)
+// It has the same fleet, closures and wait as the desk, so any difference is down to the weights.
+pub live baseline_outcome = Outcome(desk.atlas, desk.fleet, @baseline.weights, desk.until)
 
 pub fn compare_with(id: Str) { @baseline_id = id }
 
