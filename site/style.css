@@ -51,7 +51,7 @@ main { max-width: 92rem; margin-inline: auto; padding: 1rem 1.5rem 3rem; }
 .controls { grid-area: controls; display: grid; gap: 1rem; }
 .reports { grid-area: reports; }
 .map { grid-area: map; }
-.aside { grid-area: side; display: grid; align-self: stretch; }
+.aside { grid-area: side; display: grid; grid-template: auto 1fr / minmax(0, 1fr); gap: 0.5rem; align-self: stretch; }
 
 /* The sliders stay in reach of the reports, where the window is tall enough to hold them. */
 @media (min-width: 46.01rem) and (min-height: 41rem) {

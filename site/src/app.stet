@@ -5,6 +5,7 @@ import ./views/reports { Reports }
 import ./views/controls { Controls }
 import ./views/inspector { Inspector }
 import ./views/map { CountyMap }
+import ./views/wait_until { WaitUntil }
 import ./views/waits { Waits }
 
 view Page() {
@@ -20,6 +21,7 @@ view Page() {
       <Controls/>
       <CountyMap/>
       <div class="aside">
+        <WaitUntil/>
         if selection.stretch is some(id) { <Inspector id={id}/> } else { <Waits/> }
       </div>
       <Reports/>

@@ -1,5 +1,5 @@
 // What the dispatcher has set, and the storm that follows from it.
-import ../county/county { atlas_without, section_named }
+import ../county/county { atlas_without, door, section_named }
 import ../county/hospital { hospital_stretches }
 import ../county/outcome { Outcome }
 import ../county/policy { even_handed }
@@ -30,6 +30,9 @@ pub live atlas = atlas_without(@closed)
 pub live hospital_access = hospital_stretches(@atlas)
 pub live outcome = Outcome(@atlas, @fleet, @weights, @until)
 
+// Then every home is cut off, however much is cleared.
+pub live waits_in_vain = @until == :way_out and not @atlas.reaches(door)
+
 // These don't depend on the weights, so a color keeps its meaning while a slider is dragged.
 pub live bands =
   Bands.for_shift(minute_of(Outcome(@atlas, @fleet, even_handed.weights, :cleared).finish))
@@ -41,6 +44,8 @@ pub fn set_weights(chosen: Weights) { @weights = chosen }
 pub fn set_plows(count: Plows) { @plows = count }
 
 pub fn set_tons(load: Tons) { @tons = load }
+
+pub fn set_until(chosen: Until) { @until = chosen }
 
 pub fn toggle_closure(id: Size) {
   if @closed.has(id) { @closed.retain(other => other != id) } else { @closed.push(id) }

@@ -6,7 +6,7 @@ import ../county/outcome { Outcome }
 import ../county/policy { Policy, presets, sliders_name }
 import ../county/roads { Village }
 import ../county/weights { Factor, Weights }
-import ../drawing/words { span }
+import ../drawing/words { span, which_wait }
 import ../state/desk
 import ../state/policies
 import ./change { Change }
@@ -70,7 +70,8 @@ pub view Comparison() {
 
   <p class="note">
     "Every policy faces the same fleet and closures. Differences are from “{policies.baseline.name}”, "
-    "and a star marks the shortest wait in a column. Choose a name to put it on the sliders."
+    "and a star marks the shortest wait in a column. Choose a name to put it on the sliders. "
+    <b>{which_wait(desk.until)}</b>
   </p>
   <LeftOut/>
   <data_table.Table table={@table} label="Policies" class="comparison pin-first" cards={false}>

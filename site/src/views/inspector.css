@@ -1,4 +1,5 @@
-.inspector { outline: none; scroll-margin: 1rem; }
+/* The margin above brings "Wait until" into sight along with the card. */
+.inspector { outline: none; scroll-margin: 7.5rem 1rem 1rem; }
 header { display: flex; align-items: center; justify-content: space-between; margin-bottom: -0.6rem; }
 
 .fate { font-size: 1.3rem; font-weight: 650; }

@@ -1,5 +1,6 @@
 // Closing a road can shorten an average wait, so a report of waits says whom they leave out.
 import ../county/roads { Village }
+import ../drawing/words { door_is_cut_off }
 import ../state/desk
 
 pub view LeftOut() {
@@ -10,6 +11,7 @@ pub view LeftOut() {
 
   if not @places.is_empty() {
     <p class="note left-out">
+      if desk.waits_in_vain { "{door_is_cut_off} " }
       "These waits leave out the homes that are cut off: "
       <b class="danger">{@places.join(", ")}</b>
       "."

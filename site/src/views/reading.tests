@@ -24,6 +24,8 @@ pub fn waits(tab: BrowserTab) -> Text { listed(tab, ".waits .minutes") }
 // Hospital access, the average home, the last stretch and the trips for salt.
 pub fn totals(tab: BrowserTab) -> Text { listed(tab, ".totals dt + dd") }
 
+pub fn wait_for_a_way_out(tab: BrowserTab) { tab.click("There's a way out") }
+
 pub fn close(tab: BrowserTab, names: [Str]) {
   for name in names {
     tab.click(stretch(name))

@@ -12,3 +12,4 @@
 dt { flex: 100%; color: var(--mist); font-size: 0.75rem; font-weight: 400; }
 dd { margin: 0; font-size: 1.25rem; font-weight: 650; font-variant-numeric: tabular-nums; }
 .cut-off, .no-way-in { font-size: 0.75rem; }
+.which-wait { flex: 100%; color: var(--mist); font-size: 0.75rem; font-weight: 400; }

@@ -28,6 +28,7 @@ pub view Totals() {
       if wait.cut_off > 0 {
         <dd class="cut-off danger">"{wait.cut_off.with_commas()} cut off"</dd>
       }
+      <dd class="which-wait">{desk.until.phrase}</dd>
     </div>
     <div>
       <dt>"Last stretch cleared"</dt>

@@ -2,7 +2,7 @@
 import icons { Icon }
 import ../county/tradeoff { Effect, effects_of }
 import ../county/weights { Factor, max_weight }
-import ../drawing/words { verdict }
+import ../drawing/words { verdict, which_wait }
 import ../state/desk
 import ./change { Change }
 import ./controls { icon_of }
@@ -17,14 +17,15 @@ pub view Tradeoffs() {
     @charts.flat_map(chart => chart.map(effect => (effect.minutes else 0).abs())).max() else 0
 
   <p class="note">
-    "How each village's wait changes if one weight goes from 0 to {max_weight}, while the other three stay as you have them."
+    "How each village's wait changes if one weight goes from 0 to {max_weight}, while the other three stay as you have them. "
+    <b>{which_wait(desk.until)}</b>
   </p>
   <LeftOut/>
   <div class="charts">
     for at, factor in Factor.all key at {
       <section class="chart" data-factor={factor.name}>
         <h3><Icon name={icon_of(factor)}/>{factor.label}</h3>
-        <p class="note">{verdict(@charts[at])}</p>
+        <p class="note">{verdict(@charts[at], desk.until)}</p>
         <ul>
           for effect in @charts[at] {
             <EffectBar effect={effect} full_scale={max(@largest, 1)}/>

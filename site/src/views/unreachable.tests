@@ -28,6 +28,7 @@ test "a wait of five minutes isn't shown without the homes that it leaves out" {
   close(tab, ["Depot Street #1", "North Street #1", "Ledge Road #2"])
 
   // Only the 7 homes on Ledge Road #1 see a plow, of Highledge's 122 and the county's 2,578.
-  expect tab.texts(css(".totals > div"))[1] == "Average home waits 5m 2,571 cut off"
+  expect tab.texts(css(".totals > div"))[1]
+    == "Average home waits 5m 2,571 cut off until own road is cleared"
   expect tab.has_text(css(".report"), "115 in Highledge")
 }

@@ -27,14 +27,14 @@ pub view Waits() {
         for at, policy in policies.all key at { <option value={policy.id()}>{policy.name}</option> }
       </select>
     </label>
-    <p class="verdict" role="status">{verdict(@changes)}</p>
+    <p class="verdict" role="status">{verdict(@changes, desk.until)}</p>
     <ul class="waits">
       for effect in @changes {
         <VillageWait village={effect.village} change={effect.minutes}/>
       }
     </ul>
     <p class="note">
-      "A bar is the average time until a reachable home's own road is cleared. "
+      "A bar is the average wait {desk.until.phrase}. "
       "The tick marks “{policies.baseline.name}”."
     </p>
   </section>
