@@ -8,7 +8,7 @@ test "a tie goes to the lowest weights, however the search is cut into parts" {
   set_time_limit(120s)
   (fleet, start) =
     (Fleet { plows: 1, hopper: 2000 }, Weights { traffic: 0, buses: 0, homes: 0, hills: 10 })
-  var search = Search(start, fleet, closed)
+  var search = Search(start, fleet, closed, :cleared)
   part = each(16, 200, 20_000)
   while not search.is_finished() { search = search.after(part) }
 

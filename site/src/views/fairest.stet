@@ -2,7 +2,7 @@
 import worker
 import widgets/toasts
 import ../county/fairness { Search, setting_count }
-import ../drawing/words { span }
+import ../drawing/words { span, door_is_cut_off, which_wait }
 import ../state/desk
 
 // A worker takes about a tenth of a second over this many.
@@ -14,7 +14,7 @@ var tried = 0
 action find_fairest() {
   skip if running
 
-  var search = Search(desk.weights, desk.fleet, desk.closed)
+  var search = Search(desk.weights, desk.fleet, desk.closed, desk.until)
   var has_worker = true
   while not search.is_finished() {
     @tried = search.tried
@@ -34,12 +34,22 @@ action find_fairest() {
     }
   }
 
-  if search.best == desk.weights {
-    toasts.show("No setting of the sliders is fairer than yours.")
-  } else {
+  var message: Text = "No setting of the sliders is fairer than yours."
+  if search.best != desk.weights {
     desk.set_weights(search.best)
-    toasts.show(announcement(search.least.0, desk.outcome.county_wait().cut_off), duration: 8s)
+    message = announcement(search.least.0, desk.outcome.county_wait().cut_off)
+  } else if desk.waits_in_vain {
+    message += " {door_is_cut_off}"
   }
+
+  toasts.show("{message} {which_wait(search.until)}", duration: 8s)
+}
+
+// This doesn't wait for the worker, by when the choice might have been changed back.
+task call_off {
+  restart on desk.until
+
+  find_fairest.stop()
 }
 
 fn announcement(longest_wait: Int, cut_off: Int) -> Text {

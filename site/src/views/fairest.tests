@@ -1,7 +1,10 @@
 import test_tabs { becomes_true, css, open_tab, wait }
-import ./reading { close, finish_search, listed, set_weights, stretch, waits }
+import ./reading { close, finish_search, listed, set_weights, stretch, wait_for_a_way_out, waits }
 
 with test_tabs
+
+const none_is_fairer =
+  "No setting of the sliders is fairer than yours. Waits are until own road is cleared."
 
 test "the search finds the fairest of all settings, and a second leaves it alone" {
   set_time_limit(10m)
@@ -16,7 +19,7 @@ test "the search finds the fairest of all settings, and a second leaves it alone
   tab.click("Find fairest")
   finish_search(tab)
   expect listed(tab, ".caption b") == "1, 1, 9, 5, 3, 4 tons"
-  expect tab.is_visible("No setting of the sliders is fairer than yours.")
+  expect tab.is_visible(none_is_fairer)
 }
 
 test "of two settings with the same longest wait, the county's average decides" {
@@ -42,7 +45,7 @@ test "where every setting ties, the sliders stay" {
   tab.click("Find fairest")
   finish_search(tab)
   expect listed(tab, ".caption b") == "5, 5, 5, 5, 3, 4 tons"
-  expect tab.is_visible("No setting of the sliders is fairer than yours.")
+  expect tab.is_visible(none_is_fairer)
 }
 
 test "the search shows its progress, and goes on while the page is used" {
@@ -90,4 +93,49 @@ test "the search promises no wait to a village that's cut off" {
     css(".toast"),
     "within 1h 43m. That leaves out 203 homes that no plow can reach.",
   )
+}
+
+test "the search goes by the chosen wait, and says which" {
+  set_time_limit(10m)
+  tab = open_tab("/")
+  wait_for_a_way_out(tab)
+  tab.click("Find fairest")
+  finish_search(tab)
+  expect listed(tab, ".caption b") == "3, 5, 10, 8, 3, 4 tons"
+  expect waits(tab) == "2h 01m, 1h 40m, 2h 24m, 2h 12m, 2h 28m, 1h 13m, 1h 19m"
+  expect tab.is_visible(
+    "The fairest of all 14,641 settings keeps every village's wait within 2h 28m. "
+      + "That leaves out 6 homes that no plow can reach. Waits are until there's a way out."
+  )
+
+  tab.click("Dismiss")
+  tab.click("Own road is cleared")
+  tab.click("Find fairest")
+  finish_search(tab)
+  expect listed(tab, ".caption b") == "1, 1, 9, 5, 3, 4 tons"
+  expect tab.has_text(css(".toast"), "Waits are until own road is cleared.")
+}
+
+test "changing the choice calls it off, even if it's changed straight back" {
+  set_time_limit(120s)
+  tab = open_tab("/")
+  tab.click("Find fairest")
+  wait(100ms)
+  expect not tab.is_visible("Find fairest")
+  wait_for_a_way_out(tab)
+  if each(false, true) { tab.click("Own road is cleared") }
+  expect tab.is_visible("Find fairest")
+  wait(1m)
+  expect listed(tab, ".caption b") == "5, 5, 5, 5, 3, 4 tons" and tab.count(css(".toast")) == 0
+}
+
+test "if no home has a way out, the sliders stay, and the message says why" {
+  set_time_limit(5m)
+  tab = open_tab("/")
+  close(tab, ["Hospital Drive #2"])
+  wait_for_a_way_out(tab)
+  tab.click("Find fairest")
+  finish_search(tab)
+  expect listed(tab, ".caption b") == "5, 5, 5, 5, 3, 4 tons"
+  expect tab.has_text(css(".toast"), "fairer than yours. No plow can reach the hospital's door")
 }
