@@ -43,7 +43,7 @@ main { max-width: 92rem; margin-inline: auto; padding: 1rem 1.5rem 3rem; }
 
 .layout {
   display: grid;
-  grid-template: "controls map side" auto "controls reports reports" 1fr / 16.5rem minmax(0, 1fr) 18.5rem;
+  grid-template: "controls map side" auto "controls reports reports" 1fr / 16.5rem minmax(0, 1fr) 19.5rem;
   align-items: start;
   gap: 1rem;
 }

@@ -3,7 +3,7 @@ import ../rules/atlas { Atlas }
 import ../rules/network { Network, Stretch }
 import ../rules/quickest { is_on_the_way }
 import ./courses { Approach, Point, course, hospital, units_per_mile, yard }
-import ./roads { Road, hospital_access }
+import ./roads { Road, Village, hospital_access }
 
 // One stretch, as people know it. It's the `part`th of its road, counting from 1, and its length is
 // in hundredths of a mile.
@@ -49,6 +49,10 @@ pub fn section_named(name: Str) -> Size {
 
 // These are hospital access whatever is closed. A detour adds to them.
 pub fn Section.is_hospital_road(self) -> Bool { hospital_access.has(@road) }
+
+pub fn Section.has_homes_in(self, village: Village) -> Bool {
+  @road.village == village and @road.homes > 0
+}
 
 pub fn Section.is_highway(self) -> Bool { @road.vehicles >= 5000 }
 

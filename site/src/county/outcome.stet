@@ -199,6 +199,28 @@ fn Outcome.frontages(self, villages: [Village]) -> List<Frontage> {
   found
 }
 
+// The second at which the wait of a village's last home ends, leaving out those that are cut off.
+pub fn Outcome.last_home_in(self, village: Village) -> Int? {
+  claim every id, section in sections {
+    if section.has_homes_in(village) and @wait_ends_at[id] is some(time) {
+      result is some(last) and time <= last
+    }
+  }
+
+  claim result is none or any id, section in sections {
+    section.has_homes_in(village) and @wait_ends_at[id] == result
+  }
+
+  var last: Int? = none
+  for id, section in sections {
+    if section.has_homes_in(village) and @wait_ends_at[id] is some(time) {
+      last = max(time, last else time)
+    }
+  }
+
+  last
+}
+
 // The village that waits longest, of those that aren't cut off, and its wait in minutes.
 pub fn Outcome.longest_wait(self) -> (Village, Int)? {
   claim if result is some((village, longest)) { @wait_in(village).minutes == longest }

@@ -69,6 +69,7 @@ fn compare_storm(atlas: CountyAtlas, outcome: Outcome, storm: Storm) {
   expect figures_of(outcome.county_wait()) == storm.wait_in(Village.all)
   for village in Village.all {
     expect figures_of(outcome.wait_in(village)) == storm.wait_in([village])
+    expect outcome.last_home_in(village) == storm.last_home_in(village)
   }
 }
 

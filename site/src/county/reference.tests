@@ -156,5 +156,10 @@ pub fn Storm.wait_in(self, villages: [Village]) -> (Int?, Int, Int) {
   ((F64(times.sum()) / F64(60 * times.size)).round().to_int(), times.size, cut_off)
 }
 
+pub fn Storm.last_home_in(self, village: Village) -> Int? {
+  ids = List.filled_by(pieces.size, id => id).filter(id => pieces[id].road.village == village)
+  ids.flat_map(id => List.filled(pieces[id].road.homes, id)).filter_map(id => @wait_ends_at(id)).max()
+}
+
 // Each village's wait in minutes.
 pub fn Storm.waits(self) -> List<Int?> { Village.all.map(village => @wait_in([village]).0) }

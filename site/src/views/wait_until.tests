@@ -65,6 +65,8 @@ test "a village that never gets a way out is cut off" {
   wait_for_a_way_out(tab)
   close(tab, ["Lake Road #1", "Sawmill Road #2"])
   expect waits(tab) == "1h 17m, 1h 16m, 1h 18m, 2h 41m, 1h 14m, cut off, 2h 14m"
+  expect tab.count(css(".last-home")) == 6
+    and listed(tab, "[data-village=loon_lake] .last-home") == ""
   expect tab.texts(css(".totals > div"))[1]
     == "Average home waits 1h 24m 203 cut off until there's a way out"
 }

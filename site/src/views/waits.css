@@ -1,5 +1,10 @@
 .who-waits { grid-template-rows: auto auto auto 1fr auto; }
-.waits small { display: block; margin-top: 1px; font-size: 0.72rem; line-height: 1.3; }
+.waits small { font-size: 0.72rem; line-height: 1.3; }
+.details { display: flex; justify-content: space-between; gap: 0.4rem; margin-top: 1px; }
+
+/* It keeps its width, or the line could wrap and unwrap while a slider is dragged. */
+.last-home { flex: 0 0 5.9rem; text-align: end; white-space: nowrap; font-variant-numeric: tabular-nums; }
+.last-home b { font-weight: 600; }
 .waits { display: grid; align-content: space-between; gap: 0.4rem; margin: 0; padding: 0; list-style: none; }
 .waits li { margin: 0; }
 

@@ -2,7 +2,7 @@
 // baseline.
 import ../county/roads { Village }
 import ../county/tradeoff { effects }
-import ../drawing/words { verdict, wait_text }
+import ../drawing/words { moment, verdict, wait_text }
 import ../state/desk
 import ../state/policies
 import ./change { Change }
@@ -34,7 +34,7 @@ pub view Waits() {
       }
     </ul>
     <p class="note">
-      "A bar is the average wait {desk.until.phrase}. "
+      "A bar is the average wait {desk.until.phrase}, for homes that aren't cut off. "
       "The tick marks “{policies.baseline.name}”."
     </p>
   </section>
@@ -57,11 +57,16 @@ view VillageWait(village: Village, change: Int?) {
         <div class="tick" style.left="{percent(minutes)}%"></div>
       }
     </div>
-    <small class="note">
-      "{village.character}, {(@wait.served + @wait.cut_off).with_commas()} homes"
-      if @wait.cut_off > 0 {
-        ", " <b class="cut-off danger">"{@wait.cut_off.with_commas()} cut off"</b>
+    <div class="details">
+      <small class="note">
+        "{village.character}, {(@wait.served + @wait.cut_off).with_commas()} homes"
+        if @wait.cut_off > 0 {
+          ", " <b class="cut-off danger">"{@wait.cut_off.with_commas()} cut off"</b>
+        }
+      </small>
+      if desk.outcome.last_home_in(village) is some(time) {
+        <small class="last-home muted">"last home " <b>{moment(time)}</b></small>
       }
-    </small>
+    </div>
   </li>
 }

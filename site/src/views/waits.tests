@@ -1,5 +1,5 @@
 import test_tabs { css, open_tab }
-import ./reading { listed, waits }
+import ./reading { listed, wait_for_a_way_out, waits }
 
 with test_tabs
 
@@ -36,4 +36,15 @@ test "the baseline gets the same fleet, so a policy never differs from itself" {
   tab.type("Plows", "1")
   expect tab.texts(css(".waits .change")) == List.filled(7, "same")
   expect listed(tab, ".verdict") == "No village waits longer."
+}
+
+test "each village shows when its last home's chosen wait ends" {
+  tab = open_tab("/")
+  expect listed(tab, ".last-home b") == "3h 20m, 3h 48m, 3h 19m, 3h 49m, 3h 30m, 4h 42m, 3h 30m"
+
+  tab.click("Buses first")
+  barley_flats = "[data-village=barley_flats] :is(.minutes, .last-home)"
+  expect listed(tab, barley_flats) == "33m, last home 52m"
+  wait_for_a_way_out(tab)
+  expect listed(tab, barley_flats) == "1h 05m, last home 1h 06m"
 }
