@@ -13,6 +13,7 @@
   --hospital: #3ddc91;
   --snowed-in: #3a4a70;
   --unreachable: #a9b6d3;
+  --barrier: #dc2f36;
 }
 
 /* The bands of time go from light to dark, so they keep their order for color-blind readers. */

@@ -5,6 +5,7 @@
 import test_tabs { BrowserTab, css, open_tab, wait }
 import ../county/reference { Storm, Survey, pieces, slow_points, survey }
 import ../county/roads { Village }
+import ../county/until { Until }
 import ./reading { band_counts, close, finish_search, listed, set_weights, stretch, totals }
 
 // The defaults are what the page opens with. `closed` is besides the tree on Camp Road.
@@ -13,6 +14,7 @@ data Setting {
   plows: Int = 3,
   tons: Int = 4,
   closed: List<Text> = [],
+  until: Until = :cleared,
 }
 
 // The first is the baseline, and the last sets the length of the map's bands.
@@ -31,6 +33,7 @@ data Figures {
   totals: Text,
   no_way_in: Text,
   waits: Text,
+  last_homes: Text,
   cut_off: CutOff,
   changes: Text,
   bands: List<Int>,
@@ -43,7 +46,7 @@ data Figures {
 fn Setting.roads(self) -> Survey { survey(@closed + ["Camp Road #1"]) }
 
 fn Setting.storm(self, roads: Survey, weights: [Int]) -> Storm {
-  roads.storm(weights, plows: @plows, tons: @tons)
+  roads.storm(weights, plows: @plows, tons: @tons, until: @until)
 }
 
 fn figures(setting: Setting) -> Figures {
@@ -54,6 +57,7 @@ fn figures(setting: Setting) -> Figures {
     totals: totals_of(storm),
     no_way_in: no_way_in(roads),
     waits: storm.waits().map(wait_words).join(", "),
+    last_homes: Village.all.filter_map(it => storm.last_home_in(it)).map(clock).join(", "),
     cut_off: cut_off_in(storm),
     changes: changes_between(others[0], storm).join(", "),
     bands: bands_of(storm, others[4].finish().ceil_div(60)),
@@ -114,7 +118,10 @@ fn bands_of(storm: Storm, usual_minutes: Int) -> List<Int> {
   minutes =
     [15, 20, 30, 45, 60, 90, 120, 180].first_where(it => 20 * it >= 3 * usual_minutes) else 240
   var counts = List.filled(6, 0)
-  for way in storm.order { counts[min((way.after.time - 1) / (60 * minutes), 5)] += 1 }
+  for way in storm.waits_for.filter_map(it => it) {
+    counts[min((way.after.time - 1) / (60 * minutes), 5)] += 1
+  }
+
   counts
 }
 
@@ -160,6 +167,7 @@ fn open_with(setting: Setting) -> BrowserTab {
   tab.type("Plows", "{setting.plows}")
   tab.type("Salt in a load", "{setting.tons}")
   if not setting.closed.is_empty() { close(tab, setting.closed.map(name => name[..])) }
+  tab.click(setting.until.label)
   tab
 }
 
@@ -186,6 +194,9 @@ const settings: List<Setting> = [
   // There's one stretch for eight plows, and then none.
   Setting { plows: 8, closed: ["Depot Street #1", "North Street #1", "Ledge Road #2"] },
   Setting { closed: ["Depot Street #1", "North Street #1", "Ledge Road #1"] },
+  Setting { until: :way_out },
+  Setting { weights: [2, 9, 4, 7], plows: 8, tons: 1, until: :way_out },
+  Setting { plows: 1, closed: ["Hospital Drive #1", "Route 9 East #1"], until: :way_out },
 ]
 
 test "the page shows the reference's figures" with test_tabs {
@@ -196,6 +207,7 @@ test "the page shows the reference's figures" with test_tabs {
   expect listed(tab, ".totals .no-way-in") == expected.no_way_in
   expect listed(tab, ".totals .cut-off") == expected.cut_off.in_all
   expect listed(tab, ".waits .minutes") == expected.waits
+  expect listed(tab, ".last-home b") == expected.last_homes
   expect listed(tab, ".waits .cut-off") == expected.cut_off.by_village
   expect listed(tab, ".waits .change") == expected.changes
   expect band_counts(tab) == expected.bands
@@ -213,19 +225,21 @@ test "the page shows the reference's figures" with test_tabs {
 
 test "each stretch on the map has the reference's time, and its change from the baseline"
     with test_tabs {
-  roads = Setting {}.roads()
-  (storm, baseline) = (roads.storm([5, 5, 5, 5]), roads.storm(ready_made[0]))
-  tab = open_tab("/")
+  (until, words) = each((Until.cleared, ""), (Until.way_out, "way out after "))
+  setting = Setting { until }
+  roads = setting.roads()
+  (storm, baseline) = (setting.storm(roads, [5, 5, 5, 5]), setting.storm(roads, ready_made[0]))
+  tab = open_with(setting)
   tab.click("Change from “Traffic first”")
   for id, piece in pieces {
-    time = storm.cleared_at(id).map(clock) else "unreachable"
+    time = storm.wait_ends_at(id).map(it => "{words}{clock(it)}") else "unreachable"
     expect tab.attribute(stretch(piece.name), "data-tip") == "{piece.name}: {time}"
     expect tab.attribute(stretch(piece.name), "data-swing") == swing_of(id, baseline, storm)
   }
 }
 
 fn swing_of(id: Int, before: Storm, after: Storm) -> Text? {
-  later = (try after.cleared_at(id)).ceil_div(60) - (try before.cleared_at(id)).ceil_div(60)
+  later = (try after.wait_ends_at(id)).ceil_div(60) - (try before.wait_ends_at(id)).ceil_div(60)
   match later {
     -59..=-15 => "sooner"
     -14..=14 => "similar"

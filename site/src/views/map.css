@@ -26,7 +26,8 @@
 
 .ramp, .marks { display: flex; margin: 0; padding: 0; list-style: none; }
 .ramp { flex: 1 1 100%; gap: 2px; }
-.marks { gap: 0.6rem; }
+.marks { flex-wrap: wrap; gap: 0 0.6rem; }
+.which-wait { margin: -0.25rem 0 0; }
 .legend li { margin: 0; text-align: center; }
 .ramp li { flex: 1; }
 
@@ -42,6 +43,7 @@
 .marks li { display: flex; align-items: center; gap: 0.4rem; }
 .marks li::before { width: 16px; margin: 0; }
 .mark-hospital::before { box-shadow: inset 0 0 0 2px var(--hospital); }
+.mark-no-way-out { --shade: repeating-linear-gradient(90deg, var(--barrier) 0 3.2px, #fff 0 6.4px); }
 .mark-snow { --shade: var(--snowed-in); }
 .mark-unreachable { --shade: radial-gradient(circle, var(--unreachable) 1.5px, #0000 2px) 0 0 / 8px 8px; }
 

@@ -31,7 +31,7 @@ view Legend(edit shows_change: Bool) {
   <div class="legend">
     <div class="coloring" role="group" aria-label="Color the roads by">
       <button class="ghost small" aria-pressed={not @shows_change} on.click={@shows_change = false}>
-        "Clearing time"
+        if desk.until == :cleared { "Clearing time" } else { "Way-out time" }
       </button>
       <button class="ghost small" aria-pressed={@shows_change} on.click={@shows_change = true}>
         <span>"Change from “{policies.baseline.name}”"</span>
@@ -39,6 +39,7 @@ view Legend(edit shows_change: Bool) {
     </div>
     <ul class="marks">
       <li class="mark-snow" class.unused={not replay.is_under_way}>"Not yet"</li>
+      if desk.until == :way_out { <li class="mark-no-way-out">"Cleared, no way out"</li> }
       <li class="mark-hospital">"Hospital access"</li>
       <li class="mark-unreachable">"Unreachable"</li>
     </ul>
@@ -49,5 +50,8 @@ view Legend(edit shows_change: Bool) {
         for band in 0..band_count { <li data-band={band}>{desk.bands.label(band)}</li> }
       }
     </ol>
+    <p class="which-wait">
+      "Colors show " if @shows_change { "the change in " } "the wait {desk.until.phrase}."
+    </p>
   </div>
 }

@@ -5,6 +5,8 @@ path { fill: none; stroke-linecap: round; }
 .hospital-access { stroke: var(--hospital); stroke-width: 18; }
 .hospital-gap { stroke: var(--night); stroke-width: 13; }
 .snowed-in .road { stroke: var(--snowed-in); }
+.no-way-out .road { stroke: var(--barrier); stroke-width: 8; }
+.stripes { stroke: #fff; stroke-width: 8; stroke-linecap: butt; stroke-dasharray: 6 7; }
 .unreachable .road { stroke: var(--unreachable); stroke-width: 4; stroke-dasharray: 0.1 9; }
 
 /* A road is thin, so a wider line takes its clicks. */

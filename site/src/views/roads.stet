@@ -1,4 +1,4 @@
-// The roads on the map, colored by when they're cleared or by how the policy changes that.
+// The roads on the map, colored by when the chosen wait ends or by how the policy changes that.
 import ../county/county { junctions, sections }
 import ../drawing/bands { Swing }
 import ../drawing/curve { curves }
@@ -25,8 +25,16 @@ pub view Roads(shows_change: Bool) {
 }
 
 fn swing_of(id: Size) -> Swing? {
-  (ours, theirs) = (try desk.outcome.cleared_at[id], try policies.baseline_outcome.cleared_at[id])
+  (ours, theirs) = (try desk.outcome.wait_ends_at[id], try policies.baseline_outcome.wait_ends_at[id])
   Swing.of(minute_of(ours) - minute_of(theirs))
+}
+
+fn tip_for(id: Size) -> Text {
+  cleared_at = desk.outcome.cleared_at[id] else return "unreachable"
+  match desk.until {
+    :cleared => moment(cleared_at)
+    :way_out => desk.outcome.wait_ends_at[id].map(time => "way out after {moment(time)}") else "never has a way out"
+  }
 }
 
 // The map is one picture to a screen reader, and 141 tab stops would be no help. From the keyboard,
@@ -34,6 +42,9 @@ fn swing_of(id: Size) -> Swing? {
 view RoadLine(id: Size, shows_change: Bool) {
   live cleared_at = desk.outcome.cleared_at[id]
   live is_snowed_in = @cleared_at is some(time) and time > replay.now
+  live wait_ends_at = desk.outcome.wait_ends_at[id]
+  live is_waiting = @wait_ends_at.map(time => time > replay.now) else true
+  live has_no_way_out = @cleared_at is not none and not @is_snowed_in and @is_waiting
 
   section = sections[id]
 
@@ -42,14 +53,16 @@ view RoadLine(id: Size, shows_change: Bool) {
     role="presentation"
     class.unreachable={@cleared_at is none}
     class.snowed-in={@is_snowed_in}
+    class.no-way-out={@has_no_way_out}
     data-name={section.name}
-    data-band={@cleared_at.map(time => desk.bands.band_of(minute_of(time)))}
+    data-band={@wait_ends_at.map(time => desk.bands.band_of(minute_of(time)))}
     data-swing={if shows_change { swing_of(id)?.name } else { none }}
-    data-tip="{section.name}: {@cleared_at.map(moment) else "unreachable"}"
+    data-tip="{section.name}: {tip_for(id)}"
     on.click={selection.select(id)}
   >
     <path class="target" d={curves[id].path()}/>
     <path class="road" class.highway={section.is_highway()} d={curves[id].path()}/>
+    if @has_no_way_out { <path class="stripes" d={curves[id].path()}/> }
   </g>
 }
 
