@@ -13,6 +13,7 @@
   --hospital: #3ddc91;
   --snowed-in: #3a4a70;
   --unreachable: #a9b6d3;
+  --drive: #58b4ff;
   --barrier: #dc2f36;
 }
 

@@ -61,6 +61,21 @@ pub spec fn signposted(atlas: Atlas, start: Size, goal: Size) -> [Size] {
   [id] + signposted(atlas, atlas.network.stretches[id].other_end(start), goal)
 }
 
+pub fn quickest_route(atlas: Atlas, start: Size, goal: Size) -> List<Size> {
+  require start < atlas.network.junction_count and goal < atlas.network.junction_count
+  require atlas.seconds(start, goal) is not none
+  claim is_quickest(atlas, start, goal, result)
+
+  var route = List<Size>(), here = start
+  while here != goal {
+    id = atlas.next_stretch(here, goal)
+    route.push(id)
+    here = atlas.network.stretches[id].other_end(here)
+  }
+
+  route
+}
+
 pub proof fn signs_are_quickest(atlas: Atlas, start: Size, goal: Size) {
   require start < atlas.network.junction_count and goal < atlas.network.junction_count
   require atlas.seconds(start, goal) is not none

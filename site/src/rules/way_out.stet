@@ -1,6 +1,8 @@
 // When cleared roads first join each stretch to a door.
+import ./atlas { Atlas }
 import ./dispatch { Job }
-import ./network { Network }
+import ./network { Network, Stretch }
+import ./quickest { quickest_route }
 
 // A stretch is finished at this second. `number` is its place in the plowing order.
 pub data Clearing { stretch: Size, time: Int, number: Size }
@@ -25,6 +27,27 @@ pub fn WaysOut.given_by(self, id: Size) -> Clearing? { @clearings[try @turns[id]
 
 // The second at which stretch `id` gets its way out.
 pub fn WaysOut.time(self, id: Size) -> Int? { @given_by(id)?.time }
+
+// The quickest drive to the door from whichever end of stretch `id` is quicker, over just the roads
+// that are cleared when it gets its way out.
+pub fn WaysOut.drive(self, id: Size) -> List<Size>? {
+  turn = try @turns[id]
+  atlas = Atlas(only(@network, @clearings[..turn + 1].map(clearing => clearing.stretch)))
+  stretch = @network.stretches[id]
+  [some(by_from), some(by_to)] = [stretch.from, stretch.to].map(end => atlas.seconds(end, @door))
+    else panic("cleared roads join both ends to the door")
+  quickest_route(atlas, if by_from <= by_to { stretch.from } else { stretch.to }, @door)
+}
+
+// The network with every other stretch closed.
+fn only(network: Network, kept: [Size]) -> Network {
+  stretches = List.filled_by(network.stretches.size, id => Stretch {
+    ..network.stretches[id],
+    is_open: network.stretches[id].is_open and kept.has(id),
+  })
+
+  Network { ..network, stretches }
+}
 
 // Stretches that are finished in the same second count one by one, in plowing order.
 fn as_finished(order: [Job]) -> List<Clearing> {

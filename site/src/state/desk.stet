@@ -10,6 +10,7 @@ import ../drawing/words { minute_of }
 import ../rules/atlas { Atlas }
 import ../rules/dispatch { Fleet }
 import ../rules/network { pounds_per_ton }
+import ../rules/way_out { WaysOut }
 
 pub const max_plows = 8
 pub const max_tons = 10
@@ -29,6 +30,7 @@ pub live fleet = Fleet { plows: @plows, hopper: @tons * pounds_per_ton }
 pub live atlas = atlas_without(@closed)
 pub live hospital_access = hospital_stretches(@atlas)
 pub live outcome = Outcome(@atlas, @fleet, @weights, @until)
+pub live ways_out = WaysOut(@atlas.network, door, @outcome.plan.order)
 
 // Then every home is cut off, however much is cleared.
 pub live waits_in_vain = @until == :way_out and not @atlas.reaches(door)

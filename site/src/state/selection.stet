@@ -1,6 +1,10 @@
 // The stretch that the dispatcher is asking about.
+import ./desk
 
 pub var stretch: Size? = none
+
+// Its drive to the hospital's door. There's nothing to trace if it never has a way out.
+pub live drive: List<Size> = if @stretch is some(id) { desk.ways_out.drive(id) else [] } else { [] }
 
 // The element id of the name in a table that opened the card. It's none if the map did.
 var opener: Text? = none

@@ -2,7 +2,7 @@
 .inspector { outline: none; scroll-margin: 7.5rem 1rem 1rem; }
 header { display: flex; align-items: center; justify-content: space-between; margin-bottom: -0.6rem; }
 
-.fate { font-size: 1.3rem; font-weight: 650; }
+.fate, .way-out { font-size: 1.3rem; font-weight: 650; }
 p.otherwise { margin-top: -0.6rem; }
 
 .worth { display: grid; gap: 0.4rem; margin: 0.25rem 0; padding: 0; list-style: none; }

@@ -58,6 +58,7 @@ view Fate(id: Size) {
     if policies.baseline_outcome.cleared_at[id] is some(time) {
       <p class="note otherwise">"With “{policies.baseline.name}” it takes {moment(time)}."</p>
     }
+    <WayOut id={id}/>
     <p class="reason">"It's number {at + 1} of {order.size}. {reason(order[at])}"</p>
   } else {
     <p class="fate danger">"Unreachable"</p>
@@ -68,6 +69,14 @@ view Fate(id: Size) {
         "Closed roads cut it off from the salt yard."
       }
     </p>
+  }
+}
+
+view WayOut(id: Size) {
+  if desk.ways_out.time(id) is some(time) {
+    <p class="way-out">"Way out after {moment(time)}"</p>
+  } else {
+    <p class="way-out danger">"It never has a way out."</p>
   }
 }
 

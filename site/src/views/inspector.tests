@@ -1,5 +1,5 @@
-import test_tabs { css, open_tab }
-import ./reading { close, listed, set_weights, stretch, totals, waits }
+import test_tabs { BrowserTab, css, open_tab }
+import ./reading { close, listed, set_weights, stretch, totals, wait_for_a_way_out, waits }
 
 with test_tabs
 
@@ -59,4 +59,43 @@ test "the reason mentions a trip for salt, and doesn't call a worthless stretch 
   set_weights(tab, 0, 10, 0, 0)
   tab.click(stretch("Kit Court"))
   expect tab.has_text(css(".reason"), "when nothing of value was left")
+}
+
+fn traced(tab: BrowserTab) -> Text {
+  List
+    .filled_by(tab.count(css(".drive")), at => {
+      tab.attribute(css(".drive:nth-child({at + 1})"), "data-name") else panic("each has a name")
+    })
+    .join(", ")
+}
+
+test "under either choice, a card gives the way out, and the map traces the drive" {
+  tab = open_tab("/")
+  tab.click(each("Own road is cleared", "There's a way out"))
+  tab.click(stretch("Gully Road #2"))
+  expect listed(tab, ".fate, .way-out") == "Cleared after 37m, Way out after 3h 09m"
+  expect traced(tab)
+    == "Gully Road #1, Hollow Road #3, Hollow Road #2, Hollow Road #1, Mill Street #3, Hospital Drive #2"
+  expect tab.is_visible("Drive to the door")
+
+  tab.click(stretch("School Road #4"))
+  expect listed(tab, ".fate, .way-out") == "Cleared after 39m, Way out after 39m"
+  expect traced(tab)
+    == "Grange Road #2, Grange Road #3, Market Street #1, Turnpike #1, Route 9 East #2, "
+      + "Route 9 East #1, Main Street #3, Hospital Drive #1, Hospital Drive #2"
+
+  tab.press("escape")
+  expect traced(tab) == "" and not tab.is_visible("Drive to the door")
+}
+
+test "nothing is traced for a stretch that never has a way out" {
+  tab = open_tab("/")
+  tab.click(stretch("Camp Road #2"))
+  expect listed(tab, ".fate, .way-out") == "Unreachable" and traced(tab) == ""
+
+  close(tab, ["Hospital Drive #2"])
+  wait_for_a_way_out(tab)
+  tab.click(stretch("Main Street #1"))
+  expect listed(tab, ".fate, .way-out") == "Cleared after 5m, It never has a way out."
+  expect traced(tab) == ""
 }

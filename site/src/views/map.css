@@ -27,7 +27,7 @@
 .ramp, .marks { display: flex; margin: 0; padding: 0; list-style: none; }
 .ramp { flex: 1 1 100%; gap: 2px; }
 .marks { flex-wrap: wrap; gap: 0 0.6rem; }
-.which-wait { margin: -0.25rem 0 0; }
+.which-wait { align-self: center; margin: 0; }
 .legend li { margin: 0; text-align: center; }
 .ramp li { flex: 1; }
 
@@ -44,6 +44,7 @@
 .marks li::before { width: 16px; margin: 0; }
 .mark-hospital::before { box-shadow: inset 0 0 0 2px var(--hospital); }
 .mark-no-way-out { --shade: repeating-linear-gradient(90deg, var(--barrier) 0 3.2px, #fff 0 6.4px); }
+.mark-drive::before { box-shadow: inset 0 0 0 2px var(--drive); }
 .mark-snow { --shade: var(--snowed-in); }
 .mark-unreachable { --shade: radial-gradient(circle, var(--unreachable) 1.5px, #0000 2px) 0 0 / 8px 8px; }
 
@@ -52,7 +53,6 @@
 
 @media (max-width: 46rem) {
   .ramp { font-size: 0.65rem; }
-  .mark-snow { order: 1; }
 
   /* The small map has no room for buttons that can't be pressed. */
   .map :global(.zoomable-buttons) { flex-direction: column-reverse; translate: 0.4rem 0.4rem; }

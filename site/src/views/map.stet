@@ -4,6 +4,7 @@ import ../drawing/bands { Swing, band_count }
 import ../state/desk
 import ../state/policies
 import ../state/replay
+import ../state/selection
 import ./landscape { Land, Names }
 import ./roads { Roads }
 import ./timeline { Plows, Timeline }
@@ -37,12 +38,9 @@ view Legend(edit shows_change: Bool) {
         <span>"Change from “{policies.baseline.name}”"</span>
       </button>
     </div>
-    <ul class="marks">
-      <li class="mark-snow" class.unused={not replay.is_under_way}>"Not yet"</li>
-      if desk.until == :way_out { <li class="mark-no-way-out">"Cleared, no way out"</li> }
-      <li class="mark-hospital">"Hospital access"</li>
-      <li class="mark-unreachable">"Unreachable"</li>
-    </ul>
+    <p class="which-wait">
+      "Colors show " if @shows_change { "the change in " } "the wait {desk.until.phrase}."
+    </p>
     <ol class="ramp" aria-label="What the colors mean">
       if @shows_change {
         for swing in Swing.all { <li data-swing={swing.name}>{swing.label}</li> }
@@ -50,8 +48,12 @@ view Legend(edit shows_change: Bool) {
         for band in 0..band_count { <li data-band={band}>{desk.bands.label(band)}</li> }
       }
     </ol>
-    <p class="which-wait">
-      "Colors show " if @shows_change { "the change in " } "the wait {desk.until.phrase}."
-    </p>
+    <ul class="marks">
+      <li class="mark-hospital">"Hospital access"</li>
+      <li class="mark-unreachable">"Unreachable"</li>
+      if desk.until == :way_out { <li class="mark-no-way-out">"Cleared, no way out"</li> }
+      <li class="mark-drive" class.unused={selection.drive.is_empty()}>"Drive to the door"</li>
+      <li class="mark-snow" class.unused={not replay.is_under_way}>"Not yet"</li>
+    </ul>
   </div>
 }

@@ -14,6 +14,10 @@ path { fill: none; stroke-linecap: round; }
 .target { stroke: transparent; stroke-width: 24; }
 .stretch:hover .target { stroke: #fff3; }
 
+/* This goes outside the mark for hospital access, since a drive usually ends along that. */
+.drive { stroke: var(--drive); stroke-width: 30; }
+.drive-gap { stroke: var(--night); stroke-width: 21; }
+
 .halo { stroke: #fff; stroke-width: 22; }
 .halo.inner { stroke: var(--night); stroke-width: 17; }
 

@@ -10,6 +10,8 @@ import ../state/selection
 
 pub view Roads(shows_change: Bool) {
   <g>
+    for id in selection.drive { <path class="drive" data-name={sections[id].name} d={curves[id].path()}/> }
+    for id in selection.drive { <path class="drive-gap" d={curves[id].path()}/> }
     for id in desk.hospital_access { <path class="hospital-access" d={curves[id].path()}/> }
     for id in desk.hospital_access { <path class="hospital-gap" d={curves[id].path()}/> }
     if selection.stretch is some(id) {
