@@ -158,7 +158,10 @@ pub fn Storm.wait_in(self, villages: [Village]) -> (Int?, Int, Int) {
 
 pub fn Storm.last_home_in(self, village: Village) -> Int? {
   ids = List.filled_by(pieces.size, id => id).filter(id => pieces[id].road.village == village)
-  ids.flat_map(id => List.filled(pieces[id].road.homes, id)).filter_map(id => @wait_ends_at(id)).max()
+  ids
+    .flat_map(id => List.filled(pieces[id].road.homes, id))
+    .filter_map(id => @wait_ends_at(id))
+    .max()
 }
 
 // Each village's wait in minutes.

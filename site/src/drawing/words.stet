@@ -1,10 +1,7 @@
 // How the page writes its times.
 import ../county/tradeoff { Effect }
 import ../county/until { Until }
-import ../rules/wait { Wait }
-
-// A moment belongs to the first whole minute by which it has happened.
-pub fn minute_of(seconds: Int) -> Int { seconds.ceil_div(60) }
+import ../rules/wait { Wait, minute_of }
 
 pub fn span(minutes: Int) -> Text {
   if minutes < 60 { "{minutes}m" } else { "{minutes / 60}h {(minutes % 60).zero_pad(2)}m" }

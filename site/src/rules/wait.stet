@@ -1,5 +1,8 @@
 // How long a group of homes waits for a plow.
 
+// A moment belongs to the first whole minute by which it has happened.
+pub fn minute_of(seconds: Int) -> Int { seconds.ceil_div(60) }
+
 // The homes on one stretch, and the second at which their wait ends, if it ever does.
 pub data Frontage { homes: Int, wait_ends_at: Int? } where homes >= 0
 

@@ -6,10 +6,10 @@ import ../county/policy { even_handed }
 import ../county/until { Until }
 import ../county/weights { Factor, Weight, Weights }
 import ../drawing/bands { Bands }
-import ../drawing/words { minute_of }
 import ../rules/atlas { Atlas }
 import ../rules/dispatch { Fleet }
 import ../rules/network { pounds_per_ton }
+import ../rules/wait { minute_of }
 import ../rules/way_out { WaysOut }
 
 pub const max_plows = 8

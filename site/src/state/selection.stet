@@ -15,6 +15,9 @@ pub fn select(id: Size, by: Text? = none) {
   Window.focus("inspector")
 }
 
+// Goes on from one card to another. Closing that puts the keyboard back where the first was opened.
+pub fn follow(id: Size) { select(id, by: @opener) }
+
 // Closes the card, and puts the keyboard back where it was.
 pub fn clear() {
   @stretch = none

@@ -3,7 +3,7 @@
 header { display: flex; align-items: center; justify-content: space-between; margin-bottom: -0.6rem; }
 
 .fate, .way-out { font-size: 1.3rem; font-weight: 650; }
-p.otherwise { margin-top: -0.6rem; }
+p.otherwise, p.held-up { margin-top: -0.6rem; }
 
 .worth { display: grid; gap: 0.4rem; margin: 0.25rem 0; padding: 0; list-style: none; }
 .worth li { display: flex; align-items: center; gap: 0.5rem; margin: 0; }

@@ -1,6 +1,7 @@
 // The answer to a complaint: when one stretch is cleared, and why then.
 import icons { Icon }
 import ../county/county { sections }
+import ../county/hold_up { delay_of }
 import ../county/hospital { is_on_detour }
 import ../county/roads { Road }
 import ../county/weights { Factor }
@@ -73,8 +74,18 @@ view Fate(id: Size) {
 }
 
 view WayOut(id: Size) {
+  own = desk.ways_out.clearings.first_where(clearing => clearing.stretch == id) else return
+
   if desk.ways_out.time(id) is some(time) {
     <p class="way-out">"Way out after {moment(time)}"</p>
+    if delay_of(desk.ways_out, own) is some(delay) {
+      <p class="held-up">
+        "Held up by "
+        <button class="link" on.click={selection.follow(delay.by)}>
+          {sections[delay.by].name}
+        </button>
+      </p>
+    }
   } else {
     <p class="way-out danger">"It never has a way out."</p>
   }

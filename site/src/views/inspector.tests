@@ -73,13 +73,14 @@ test "under either choice, a card gives the way out, and the map traces the driv
   tab = open_tab("/")
   tab.click(each("Own road is cleared", "There's a way out"))
   tab.click(stretch("Gully Road #2"))
-  expect listed(tab, ".fate, .way-out") == "Cleared after 37m, Way out after 3h 09m"
+  expect listed(tab, ".fate, .way-out, .held-up")
+    == "Cleared after 37m, Way out after 3h 09m, Held up by Mill Street #3"
   expect traced(tab)
     == "Gully Road #1, Hollow Road #3, Hollow Road #2, Hollow Road #1, Mill Street #3, Hospital Drive #2"
   expect tab.is_visible("Drive to the door")
 
   tab.click(stretch("School Road #4"))
-  expect listed(tab, ".fate, .way-out") == "Cleared after 39m, Way out after 39m"
+  expect listed(tab, ".fate, .way-out, .held-up") == "Cleared after 39m, Way out after 39m"
   expect traced(tab)
     == "Grange Road #2, Grange Road #3, Market Street #1, Turnpike #1, Route 9 East #2, "
       + "Route 9 East #1, Main Street #3, Hospital Drive #1, Hospital Drive #2"
@@ -98,4 +99,15 @@ test "nothing is traced for a stretch that never has a way out" {
   tab.click(stretch("Main Street #1"))
   expect listed(tab, ".fate, .way-out") == "Cleared after 5m, It never has a way out."
   expect traced(tab) == ""
+}
+
+test "choosing the hold-up's name opens its card, which closes back to the table" {
+  tab = open_tab("/")
+  tab.click("Plowing order")
+  tab.press_in("Hollow Road #1", "enter")
+  tab.press_in(css(".held-up button"), "enter")
+  expect listed(tab, ".inspector h2") == "Mill Street #3" and tab.is_focused(css(".inspector"))
+  expect listed(tab, ".fate, .way-out, .held-up") == "Cleared after 3h 09m, Way out after 3h 09m"
+  tab.press("escape")
+  expect tab.is_focused("Hollow Road #1")
 }

@@ -2,8 +2,9 @@
 import fields
 import extra/data_table { DataTable }
 import ../county/county { sections }
-import ../drawing/words { minute_of, moment }
+import ../drawing/words { moment }
 import ../rules/dispatch { Job }
+import ../rules/wait { minute_of }
 import ../state/desk
 import ./stretch_link { StretchLink }
 

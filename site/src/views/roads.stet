@@ -2,7 +2,8 @@
 import ../county/county { junctions, sections }
 import ../drawing/bands { Swing }
 import ../drawing/curve { curves }
-import ../drawing/words { minute_of, moment }
+import ../drawing/words { moment }
+import ../rules/wait { minute_of }
 import ../state/desk
 import ../state/policies
 import ../state/replay
@@ -10,7 +11,9 @@ import ../state/selection
 
 pub view Roads(shows_change: Bool) {
   <g>
-    for id in selection.drive { <path class="drive" data-name={sections[id].name} d={curves[id].path()}/> }
+    for id in selection.drive {
+      <path class="drive" data-name={sections[id].name} d={curves[id].path()}/>
+    }
     for id in selection.drive { <path class="drive-gap" d={curves[id].path()}/> }
     for id in desk.hospital_access { <path class="hospital-access" d={curves[id].path()}/> }
     for id in desk.hospital_access { <path class="hospital-gap" d={curves[id].path()}/> }
@@ -27,7 +30,8 @@ pub view Roads(shows_change: Bool) {
 }
 
 fn swing_of(id: Size) -> Swing? {
-  (ours, theirs) = (try desk.outcome.wait_ends_at[id], try policies.baseline_outcome.wait_ends_at[id])
+  (ours, theirs) =
+    (try desk.outcome.wait_ends_at[id], try policies.baseline_outcome.wait_ends_at[id])
   Swing.of(minute_of(ours) - minute_of(theirs))
 }
 
@@ -35,7 +39,8 @@ fn tip_for(id: Size) -> Text {
   cleared_at = desk.outcome.cleared_at[id] else return "unreachable"
   match desk.until {
     :cleared => moment(cleared_at)
-    :way_out => desk.outcome.wait_ends_at[id].map(time => "way out after {moment(time)}") else "never has a way out"
+    :way_out => desk.outcome.wait_ends_at[id].map(time => "way out after {moment(time)}")
+      else "never has a way out"
   }
 }
 

@@ -2,7 +2,8 @@
 import icons { Icon }
 import ../county/county { sections }
 import ../drawing/sighting { sighting_of }
-import ../drawing/words { minute_of, moment }
+import ../drawing/words { moment }
+import ../rules/wait { minute_of }
 import ../state/desk
 import ../state/replay
 
