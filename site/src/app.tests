@@ -37,7 +37,7 @@ fn column_shares(tab: BrowserTab) -> List<F64> {
 test "in a wide window, every table shares its spare room among its columns" {
   set_time_limit(120s)
   tab = open_tab("/")
-  tab.click(each("Compare policies", "Plowing order", "Unreachable (2)"))
+  tab.click(each("Compare policies", "Plowing order", "Unreachable (2)", "Hold-ups"))
   tab.resize(800, 900)
   snug = column_shares(tab)
   for width in [1200, 1440, 1920] {

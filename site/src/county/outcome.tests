@@ -1,6 +1,7 @@
 import random
 import ../rules/dispatch { ways_of }
 import ./county { atlas_without, section_named }
+import ./hold_up { hold_ups }
 import ./reference { Storm, Survey, pieces, slow_points, survey }
 
 const fleet = Fleet { plows: 3, hopper: 8000 }
@@ -56,7 +57,14 @@ fn compare(atlas: CountyAtlas, reference: Survey, weights: Weights, plows: Size,
 
   for until in Until.all {
     outcome = Outcome(atlas, Fleet { plows, hopper: tons * 2000 }, weights, until)
-    compare_storm(atlas, outcome, reference.storm(notches, plows: plows, tons: tons, until: until))
+    storm = reference.storm(notches, plows: plows, tons: tons, until: until)
+    compare_storm(atlas, outcome, storm)
+    if until == :way_out {
+      found = hold_ups(WaysOut(atlas.network, door, outcome.plan.order))
+      expect found.map(
+        it => (Int(it.clearing.stretch), it.clearing.time, it.homes, it.longest_minutes)
+      ) == storm.hold_ups()
+    }
   }
 }
 

@@ -166,3 +166,20 @@ pub fn Storm.last_home_in(self, village: Village) -> Int? {
 
 // Each village's wait in minutes.
 pub fn Storm.waits(self) -> List<Int?> { Village.all.map(village => @wait_in([village]).0) }
+
+// For each stretch that holds up others: which it is, when it's cleared, the homes that it holds up
+// and their longest extra wait. The storm's wait has to be for a way out.
+pub fn Storm.hold_ups(self) -> List<(Int, Int, Int, Int)> {
+  var homes = List.filled(pieces.size, 0), longest = List.filled(pieces.size, 0)
+  for way in @order {
+    last = @waits_for[way.id] else continue
+    extra = (last.after.time + 59) / 60 - (way.after.time + 59) / 60
+    if extra != 0 { homes[last.id] += pieces[way.id].road.homes }
+    longest[last.id] = max(longest[last.id], extra)
+  }
+
+  @order
+    .filter(way => longest[way.id] != 0)
+    .sorted_by(way => -homes[way.id])
+    .map(way => (way.id, way.after.time, homes[way.id], longest[way.id]))
+}

@@ -21,7 +21,7 @@ test "closing a card returns the focus to its name, or to the report's tab if th
   expect tab.is_focused("Unreachable (0)")
 }
 
-type Report = order | unreachable | method
+type Report = order | unreachable | hold_ups | method
 type Meanwhile = show(Report) | close_or_reopen | change_policy | ask_the_map | ask_the_first_name
 type Visit = List<Meanwhile> where it.size <= 4
 
@@ -31,6 +31,7 @@ fn show(tab: BrowserTab, report: Report) {
   match report {
     :order => tab.click("Plowing order")
     :unreachable => tab.click(css("[role=tab]:nth-of-type(5)"))
+    :hold_ups => tab.click("Hold-ups")
     :method => tab.click("How it works")
   }
 }

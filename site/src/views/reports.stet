@@ -2,6 +2,7 @@
 import widgets/tabs
 import ../state/desk
 import ./comparison { Comparison }
+import ./hold_ups { HoldUps }
 import ./method { Method }
 import ./order { Order }
 import ./shifts { Shifts }
@@ -14,6 +15,7 @@ table Report  | label: Str {
   order       | "Plowing order"
   shifts      | "Plows and salt"
   unreachable | "Unreachable"
+  hold_ups    | "Hold-ups"
   method      | "How it works"
 }
 
@@ -40,6 +42,7 @@ pub view Reports() {
         :order => <Order/>
         :shifts => <Shifts/>
         :unreachable => <Unreachable/>
+        :hold_ups => <HoldUps/>
         :method => <Method/>
       }
     </tabs.Panel>

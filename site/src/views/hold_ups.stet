@@ -1,0 +1,60 @@
+// The stretches that keep other cleared roads from the hospital.
+import fields
+import extra/data_table
+import ../county/county { door, sections }
+import ../county/hold_up { HoldUp, hold_ups }
+import ../drawing/words { door_is_cut_off, moment, span }
+import ../state/desk
+import ./stretch_link { StretchLink }
+
+data Row { id: Size, name: Text, village: Text, cleared_at: Int, homes: Int, extra_minutes: Int }
+
+Row is fields.Fields
+
+fn row_for(hold_up: HoldUp) -> Row {
+  section = sections[hold_up.clearing.stretch]
+  Row {
+    id: hold_up.clearing.stretch,
+    name: section.name,
+    village: section.road.village.label,
+    cleared_at: hold_up.clearing.time,
+    homes: hold_up.homes,
+    extra_minutes: hold_up.longest_minutes,
+  }
+}
+
+const none_is_held_up =
+  "Nothing is held up. Each stretch has a way out in the minute that it's cleared."
+
+pub view HoldUps() {
+  live rows = hold_ups(desk.ways_out).map(row_for)
+  live columns = [
+    data_table.column("name", "Stretch", cell_class: "card-top"),
+    data_table.column("village", "Village"),
+    data_table.column("cleared_at", "Cleared"),
+    data_table.column("homes", "Homes held up"),
+    data_table.column("extra_minutes", "Longest extra wait"),
+  ]
+  live table = data_table.table(@rows, row => row.name, @columns)
+
+  <p class="note">
+    "Until each of these is cleared, homes whose own roads are already clear have no way out to the hospital."
+  </p>
+  <data_table.Table
+    table={@table}
+    label="Stretches that hold up others"
+    class="hold-ups"
+    empty={if desk.atlas.reaches(door) { none_is_held_up } else { door_is_cut_off }}
+  >
+    view cell(row, field) {
+      match field {
+        "name" => <StretchLink id={row.id} table="hold-ups"/>
+        "cleared_at" => "{moment(row.cleared_at)}"
+        "homes" => "{row.homes.with_commas()}"
+        "extra_minutes" => "{span(row.extra_minutes)}"
+        else => "{@table.cell_text(row, field)}"
+      }
+    }
+  </data_table.Table>
+  <data_table.Footer table={@table}/>
+}
