@@ -13,9 +13,21 @@ test "only the balance of the weights matters, as the page says" {
   expect waits(tab) == at_five
 }
 
+test "How it works explains the way out, the choice and the hold-ups" {
+  tab = open_tab("/")
+  tab.click("How it works")
+  for words in ["has a way out from", "“Wait until” changes no plan", "Its hold-up is"] {
+    expect tab.has_text(css(".method"), words)
+  }
+}
+
 test "every report fits a phone, and a stretch's story comes right under the map" {
+  set_time_limit(120s)
   tab = open_tab("/")
   tab.resize(360, 740)
+  tab.click(each("Own road is cleared", "There's a way out"))
+  expect not tab.overflows_horizontally(css(".map"))
+    and not tab.overflows_horizontally(css(".who-waits"))
   for report in tab.texts(css("[role=tab]")) {
     tab.click(report)
     expect not tab.overflows_horizontally(css("html"))
@@ -23,6 +35,18 @@ test "every report fits a phone, and a stretch's story comes right under the map
 
   tab.click(stretch("School Road #2"))
   expect tab.bounding_box(css(".inspector")).y < tab.bounding_box(css(".controls")).y
+}
+
+test "a card that's opened from a table has the choice of wait in sight" {
+  set_time_limit(120s)
+  (tab, (width, height)) = (open_tab("/"), each((360, 740), (740, 360), (900, 700), (1440, 700)))
+  tab.resize(width, height)
+  tab.click("Hold-ups")
+  tab.press_in("Ledge Road #3", "enter")
+  for part in [".wait-until", ".inspector h2"] {
+    box = tab.bounding_box(css(part))
+    expect 0.0 <= box.y and box.y + box.height <= F64(height)
+  }
 }
 
 // Each column's part of the open report's table.

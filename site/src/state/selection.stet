@@ -13,6 +13,9 @@ pub fn select(id: Size, by: Text? = none) {
   @stretch = id
   @opener = by
   Window.focus("inspector")
+
+  // The choice is just above the card, and has to stay in sight.
+  Window.scroll_into_view("wait-until")
 }
 
 // Goes on from one card to another. Closing that puts the keyboard back where the first was opened.

@@ -1,5 +1,4 @@
-/* The margin above brings "Wait until" into sight along with the card. */
-.inspector { outline: none; scroll-margin: 7.5rem 1rem 1rem; }
+.inspector { outline: none; scroll-margin: 1rem; }
 header { display: flex; align-items: center; justify-content: space-between; margin-bottom: -0.6rem; }
 
 .fate, .way-out { font-size: 1.3rem; font-weight: 650; }

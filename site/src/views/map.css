@@ -52,7 +52,7 @@
 .unused { visibility: hidden; }
 
 @media (max-width: 46rem) {
-  .ramp { font-size: 0.65rem; }
+  .ramp, .marks { font-size: 0.65rem; }
 
   /* The small map has no room for buttons that can't be pressed. */
   .map :global(.zoomable-buttons) { flex-direction: column-reverse; translate: 0.4rem 0.4rem; }

@@ -40,6 +40,32 @@ pub view Method() {
       </dd>
     </div>
     <div>
+      <dt>"A cleared road may have no way out"</dt>
+      <dd>
+        "A stretch has a way out from the first moment when it's cleared and cleared stretches join "
+        "either of its ends to the hospital's door. Only finished stretches count, and those finished "
+        "in the same second count one by one, in plowing order. While its card is open, the map traces "
+        "the quickest drive to the door, with the blade up, over just the roads cleared by then."
+      </dd>
+    </div>
+    <div>
+      <dt>"You choose what ends a wait"</dt>
+      <dd>
+        "“Wait until” changes no plan, but every wait follows it, and so do the map's colors and Find "
+        "fairest. Under “There's a way out”, a road that's cleared but has none is striped, and homes "
+        "that never get one are cut off. If no plow can reach the door, that's every home. A village's "
+        "average and its last home both leave out those that are cut off."
+      </dd>
+    </div>
+    <div>
+      <dt>"Hold-ups are the roads that others wait for"</dt>
+      <dd>
+        "A stretch is held up if its way out shows a later minute than its clearing, and the difference "
+        "is its extra wait. Its hold-up is the stretch whose clearing gave it the way out. The report "
+        "ranks those by the homes that they hold up, with ties in plowing order."
+      </dd>
+    </div>
+    <div>
       <dt>"Salt runs out"</dt>
       <dd>
         "If a plow hasn't enough for a stretch, the minutes also count the way round by the yard, and "

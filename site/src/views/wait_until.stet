@@ -3,7 +3,7 @@ import ../county/until { Until }
 import ../state/desk
 
 pub view WaitUntil() {
-  <div class="panel wait-until">
+  <div class="panel wait-until" id="wait-until">
     <fieldset>
       <legend>"Wait until"</legend>
       for until in Until.all {
