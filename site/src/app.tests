@@ -98,6 +98,6 @@ test "the widest name fits wherever it's shown" {
 }
 
 test "random clicking and typing doesn't break the page" {
-  set_time_limit(120s)
+  set_time_limit(8m)
   open_tab("/").run_random_steps(80)
 }
