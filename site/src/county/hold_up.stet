@@ -1,6 +1,7 @@
 // The stretches whose clearing others have to wait for, before they have a way out.
+import ../rules/cleared { Clearing }
 import ../rules/wait { minute_of }
-import ../rules/way_out { Clearing, WaysOut }
+import ../rules/way_out { WaysOut }
 import ./county { sections }
 
 // A stretch is held up by another, and waits this many minutes more for its way out.
@@ -26,5 +27,9 @@ pub fn hold_ups(ways: WaysOut) -> List<HoldUp> {
 fn hold_up_at(clearing: Clearing, delays: [Delay]) -> HoldUp? {
   caused = delays.filter(delay => delay.by == clearing.stretch)
   longest_minutes = try caused.map(delay => delay.minutes).max()
-  HoldUp { clearing, homes: caused.sum(delay => sections[delay.stretch].road.homes), longest_minutes }
+  HoldUp {
+    clearing,
+    homes: caused.sum(delay => sections[delay.stretch].road.homes),
+    longest_minutes,
+  }
 }

@@ -3,7 +3,7 @@ import ../rules/atlas { can_clear_route, no_route_is_quicker }
 import ../rules/dispatch { Fleet, Job, Plan, credits, dispatch }
 import ../rules/quickest { all_of_a_drive_counts, signposted, signs_are_quickest }
 import ../rules/wait { Frontage, Wait, wait_of }
-import ../rules/way_out { WaysOut }
+import ../rules/way_out { WaysOut, no_route_is_clear_sooner, the_drive_is_clear }
 import ./county { CountyAtlas, atlas_without, door, end_of, sections }
 import ./courses { Approach }
 import ./hospital { has_way_in, hospital_stretches }
@@ -97,6 +97,56 @@ pub proof fn the_way_in_is_clear(
   signs_are_quickest(atlas, end_of(approach), door)
   all_of_a_drive_counts(atlas, end_of(approach), door, route)
   if atlas.reaches(door) { can_clear_route(atlas, end_of(approach), door, route) }
+}
+
+// By this second, stretch `id` is cleared, and so is all of an unbroken route from one of its ends
+// to the hospital's door.
+spec fn Outcome.gets_out_by(self, atlas: CountyAtlas, time: Int, id: Size, route: [Size]) -> Bool {
+  stretch = atlas.network.stretches.get(id) else return false
+  (atlas.network.is_route(stretch.from, door, route)
+      or atlas.network.is_route(stretch.to, door, route))
+    and @is_cleared_by(time, id)
+    and every step in route { @is_cleared_by(time, step) }
+}
+
+spec fn Outcome.is_cleared_by(self, time: Int, id: Size) -> Bool {
+  @cleared_at.get(id) is some(some(cleared_at)) and cleared_at <= time
+}
+
+// A way-out time is exact, and the drive that's traced is clear by then.
+pub proof fn the_way_out_is_exact(
+  atlas: CountyAtlas,
+  fleet: Fleet,
+  weights: Weights,
+  until: Until,
+  id: Size,
+  any_time: Int,
+  any_route: [Size],
+) {
+  require id < sections.size
+
+  spec outcome = Outcome(atlas, fleet, weights, until)
+  spec ways = WaysOut(atlas.network, door, outcome.plan.order)
+  claim (ways.time(id) is none) == (ways.drive(id) is none)
+  claim if ways.time(id) is some(time) and ways.drive(id) is some(drive) {
+    outcome.gets_out_by(atlas, time, id, drive)
+  }
+
+  // Nobody could have got out sooner, or at all if no time is given.
+  claim if outcome.gets_out_by(atlas, any_time, id, any_route) {
+    ways.time(id) is some(time) and time <= any_time
+  }
+
+  prove every time: Int {
+    every step: Size {
+      ways.is_cleared_by(time, step) == outcome.is_cleared_by(time, step)
+    }
+  }
+
+  the_drive_is_clear(ways, id)
+  if outcome.gets_out_by(atlas, any_time, id, any_route) {
+    no_route_is_clear_sooner(ways, any_time, id, any_route)
+  }
 }
 
 fn clearing_times(order: [Job], stretch_count: Size) -> List<Int?> {

@@ -65,9 +65,16 @@ pub fn quickest_route(atlas: Atlas, start: Size, goal: Size) -> List<Size> {
   require start < atlas.network.junction_count and goal < atlas.network.junction_count
   require atlas.seconds(start, goal) is not none
   claim is_quickest(atlas, start, goal, result)
+  claim never panics
+  claim terminates
 
+  proof signs_are_quickest(atlas, start, goal)
   var route = List<Size>(), here = start
   while here != goal {
+    invariant here < atlas.network.junction_count and atlas.seconds(here, goal) is not none
+    invariant route + signposted(atlas, here, goal) == signposted(atlas, start, goal)
+    decreases atlas.seconds(here, goal) else 0
+
     id = atlas.next_stretch(here, goal)
     route.push(id)
     here = atlas.network.stretches[id].other_end(here)
