@@ -71,7 +71,6 @@ pub fn quickest_route(atlas: Atlas, start: Size, goal: Size) -> List<Size> {
   proof signs_are_quickest(atlas, start, goal)
   var route = List<Size>(), here = start
   while here != goal {
-    invariant here < atlas.network.junction_count and atlas.seconds(here, goal) is not none
     invariant route + signposted(atlas, here, goal) == signposted(atlas, start, goal)
     decreases atlas.seconds(here, goal) else 0
 

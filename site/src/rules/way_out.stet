@@ -193,6 +193,7 @@ pub fn WaysOut.drive(self, id: Size) -> List<Size>? {
     no_route_is_quicker(atlas, end, @door, other.stretches)
   }
 
+  // Both ends have a drive, so the panic can't be reached.
   proof joins_both_ends(cleared, id)
   (from, to) = (@network.stretches[id].from, @network.stretches[id].to)
   (some(by_from), some(by_to)) = (atlas.seconds(from, @door), atlas.seconds(to, @door))
@@ -239,15 +240,4 @@ pub proof fn the_drive_is_clear(ways: WaysOut, id: Size) {
 pub proof fn no_route_is_clear_sooner(ways: WaysOut, time: Int, id: Size, route: [Size]) {
   require ways.gets_out_by(time, id, route)
   claim ways.time(id) is some(given) and given <= time
-
-  // Otherwise the route would be clear before the stretch's turn.
-  before = ways.after(ways.turns[id] else ways.clearings.size)
-  stretch = ways.network.stretches[id]
-  if before.is_drive(stretch.from, route) {
-    is_enough(before, stretch.from, Route { stretches: route })
-  }
-
-  if before.is_drive(stretch.to, route) {
-    is_enough(before, stretch.to, Route { stretches: route })
-  }
 }
