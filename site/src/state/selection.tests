@@ -22,7 +22,15 @@ test "closing a card returns the focus to its name, or to the report's tab if th
 }
 
 type Report = order | unreachable | hold_ups | method
-type Meanwhile = show(Report) | close_or_reopen | change_policy | ask_the_map | ask_the_first_name
+
+type Meanwhile =
+  | show(Report)
+  | close_or_reopen
+  | change_policy
+  | ask_the_map
+  | ask_the_first_name
+  | ask_the_hold_up
+
 type Visit = List<Meanwhile> where it.size <= 4
 
 const open_report = "[role=tab][aria-selected=true]"
@@ -64,8 +72,12 @@ test "whatever happens while a card is open, closing it keeps the keyboard's pla
         tab.click(stretch("Main Street #1"))
         asked = none
       }
+      :ask_the_hold_up => if tab.count(css(".held-up")) == 1 {
+        tab.press_in(css(".held-up button"), "enter")
+      }
       :ask_the_first_name => if names(tab).first() is some(name) {
-        tab.press_in(name, "enter")
+        // The open card may have the same name on it, as its hold-up.
+        tab.press_in(css(".report tbody tr:first-child .link"), "enter")
         asked = (report, name)
       }
     }
