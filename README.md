@@ -79,8 +79,8 @@ new list. The old text is kept under "policies.unread", which the page never sho
 These are proved of `dispatch` (site/src/rules), for any fleet and any network within the limits
 below.
 
-- **Planning always ends, and never panics.** That includes finding the drives, and it holds of the
-  county with any roads closed and any weights.
+- **Planning always ends, and never panics.** That includes finding the drives and the ways out, and
+  it holds of the county with any roads closed and any weights.
 - **Plows never jump.** Each starts at the yard. Each move begins where and when the last one ended,
   follows an open stretch, and takes that stretch's time.
 - **Plows never spread more salt than they carry.** They get more only at the yard, and never more
@@ -108,13 +108,22 @@ These are proved of the figures that the views are given (site/src/county).
 - **The clearing times are the plan's,** and that's the plan that `dispatch` makes. A stretch has no
   time just when it's listed as unreachable. The shift ends at the latest of the times. The trips for
   salt are the reloads made.
-- **Each home counts once, in its own village's wait,** as served or as cut off, and the villages'
-  homes add up to the county's. A wait is within half a minute of the exact average of the served
-  homes' clearing times. The longest wait is the longest of any village, and each change is between
-  the same village's two waits.
-- **When the search for the fairest finishes, no setting of the sliders is fairer.** It gives other
-  weights than it began with only if they're fairer, and then the lowest of those that tie. That the
-  county's average is what breaks a tie between longest waits is only tested.
+- **A way-out time is exact.** By then the stretch is cleared and cleared roads join it to the door,
+  and at no earlier second is that so. There's no time just when that never happens. The clearing
+  that gives it is the first after which that's so, counting those of one second in plowing order.
+- **The traced drive** starts at an end of the stretch, is unbroken, ends at the door, and uses only
+  roads cleared when the stretch gets its way out. No drive over those roads is quicker, from either
+  end. There's a drive just when there's a way-out time.
+- **The choice of wait changes no plan.** A home's wait ends when its own stretch is cleared, or at
+  that stretch's way-out time, whichever is chosen.
+- **Under either choice, each home counts once, in its own village's wait,** as served or as cut off,
+  and the villages' homes add up to the county's. A wait is within half a minute of the exact average
+  of the served homes' times, and the last home's is the latest of those. The longest wait is the
+  longest of any village, and each change is between the same village's two waits.
+- **When the search for the fairest finishes, no setting of the sliders is fairer,** by the wait that
+  it was given. It gives other weights than it began with only if they're fairer, and then the lowest
+  of those that tie. That the county's average is what breaks a tie between longest waits is only
+  tested.
 - **Saving or deleting a policy leaves the others as they were,** in their order. A name is refused
   just when it's too long, or looks blank or like another. Telling how a name looks is only tested.
 
@@ -137,20 +146,23 @@ see it. One that failed would panic, and not give a wrong figure.
 
 ### Only tested
 
-- **How a plow breaks ties.** Whole plans are compared with a slow model (rules/model.tests) on generated
-  networks, with 1 to 8 plows and 1 to 10 tons.
+- **How a plow breaks ties.** Whole plans are compared with a slow model (rules/model.tests) on
+  generated networks, with 1 to 8 plows and 1 to 10 tons.
 - **Turning the county's roads and your weights into times, salt and points.** A reference
   (county/reference.tests) works those out again from the table of roads, and plays out the storm
   with the slow model. It's compared for all 80 fleets, with each one stretch closed, and for
   generated closures, weights and fleets. It reads the rules as the page does, so it would catch a
   slip but not a misreading.
+- **Which stretches count as held up, and the rows of *Hold-ups*.** The rows and their order are
+  compared with the reference's, for the same fleets, closures and weights. Rounding a time up to its
+  minute is only tested too.
 - **That there's no detour while the seven stretches are open,** on generated closures.
 - **What the page shows,** and which two storms *Who pays for what* compares. views/figures.tests
   compares the main figures with the reference's, and the other page tests have theirs written out.
 - **Running *Find fairest*:** its progress, calling it off, and putting its answer on the sliders.
-  The reference tries all the settings too. The search runs in a worker, and takes about 7 seconds in
-  Chromium. If the worker can't be loaded, it runs between the page's frames and takes twice as long.
-  That last part has only been tried by hand.
+  The reference tries all the settings too, for own roads. The search runs in a worker, and takes 7
+  to 10 seconds in Chromium, for either wait. If the worker can't be loaded, it runs between the
+  page's frames and takes twice as long. That last part has only been tried by hand.
 - **Where the focus goes** when a card closes, after generated steps (state/selection.tests).
 - **The browser's storage,** including Undo, two tabs, and a save or a deletion that it refuses.
   state/policies.tests mixes those at random, and compares what's stored with a plain list.
@@ -188,14 +200,14 @@ The owner has confirmed these choices.
 
 | In site/src | |
 |-|-|
-| rules/ | The network, the quickest drives, a plow, its choice and the dispatcher, with their claims |
+| rules/ | The network, the quickest drives, a plow, its choice, the dispatcher and the ways out, with their claims |
 | county/ | Tamarack County's roads and hospital, the weights, the policies and what they come to |
 | drawing/ | Curves, scenery, bands of color and wording, as plain functions |
 | state/ | The page's vars |
 | views/ | What's drawn, with its styles and page tests |
 
 It uses Stet's look, data_table, zoomable, tabs, toasts, tooltips and icons. Of the parts that might
-have fitted, it leaves dialog (a deletion has Undo instead), combobox and menus (the table's search
-and a plain select are enough), shortcuts (there's only Escape), sortable (policies are ranked by
-their columns) and panes (the map keeps its shape, and the page scrolls). Stet has no part for
-charts here, so those are drawn by hand.
+have fitted, it leaves dialog (a deletion has Undo instead), combobox and menus (the table's search,
+a plain select and two radio buttons are enough), shortcuts (there's only Escape), sortable
+(policies are ranked by their columns) and panes (the map keeps its shape, and the page scrolls).
+Stet has no part for charts here, so those are drawn by hand.
