@@ -16,17 +16,18 @@ tried in Chromium.
 
 - **Move the sliders,** or pick a ready-made policy. The map colors each road by when it's cleared,
   or by how that differs from the policy that you compare with. *Watch the plows* replays the shift.
-- **Click a road** to see when it's cleared and why, or to close it. From the keyboard, choose it
-  under *Plowing order*, *Unreachable* or *Hold-ups*. Closing its card returns the focus to that
-  name, or to the open report's tab if the name has gone. Going on from one card to its hold-up's
-  doesn't change where the focus returns.
+- **Click a road** to see when it's cleared and why, or to rush or close it. From the keyboard,
+  choose it under *Plowing order*, *Unreachable* or *Hold-ups*. Closing its card returns the focus to
+  that name, or to the open report's tab if the name has gone. Going on from one card to its
+  hold-up's doesn't change where the focus returns.
 - **Choose what to *Wait until*:** a home's own road is cleared, or there's a way out.
 - **Save** your weights under a name, and *Compare policies* ranks them by each village's wait.
   *Who pays for what* shows the winners and losers of each weight by itself.
 - ***Find fairest*** tries all 14,641 settings of the sliders. The longest wait of any village
   decides, and then the county's average, both in whole minutes. If nothing is fairer, the sliders
   stay. Otherwise a tie goes to the lowest Traffic, then School buses, Homes and Steep hills. It takes
-  some seconds, and changing the sliders, the fleet, the closures or *Wait until* calls it off.
+  some seconds, and changing the sliders, the fleet, the closures, a rush or *Wait until* calls it
+  off.
 
 ### Hospital access
 
@@ -64,10 +65,30 @@ than its clearing. Its *hold-up* is the stretch whose clearing gave it the way o
   those and their longest extra wait. That's the difference between the two minutes on a card. Most
   homes come first, and ties go in plowing order.
 
+### Rushes
+
+When a call comes in, *Rush this stretch* on its card sends a plow there. The minute of the call is a
+whole number from 0 to 1,440, and starts at 0. Anything else is refused with a message, and changes
+nothing. The card can also change the minute or cancel the rush, and *Cancel all rushes* is under the
+map.
+
+- A rush is *due* from the first second of its minute. A plow that comes free then or later takes it
+  ahead of the other roads, however few points it has, and fetches salt if need be. No plow drops a
+  job, or waits for a call. Among rushes that are due, points a minute and the usual ties decide.
+- **Hospital access is still claimed first,** as the brief says. So a rush on another road waits until
+  all of that is claimed, and a rushed hospital stretch goes ahead of the rest of hospital access.
+- A rush changes no claim made before its minute, so a stretch that's claimed by then stays as it
+  was. An unreachable one stays unreachable, and keeps its rush in case roads reopen.
+- Every rush is marked on the map and beside the stretch's name in the tables, even one that changes
+  nothing. The card gives the rush as the reason just when it was due as the stretch was claimed.
+- Rushes aren't part of a policy. Every policy faces the same ones, in every report and in *Find
+  fairest*. They don't change the times that the map's colors stand for, so that the map can be
+  compared before and after a rush.
+
 ### What's stored
 
-Saved policies stay in this browser. The sliders, the fleet, the closures and *Wait until* start over
-at a reload.
+Saved policies stay in this browser. The sliders, the fleet, the closures, the rushes and *Wait until*
+start over at a reload.
 A browser that's killed can lose its last minute of saves, and of two tabs that save in the same few
 milliseconds, one may lose.
 
