@@ -4,7 +4,7 @@ import ../rules/dispatch { Fleet, Job, Plan, credits, dispatch }
 import ../rules/quickest { all_of_a_drive_counts, signposted, signs_are_quickest }
 import ../rules/wait { Frontage, Wait, wait_of }
 import ../rules/way_out { WaysOut, no_route_is_clear_sooner, the_drive_is_clear }
-import ./county { CountyAtlas, atlas_without, door, end_of, sections }
+import ./county { CountyAtlas, atlas_without, door, end_of, no_rushes, sections }
 import ./courses { Approach }
 import ./hospital { has_way_in, hospital_stretches }
 import ./roads { Village }
@@ -32,7 +32,7 @@ pub type Outcome {
 
 pub fn Outcome.new(atlas: CountyAtlas, fleet: Fleet, weights: Weights, until: Until) -> Outcome {
   // So all that's proved of `dispatch` holds of what the page shows, whichever wait is chosen.
-  claim result.plan == dispatch(atlas, weights.points(), fleet)
+  claim result.plan == dispatch(atlas, weights.points(), no_rushes, fleet)
 
   // No road that a plow could get to is shown as unreachable, and no other is shown as cleared.
   claim every id, time in result.cleared_at { (time is not none) == atlas.can_clear(id) }
@@ -46,7 +46,7 @@ pub fn Outcome.new(atlas: CountyAtlas, fleet: Fleet, weights: Weights, until: Un
   claim never panics
   claim terminates
 
-  plan = dispatch(atlas, weights.points(), fleet)
+  plan = dispatch(atlas, weights.points(), no_rushes, fleet)
   finish = plan.order.map(job => job.cleared_at).max() else 0
   cleared_at = clearing_times(plan.order, sections.size)
   wait_ends_at = match until {

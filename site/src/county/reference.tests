@@ -121,7 +121,14 @@ pub fn Survey.storm(
   tons: Int = 4,
   until: Until = :cleared,
 ) -> Storm {
-  order = slow_order(@network, @drives, slow_points(weights), plows, tons * 2000)
+  order = slow_order(
+    @network,
+    @drives,
+    slow_points(weights),
+    List<Int?>.filled(pieces.size, none),
+    plows,
+    tons * 2000,
+  )
   access = order.filter(way => @network.stretches[way.id].is_hospital_access)
   last = access.map(way => way.after.time).max()
   waits_for = match until {

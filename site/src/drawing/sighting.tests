@@ -1,10 +1,10 @@
-import ../county/county { atlas_without }
+import ../county/county { atlas_without, no_rushes }
 import ../county/policy { even_handed }
 import ../rules/dispatch { Fleet, dispatch }
 
 test "a plow doesn't jump in the drawing either" {
   atlas = atlas_without([])
-  plan = dispatch(atlas, even_handed.weights.points(), Fleet { plows: 3, hopper: 8000 })
+  plan = dispatch(atlas, even_handed.weights.points(), no_rushes, Fleet { plows: 3, hopper: 8000 })
   for plow in plan.plows {
     var last = Spot { x: 352.0, y: 228.0 }
     for time in 0..plow.now.time + 10 by 5 {

@@ -2,6 +2,7 @@
 import ./atlas { Atlas }
 import ./offer { Offer, Points, best_offer, carry_out, max_job_seconds }
 import ./plow { Hopper, Plow, Stop }
+import ./rush { CallMinute, is_due }
 
 pub type PlowCount = Size where it >= 1
 pub data Fleet { plows: PlowCount, hopper: Hopper }
@@ -24,8 +25,8 @@ pub type Plan {
   pub readonly unreachable: List<Size>,
 }
 
-pub fn dispatch(atlas: Atlas, points: [Points], fleet: Fleet) -> Plan {
-  require points.size == atlas.network.stretches.size
+pub fn dispatch(atlas: Atlas, points: [Points], rushes: [CallMinute?], fleet: Fleet) -> Plan {
+  require points.size == atlas.network.stretches.size and rushes.size == points.size
   spec stretches = atlas.network.stretches
   claim never panics
   claim terminates
@@ -62,7 +63,7 @@ pub fn dispatch(atlas: Atlas, points: [Points], fleet: Fleet) -> Plan {
   }
 
   // Each job was the best that its plow could have taken, of all that hadn't been claimed.
-  claim each_was_best(result.order, atlas, points)
+  claim each_was_best(result.order, atlas, points, rushes)
 
   // No plow ends its shift while a stretch is still unclaimed.
   claim every job in result.order {
@@ -84,9 +85,11 @@ pub fn dispatch(atlas: Atlas, points: [Points], fleet: Fleet) -> Plan {
     }
 
     invariant every id in waiting { atlas.can_clear(id) }
-    invariant each_was_best(order, atlas, points)
+    invariant each_was_best(order, atlas, points, rushes)
     invariant every job in order {
-      every id in waiting { job.offer.is_as_good_as(id, atlas, points, job.start) }
+      every id in waiting {
+        job.offer.is_as_good_as(id, atlas, points, rushes, job.start)
+      }
     }
 
     // There are too few jobs for a clock to overflow.
@@ -94,7 +97,7 @@ pub fn dispatch(atlas: Atlas, points: [Points], fleet: Fleet) -> Plan {
     invariant every plow in plows { plow.now.time <= order.size * max_job_seconds }
 
     free = first_free(plows)
-    offer = best_offer(atlas, points, plows[free].now, waiting)
+    offer = best_offer(atlas, points, rushes, plows[free].now, waiting)
     strike_off(edit waiting, offer.stretch)
     assign(edit plows, edit order, atlas, free, offer)
   }
@@ -211,12 +214,19 @@ spec fn is_shift_of(plow: Plow, jobs: [Job]) -> Bool {
     }
 }
 
-spec fn each_was_best(order: [Job], atlas: Atlas, points: [Points]) -> Bool {
+spec fn each_was_best(order: [Job], atlas: Atlas, points: [Points], rushes: [CallMinute?]) -> Bool {
   every i in 0..order.size {
     order[i].offer.is_accurate(atlas, order[i].start)
       and order[i].offer.points == points[order[i].offer.stretch]
+      and order[i].offer.is_rushed == is_due(rushes[order[i].offer.stretch], order[i].start.time)
       and every later in i + 1..order.size {
-        order[i].offer.is_as_good_as(order[later].offer.stretch, atlas, points, order[i].start)
+        order[i].offer.is_as_good_as(
+          order[later].offer.stretch,
+          atlas,
+          points,
+          rushes,
+          order[i].start,
+        )
       }
   }
 }

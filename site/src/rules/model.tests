@@ -35,10 +35,12 @@ pub data Truck { number: Int, at: Int, time: Int, salt: Int }
 // One way to do one stretch, with the truck as it claims it and once it has cleared it.
 pub data Way { id: Int, before: Truck, after: Truck, reloads: Bool }
 
+// `calls` has the minute of the call for each stretch that's rushed.
 pub fn slow_order(
   network: Network,
   drives: Drives,
   points: [Int],
+  calls: [Int?],
   plows: Int,
   hopper: Int,
 ) -> List<Way> {
@@ -49,7 +51,7 @@ pub fn slow_order(
   loop {
     truck = trucks.sorted_by(it => it.time)[0]
     ways = slow_ways(network, drives, is_claimed, truck, hopper)
-    best = ways.min_by(way => rank(way, network, points)) else return done
+    best = ways.min_by(way => rank(way, network, points, calls[way.id])) else return done
     trucks[truck.number] = best.after
     is_claimed[best.id] = true
     done.push(best)
@@ -57,12 +59,13 @@ pub fn slow_order(
 }
 
 // The least goes first.
-fn rank(way: Way, network: Network, points: [Int]) -> (Bool, Int, Int) {
+fn rank(way: Way, network: Network, points: [Int], call: Int?) -> (Bool, Bool, Int, Int) {
   seconds = way.after.time - way.before.time
+  has_called = call.map(minute => way.before.time / 60 >= minute) else false
 
   // The scale is large enough that no two different rates round to the same number.
   rate = points[way.id] * 1_000_000_000_000 / seconds
-  (not network.stretches[way.id].is_hospital_access, -rate, seconds)
+  (not network.stretches[way.id].is_hospital_access, not has_called, -rate, seconds)
 }
 
 fn slow_ways(

@@ -2,6 +2,7 @@
 import ./atlas { Atlas, are_connected, max_drive_seconds }
 import ./network { Seconds, max_stretch_seconds }
 import ./plow { Plow, Stop, reload_seconds }
+import ./rush { CallMinute, is_due }
 
 // What a stretch is worth under some policy. The limit lets it be multiplied by a job's seconds.
 pub type Points = Int where 0 <= it <= 1_000_000_000
@@ -11,10 +12,12 @@ pub const max_job_seconds = 2 * max_drive_seconds + reload_seconds + max_stretch
 pub type JobSeconds = Seconds where it <= max_job_seconds
 
 // What one stretch would earn a plow, and cost it. `entry` is the end that it would start from, and
-// `seconds` counts any trip for salt, the drive there and the plowing.
+// `seconds` counts any trip for salt, the drive there and the plowing. It's only `is_rushed` if the
+// stretch's rush is due.
 pub data Offer {
   stretch: Size,
   is_hospital_access: Bool,
+  is_rushed: Bool,
   points: Points,
   entry: Size,
   needs_salt: Bool,
@@ -54,9 +57,10 @@ pub spec fn Offer.is_accurate(self, atlas: Atlas, now: Stop) -> Bool {
     and @seconds == least_job_seconds(atlas, now, @stretch)
 }
 
-pub fn offer_for(atlas: Atlas, now: Stop, id: Size, points: Points) -> Offer {
+pub fn offer_for(atlas: Atlas, now: Stop, id: Size, points: Points, rush: CallMinute?) -> Offer {
   proved require atlas.reaches(now.junction) and atlas.can_clear(id)
   claim result.stretch == id and result.points == points and result.is_accurate(atlas, now)
+  claim result.is_rushed == is_due(rush, now.time)
   claim never panics
 
   stretch = atlas.network.stretches[id]
@@ -69,6 +73,7 @@ pub fn offer_for(atlas: Atlas, now: Stop, id: Size, points: Points) -> Offer {
   Offer {
     stretch: id,
     is_hospital_access: stretch.is_hospital_access,
+    is_rushed: is_due(rush, now.time),
     points,
     entry: if one_way <= other_way { stretch.from } else { stretch.to },
     needs_salt,
@@ -85,36 +90,52 @@ fn drive(atlas: Atlas, start: Size, goal: Size) -> Int {
   atlas.seconds(start, goal) else panic("plows are only offered stretches that they can reach")
 }
 
-// Hospital access comes first, and then the most points a minute. The rates are cross-multiplied,
-// so nothing is rounded. Of two equal rates the quicker job wins, so that a plow with nothing of
-// value left works on what's near it.
+// Hospital access comes first, then a rush, and then the most points a minute. The rates are
+// cross-multiplied, so nothing is rounded. Of two equal rates the quicker job wins, so that a plow
+// with nothing of value left works on what's near it.
 fn Offer.beats(self, other: Offer) -> Bool {
   if @is_hospital_access != other.is_hospital_access { return @is_hospital_access }
+  if @is_rushed != other.is_rushed { return @is_rushed }
   (mine, theirs) = (@points * other.seconds, other.points * @seconds)
   mine > theirs or (mine == theirs and @seconds < other.seconds)
 }
 
-// Stretch `id` has no better right to be next. Hospital access goes before any other road, and
-// between two of the same kind, `id` has no more points a minute.
-pub spec fn Offer.is_as_good_as(self, id: Size, atlas: Atlas, points: [Points], now: Stop) -> Bool {
+// Stretch `id` has no better right to be next. Hospital access goes before any other road, then a
+// rush that's due, and between two of the same kind, `id` has no more points a minute.
+pub spec fn Offer.is_as_good_as(
+  self,
+  id: Size,
+  atlas: Atlas,
+  points: [Points],
+  rushes: [CallMinute?],
+  now: Stop,
+) -> Bool {
   other = atlas.network.stretches[id]
   if @is_hospital_access != other.is_hospital_access { return @is_hospital_access }
+  if @is_rushed != is_due(rushes[id], now.time) { return @is_rushed }
   @points * least_job_seconds(atlas, now, id) >= points[id] * @seconds
 }
 
 // The best offer among the stretches that are waiting. In a dead heat, it's the first of them.
-pub fn best_offer(atlas: Atlas, points: [Points], now: Stop, waiting: [Size]) -> Offer {
+pub fn best_offer(
+  atlas: Atlas,
+  points: [Points],
+  rushes: [CallMinute?],
+  now: Stop,
+  waiting: [Size],
+) -> Offer {
   require not waiting.is_empty()
-  proved require points.size == atlas.network.stretches.size
+  proved require points.size == atlas.network.stretches.size and rushes.size == points.size
   proved require atlas.reaches(now.junction) and every id in waiting { atlas.can_clear(id) }
   claim waiting.has(result.stretch)
   claim result.is_accurate(atlas, now) and result.points == points[result.stretch]
-  claim every id in waiting { result.is_as_good_as(id, atlas, points, now) }
+  claim result.is_rushed == is_due(rushes[result.stretch], now.time)
+  claim every id in waiting { result.is_as_good_as(id, atlas, points, rushes, now) }
   claim never panics
 
-  var best = offer_for(atlas, now, waiting[0], points[waiting[0]])
+  var best = offer_for(atlas, now, waiting[0], points[waiting[0]], rushes[waiting[0]])
   for id in waiting {
-    offer = offer_for(atlas, now, id, points[id])
+    offer = offer_for(atlas, now, id, points[id], rushes[id])
     if offer.beats(best) { best = offer }
   }
 

@@ -1,9 +1,11 @@
 // Small networks for the tests of the rules.
 import ./network { Network, Stretch }
+import ./rush { CallMinute }
 
 type Junction = Size where it < 6
 type Minutes = Int where 1 <= it <= 5
 type Quarters = Int where 0 <= it <= 4
+type EarlyCall = Int where 0 <= it <= 20
 
 // A stretch for Stet to generate. With so few values, ties, loops and twin roads come up often.
 pub data Sketch {
@@ -15,6 +17,7 @@ pub data Sketch {
   points: u8,
   hospital_draw: Quarters,
   closure_draw: Quarters,
+  call: EarlyCall?,
 }
 
 pub fn network_of(sketches: [Sketch]) -> Network {
@@ -30,6 +33,12 @@ pub fn network_of(sketches: [Sketch]) -> Network {
 
   Network { junction_count: 6, yard: 1, stretches }
 }
+
+pub fn rushes_of(sketches: [Sketch]) -> List<CallMinute?> {
+  sketches.map(sketch => sketch.call.map(minute => CallMinute(minute)))
+}
+
+pub fn unrushed(stretches: Size) -> List<CallMinute?> { List.filled(stretches, none) }
 
 // A stretch that takes twice as long to plow as to drive.
 pub fn road(from: Size, to: Size, seconds: Int = 60, salt: Int = 100) -> Stretch {

@@ -3,10 +3,10 @@ import ./dispatch { Fleet, Plan, dispatch, ways_of }
 import ./model { slow_drives, slow_finishes, slow_ways_out }
 import ./network { Stretch }
 import ./offer { Points }
-import ./samples { Sketch, around_yard, network_of, road }
+import ./samples { Sketch, around_yard, network_of, road, unrushed }
 
 fn plan_for(network: Network, points: [Points], plows: Size) -> Plan {
-  dispatch(Atlas(network), points, Fleet { plows, hopper: 2000 })
+  dispatch(Atlas(network), points, unrushed(points.size), Fleet { plows, hopper: 2000 })
 }
 
 // For each stretch, which one gives it a way out, and when.

@@ -19,7 +19,7 @@ test "each plow's work is added up" with test_tabs {
 
 test "the salt falls while plowing, holds while driving, and rises at the yard" {
   atlas = Atlas(around_yard([road(0, 1, salt: 1500), road(0, 2, salt: 1000)]))
-  plow = dispatch(atlas, [2, 1], Fleet { plows: 1, hopper: 2000 }).plows[0]
+  plow = dispatch(atlas, [2, 1], [none, none], Fleet { plows: 1, hopper: 2000 }).plows[0]
   expect salt_outline(plow) == "M0 100V0L120 75L180 75L780 0L900 50V100Z"
   expect blocks(plow.legs[2..3]) == "M180 110V140H780V110Z"
 }
