@@ -1,4 +1,4 @@
-import ./county { section_named }
+import ./county { no_rushes, section_named }
 
 // Only Ledge Road and Highledge's loop can be reached, so storms are short, and many settings tie.
 const closed: List<Size> =
@@ -8,7 +8,7 @@ test "a tie goes to the lowest weights, however the search is cut into parts" {
   set_time_limit(120s)
   (fleet, start) =
     (Fleet { plows: 1, hopper: 2000 }, Weights { traffic: 0, buses: 0, homes: 0, hills: 10 })
-  var search = Search(start, fleet, closed, :cleared)
+  var search = Search(start, fleet, closed, no_rushes, :cleared)
   part = each(16, 200, 20_000)
   while not search.is_finished() { search = search.after(part) }
 
@@ -18,8 +18,9 @@ test "a tie goes to the lowest weights, however the search is cut into parts" {
     for buses in 0..=10 {
       for homes in 0..=10 {
         for hills in 0..=10 {
-          score =
-            unfairness(Outcome(atlas, fleet, Weights { traffic, buses, homes, hills }, :cleared))
+          score = unfairness(
+            Outcome(atlas, no_rushes, fleet, Weights { traffic, buses, homes, hills }, :cleared)
+          )
           expect score >= search.least
           if score == search.least { tied.push((traffic, buses, homes, hills)) }
         }

@@ -4,7 +4,7 @@ import ../rules/dispatch { Fleet, Job, Plan, credits, dispatch }
 import ../rules/quickest { all_of_a_drive_counts, signposted, signs_are_quickest }
 import ../rules/wait { Frontage, Wait, wait_of }
 import ../rules/way_out { WaysOut, no_route_is_clear_sooner, the_drive_is_clear }
-import ./county { CountyAtlas, atlas_without, door, end_of, no_rushes, sections }
+import ./county { CountyAtlas, Rushes, atlas_without, door, end_of, sections }
 import ./courses { Approach }
 import ./hospital { has_way_in, hospital_stretches }
 import ./roads { Village }
@@ -30,9 +30,15 @@ pub type Outcome {
   claim if @plan.order.is_empty() { @finish == 0 } else { @cleared_at.has(@finish) }
   claim @plan.plows.sum(plow => plow.reloads()) == @plan.order.count(job => job.offer.needs_salt)
 
-pub fn Outcome.new(atlas: CountyAtlas, fleet: Fleet, weights: Weights, until: Until) -> Outcome {
+pub fn Outcome.new(
+  atlas: CountyAtlas,
+  rushes: Rushes,
+  fleet: Fleet,
+  weights: Weights,
+  until: Until,
+) -> Outcome {
   // So all that's proved of `dispatch` holds of what the page shows, whichever wait is chosen.
-  claim result.plan == dispatch(atlas, weights.points(), no_rushes, fleet)
+  claim result.plan == dispatch(atlas, weights.points(), rushes, fleet)
 
   // No road that a plow could get to is shown as unreachable, and no other is shown as cleared.
   claim every id, time in result.cleared_at { (time is not none) == atlas.can_clear(id) }
@@ -46,7 +52,7 @@ pub fn Outcome.new(atlas: CountyAtlas, fleet: Fleet, weights: Weights, until: Un
   claim never panics
   claim terminates
 
-  plan = dispatch(atlas, weights.points(), no_rushes, fleet)
+  plan = dispatch(atlas, weights.points(), rushes, fleet)
   finish = plan.order.map(job => job.cleared_at).max() else 0
   cleared_at = clearing_times(plan.order, sections.size)
   wait_ends_at = match until {
@@ -62,9 +68,15 @@ pub fn Outcome.new(atlas: CountyAtlas, fleet: Fleet, weights: Weights, until: Un
 
 // Whatever the dispatcher sets, no road is claimed ahead of one that the map marks as hospital
 // access.
-pub proof fn hospital_roads_go_first(closed: [Size], fleet: Fleet, weights: Weights, until: Until) {
+pub proof fn hospital_roads_go_first(
+  closed: [Size],
+  rushes: Rushes,
+  fleet: Fleet,
+  weights: Weights,
+  until: Until,
+) {
   spec marked = hospital_stretches(atlas_without(closed))
-  spec order = Outcome(atlas_without(closed), fleet, weights, until).plan.order
+  spec order = Outcome(atlas_without(closed), rushes, fleet, weights, until).plan.order
   claim every later in 0..order.size {
     every earlier in 0..later {
       marked.has(order[earlier].offer.stretch) or not marked.has(order[later].offer.stretch)
@@ -76,6 +88,7 @@ pub proof fn hospital_roads_go_first(closed: [Size], fleet: Fleet, weights: Weig
 // any open drive to it.
 pub proof fn the_way_in_is_clear(
   closed: [Size],
+  rushes: Rushes,
   fleet: Fleet,
   weights: Weights,
   until: Until,
@@ -83,7 +96,7 @@ pub proof fn the_way_in_is_clear(
   open_drive: [Size],
 ) {
   spec atlas = atlas_without(closed)
-  spec outcome = Outcome(atlas, fleet, weights, until)
+  spec outcome = Outcome(atlas, rushes, fleet, weights, until)
   spec route = signposted(atlas, end_of(approach), door)
 
   require atlas.network.is_route(end_of(approach), door, open_drive)
@@ -116,6 +129,7 @@ spec fn Outcome.is_cleared_by(self, time: Int, id: Size) -> Bool {
 // A way-out time is exact, and the drive that's traced is clear by then.
 pub proof fn the_way_out_is_exact(
   atlas: CountyAtlas,
+  rushes: Rushes,
   fleet: Fleet,
   weights: Weights,
   until: Until,
@@ -125,7 +139,7 @@ pub proof fn the_way_out_is_exact(
 ) {
   require id < sections.size
 
-  spec outcome = Outcome(atlas, fleet, weights, until)
+  spec outcome = Outcome(atlas, rushes, fleet, weights, until)
   spec ways = WaysOut(atlas.network, door, outcome.plan.order)
   claim (ways.time(id) is none) == (ways.drive(id) is none)
   claim if ways.time(id) is some(time) and ways.drive(id) is some(drive) {

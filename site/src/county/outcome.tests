@@ -1,8 +1,8 @@
 import random
 import ../rules/dispatch { ways_of }
-import ./county { atlas_without, section_named }
+import ./county { atlas_without, no_rushes, section_named }
 import ./hold_up { hold_ups }
-import ./reference { Storm, Survey, pieces, slow_points, survey }
+import ./reference { Call, Storm, Survey, pieces, slow_points, survey }
 
 const fleet = Fleet { plows: 3, hopper: 8000 }
 const even = Weights { traffic: 5, buses: 5, homes: 5, hills: 5 }
@@ -12,7 +12,7 @@ fn without(names: [Text]) -> CountyAtlas { atlas_without(names.map(name => secti
 test "even weights give each village the wait that the reference does" {
   compare_without(["Camp Road #1"], even)
   atlas = without(["Camp Road #1"])
-  outcome = Outcome(atlas, fleet, even, :cleared)
+  outcome = Outcome(atlas, no_rushes, fleet, even, :cleared)
   expect Village.all.filter_map(it => outcome.wait_in(it).minutes)
     == [154, 59, 136, 130, 74, 224, 51]
   expect outcome.county_wait() == Wait { minutes: 132, served: 2572, cut_off: 6 }
@@ -22,7 +22,7 @@ test "even weights give each village the wait that the reference does" {
 }
 
 test "waiting for a way out takes Crow Hollow from 51 minutes to over three hours" {
-  outcome = Outcome(without(["Camp Road #1"]), fleet, even, :way_out)
+  outcome = Outcome(without(["Camp Road #1"]), no_rushes, fleet, even, :way_out)
   expect Village.all.filter_map(it => outcome.wait_in(it).minutes)
     == [155, 60, 137, 131, 75, 242, 191]
   expect outcome.county_wait() == Wait { minutes: 141, served: 2572, cut_off: 6 }
@@ -30,7 +30,7 @@ test "waiting for a way out takes Crow Hollow from 51 minutes to over three hour
 
 test "if the yard is shut in, nothing is cleared" {
   atlas = without(["Depot Street #1", "North Street #1", "Ledge Road #1"])
-  outcome = Outcome(atlas, fleet, even, :cleared)
+  outcome = Outcome(atlas, no_rushes, fleet, even, :cleared)
   expect outcome.plan.unreachable.size == 141 and outcome.finish == 0
   expect outcome.county_wait() == Wait { minutes: none, served: 0, cut_off: 2578 }
   expect outcome.longest_wait() is none and outcome.hospital_cleared_at(atlas) is none
@@ -41,7 +41,7 @@ const open_county = atlas_without([])
 test "whatever the weights, the seven hospital stretches go first and all are cleared" (
   weights: Weights,
 ) {
-  order = Outcome(open_county, fleet, weights, :cleared).plan.order
+  order = Outcome(open_county, no_rushes, fleet, weights, :cleared).plan.order
   expect order.size == 141
   expect order[..7].all(
     job => sections[job.offer.stretch].road is :hospital_drive | :main_street | :route_9_east
@@ -50,14 +50,28 @@ test "whatever the weights, the seven hospital stretches go first and all are cl
 
 fn figures_of(wait: Wait) -> (Int?, Int, Int) { (wait.minutes, wait.served, wait.cut_off) }
 
-fn compare(atlas: CountyAtlas, reference: Survey, weights: Weights, plows: Size, tons: Int) {
+fn rushes_for(calls: [Call]) -> Rushes {
+  var rushes = no_rushes
+  for (name, minute) in calls { rushes[section_named(name)] = minute }
+  rushes
+}
+
+fn compare(
+  atlas: CountyAtlas,
+  reference: Survey,
+  weights: Weights,
+  plows: Size,
+  tons: Int,
+  calls: [Call] = [],
+) {
   notches: List<Int> = [weights.traffic, weights.buses, weights.homes, weights.hills]
   expect atlas.network == reference.network
   expect weights.points().map(it => Int(it)) == slow_points(notches)
 
   for until in Until.all {
-    outcome = Outcome(atlas, Fleet { plows, hopper: tons * 2000 }, weights, until)
-    storm = reference.storm(notches, plows: plows, tons: tons, until: until)
+    outcome =
+      Outcome(atlas, rushes_for(calls), Fleet { plows, hopper: tons * 2000 }, weights, until)
+    storm = reference.storm(notches, plows: plows, tons: tons, until: until, calls: calls)
     compare_storm(atlas, outcome, storm)
     if until == :way_out {
       found = hold_ups(WaysOut(atlas.network, door, outcome.plan.order))
@@ -141,6 +155,31 @@ test "it agrees where the hospital needs a detour" (
   compare_without(closures_near_the_hospital(seed, closing), weights, plows: plows, tons: tons)
 }
 
+// About this share of the stretches are rushed, most of them in the first hour.
+fn calls_for(seed: u32, calling: Percent) -> List<Call> {
+  var draws = random.new(seed), calls = List<Call>()
+  for piece in pieces {
+    if draws.below(100) < calling {
+      latest = [0, 20, 60, 300, 1440][draws.below(5)]
+      calls.push((piece.name, draws.below(latest + 1)))
+    }
+  }
+
+  calls
+}
+
+test "it agrees with any rushes, on detours and unreachable roads too" (
+  seeds: (u32, u32),
+  closing: Few,
+  calling: Percent,
+  weights: Weights,
+  plows: Plows,
+  tons: Tons,
+) {
+  closed = closures_near_the_hospital(seeds.0, closing)
+  compare(without(closed), survey(closed), weights, plows, tons, calls: calls_for(seeds.1, calling))
+}
+
 // This doesn't ask which stretches are hospital access, but only whether an ambulance gets through.
 test "if there's a way to the hospital, it's plowed by the time that's given" (
   seed: u32,
@@ -149,7 +188,7 @@ test "if there's a way to the hospital, it's plowed by the time that's given" (
 ) {
   closed = closures_near_the_hospital(seed, closing)
   (roads, atlas) = (survey(closed), without(closed))
-  outcome = Outcome(atlas, fleet, weights, :cleared)
+  outcome = Outcome(atlas, no_rushes, fleet, weights, :cleared)
   expect (outcome.hospital_cleared_at(atlas) is none) == roads.is_blocked()
 
   time = outcome.hospital_cleared_at(atlas) else return
@@ -177,7 +216,7 @@ test "doubling every weight changes no job" (
       hills: times * hills,
     }
 
-    ways_of(Outcome(open_county, fleet, weights, :cleared).plan)
+    ways_of(Outcome(open_county, no_rushes, fleet, weights, :cleared).plan)
   })
 
   expect plans[0] == plans[1]

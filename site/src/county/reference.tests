@@ -113,6 +113,9 @@ pub fn Survey.is_blocked(self) -> Bool {
 // `waits_for` has, for each stretch, the job that ends the chosen wait.
 pub data Storm { order: List<Way>, hospital_cleared_at: Int?, waits_for: List<Way?> }
 
+// The name of a stretch that's rushed, and the minute of the call.
+pub type Call = (Text, Int)
+
 // The defaults are what the page opens with.
 pub fn Survey.storm(
   self,
@@ -120,15 +123,10 @@ pub fn Survey.storm(
   plows: Int = 3,
   tons: Int = 4,
   until: Until = :cleared,
+  calls: [Call] = [],
 ) -> Storm {
-  order = slow_order(
-    @network,
-    @drives,
-    slow_points(weights),
-    List<Int?>.filled(pieces.size, none),
-    plows,
-    tons * 2000,
-  )
+  minutes = pieces.map(piece => calls.first_where(call => call.0 == piece.name)?.1)
+  order = slow_order(@network, @drives, slow_points(weights), minutes, plows, tons * 2000)
   access = order.filter(way => @network.stretches[way.id].is_hospital_access)
   last = access.map(way => way.after.time).max()
   waits_for = match until {

@@ -1,6 +1,6 @@
 // Who gains and who pays for one weight.
 import ../rules/dispatch { Fleet }
-import ./county { CountyAtlas }
+import ./county { CountyAtlas, Rushes }
 import ./outcome { Outcome }
 import ./roads { Village }
 import ./until { Until }
@@ -31,11 +31,12 @@ pub fn effects(before: Outcome, after: Outcome) -> List<Effect> {
 pub fn effects_of(
   factor: Factor,
   atlas: CountyAtlas,
+  rushes: Rushes,
   fleet: Fleet,
   weights: Weights,
   until: Until,
 ) -> List<Effect> {
-  ignored = Outcome(atlas, fleet, weights.setting(factor, 0), until)
-  favored = Outcome(atlas, fleet, weights.setting(factor, max_weight), until)
+  ignored = Outcome(atlas, rushes, fleet, weights.setting(factor, 0), until)
+  favored = Outcome(atlas, rushes, fleet, weights.setting(factor, max_weight), until)
   effects(ignored, favored)
 }

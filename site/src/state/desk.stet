@@ -1,5 +1,5 @@
 // What the dispatcher has set, and the storm that follows from it.
-import ../county/county { atlas_without, door, section_named }
+import ../county/county { Rushes, atlas_without, door, no_rushes, section_named }
 import ../county/hospital { hospital_stretches }
 import ../county/outcome { Outcome }
 import ../county/policy { even_handed }
@@ -25,19 +25,22 @@ pub var until = Until.cleared
 
 // The storm has already brought one tree down.
 pub var closed: List<Size> = [section_named("Camp Road #1")]
+pub var rushes: Rushes = no_rushes
 
 pub live fleet = Fleet { plows: @plows, hopper: @tons * pounds_per_ton }
 pub live atlas = atlas_without(@closed)
 pub live hospital_access = hospital_stretches(@atlas)
-pub live outcome = Outcome(@atlas, @fleet, @weights, @until)
+pub live outcome = Outcome(@atlas, @rushes, @fleet, @weights, @until)
 pub live ways_out = WaysOut(@atlas.network, door, @outcome.plan.order)
 
 // Then every home is cut off, however much is cleared.
 pub live waits_in_vain = @until == :way_out and not @atlas.reaches(door)
 
-// These don't depend on the weights, so a color keeps its meaning while a slider is dragged.
-pub live bands =
-  Bands.for_shift(minute_of(Outcome(@atlas, @fleet, even_handed.weights, :cleared).finish))
+// These don't depend on the weights or the rushes, so a color keeps its meaning while a slider is
+// dragged or a road is rushed.
+pub live bands = Bands.for_shift(
+  minute_of(Outcome(@atlas, no_rushes, @fleet, even_handed.weights, :cleared).finish)
+)
 
 pub fn set_weight(factor: Factor, weight: Weight) { @weights = @weights.setting(factor, weight) }
 

@@ -18,8 +18,9 @@ pub live are_unreadable = @reader.is_unreadable
 pub live all: List<Policy> = presets + @saved
 pub live baseline = @all.first_where(it => it.id() == @baseline_id) else traffic_first
 
-// It has the same fleet, closures and wait as the desk, so any difference is down to the weights.
-pub live baseline_outcome = Outcome(desk.atlas, desk.fleet, @baseline.weights, desk.until)
+// It has the desk's fleet, closures, rushes and wait, so any difference is down to the weights.
+pub live baseline_outcome =
+  Outcome(desk.atlas, desk.rushes, desk.fleet, @baseline.weights, desk.until)
 
 pub fn compare_with(id: Str) { @baseline_id = id }
 

@@ -14,7 +14,7 @@ var tried = 0
 action find_fairest() {
   skip if running
 
-  var search = Search(desk.weights, desk.fleet, desk.closed, desk.until)
+  var search = Search(desk.weights, desk.fleet, desk.closed, desk.rushes, desk.until)
   var has_worker = true
   while not search.is_finished() {
     @tried = search.tried
