@@ -9,6 +9,7 @@ import ../drawing/bands { Bands }
 import ../rules/atlas { Atlas }
 import ../rules/dispatch { Fleet }
 import ../rules/network { pounds_per_ton }
+import ../rules/rush { CallMinute }
 import ../rules/wait { minute_of }
 import ../rules/way_out { WaysOut }
 
@@ -57,3 +58,7 @@ pub fn toggle_closure(id: Size) {
 }
 
 pub fn reopen_all() { @closed.clear() }
+
+pub fn rush(id: Size, minute: CallMinute) { @rushes[id] = minute }
+
+pub fn cancel_rush(id: Size) { @rushes[id] = none }

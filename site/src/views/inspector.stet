@@ -11,6 +11,7 @@ import ../state/desk
 import ../state/policies
 import ../state/selection
 import ./controls { icon_of }
+import ./rush_form { RushForm }
 
 pub view Inspector(id: Size) {
   section = sections[id]
@@ -32,6 +33,7 @@ pub view Inspector(id: Size) {
     </p>
     <Fate id={id}/>
     if is_on_detour(desk.atlas, id) { <p class="detour">"It's on a detour to the hospital."</p> }
+    <RushForm key={id} id={id}/>
     <ul class="worth">
       for factor in Factor.all {
         <li data-factor={factor.name}>
@@ -93,7 +95,11 @@ view WayOut(id: Size) {
 
 fn reason(job: Job) -> Text {
   offer = job.offer
-  why = if offer.is_hospital_access {
+  why = if offer.is_rushed and offer.is_hospital_access {
+    "because it's rushed, and hospital access goes first"
+  } else if offer.is_rushed {
+    "because it's rushed"
+  } else if offer.is_hospital_access {
     "because hospital access goes first"
   } else if offer.points == 0 {
     "when nothing of value was left"

@@ -35,6 +35,13 @@ pub fn close(tab: BrowserTab, names: [Str]) {
   tab.click("Back to the villages")
 }
 
+// Leaves the stretch's card open.
+pub fn rush(tab: BrowserTab, name: Str, minute: Int) {
+  tab.click(stretch(name))
+  tab.type("Minute of the call", "{minute}")
+  tab.click("Rush this stretch")
+}
+
 pub fn save_as(tab: BrowserTab, name: Str) {
   tab.type("Policy name", name)
   tab.click("Save")
