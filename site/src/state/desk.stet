@@ -28,6 +28,7 @@ pub var until = Until.cleared
 pub var closed: List<Size> = [section_named("Camp Road #1")]
 pub var rushes: Rushes = no_rushes
 
+pub live has_rushes = @rushes != no_rushes
 pub live fleet = Fleet { plows: @plows, hopper: @tons * pounds_per_ton }
 pub live atlas = atlas_without(@closed)
 pub live hospital_access = hospital_stretches(@atlas)
@@ -62,3 +63,5 @@ pub fn reopen_all() { @closed.clear() }
 pub fn rush(id: Size, minute: CallMinute) { @rushes[id] = minute }
 
 pub fn cancel_rush(id: Size) { @rushes[id] = none }
+
+pub fn cancel_all_rushes() { @rushes = no_rushes }

@@ -26,7 +26,7 @@
 
 .ramp, .marks { display: flex; margin: 0; padding: 0; list-style: none; }
 .ramp { flex: 1 1 100%; gap: 2px; }
-.marks { flex-wrap: wrap; gap: 0 0.6rem; }
+.marks { flex: 1; flex-wrap: wrap; gap: 0 0.6rem; }
 .which-wait { align-self: center; margin: 0; }
 .legend li { margin: 0; text-align: center; }
 .ramp li { flex: 1; }
@@ -45,8 +45,12 @@
 .mark-hospital::before { box-shadow: inset 0 0 0 2px var(--hospital); }
 .mark-no-way-out { --shade: repeating-linear-gradient(90deg, var(--barrier) 0 3.2px, #fff 0 6.4px); }
 .mark-drive::before { box-shadow: inset 0 0 0 2px var(--drive); }
+.marks .mark-rushed::before { content: none; }
+.mark-rushed svg { width: 16px; height: 16px; }
 .mark-snow { --shade: var(--snowed-in); }
 .mark-unreachable { --shade: radial-gradient(circle, var(--unreachable) 1.5px, #0000 2px) 0 0 / 8px 8px; }
+
+.cancel-rushes { align-self: center; background: #2b3c66; color: #fff; }
 
 /* It keeps its room, or the legend could wrap and move the timeline in the middle of a drag. */
 .unused { visibility: hidden; }

@@ -6,7 +6,7 @@ import ../state/policies
 import ../state/replay
 import ../state/selection
 import ./landscape { Land, Names }
-import ./roads { Roads }
+import ./roads { Roads, RushSign }
 import ./timeline { Plows, Timeline }
 import ./totals { Totals }
 
@@ -51,9 +51,20 @@ view Legend(edit shows_change: Bool) {
     <ul class="marks">
       <li class="mark-hospital">"Hospital access"</li>
       <li class="mark-unreachable">"Unreachable"</li>
+      <li class="mark-rushed">
+        <svg viewBox="-11 -11 22 22" aria-hidden="true"><RushSign/></svg>"Rushed"
+      </li>
       if desk.until == :way_out { <li class="mark-no-way-out">"Cleared, no way out"</li> }
       <li class="mark-drive" class.unused={selection.drive.is_empty()}>"Drive to the door"</li>
       <li class="mark-snow" class.unused={not replay.is_under_way}>"Not yet"</li>
     </ul>
+    // It isn't `disabled`, since it would then lose the focus as it's pressed.
+    <button
+      class="small cancel-rushes"
+      aria-disabled={not desk.has_rushes}
+      on.click={desk.cancel_all_rushes()}
+    >
+      "Cancel all rushes"
+    </button>
   </div>
 }

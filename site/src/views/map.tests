@@ -1,5 +1,5 @@
 import test_tabs { css, open_tab }
-import ./reading { band_counts, close, listed, stretch, wait_for_a_way_out }
+import ./reading { band_counts, close, listed, rush, stretch, wait_for_a_way_out, waits }
 
 with test_tabs
 
@@ -74,4 +74,38 @@ test "so is one that never has one, which isn't the same as unreachable" {
   expect band_counts(tab) == [0, 0, 0, 0, 0, 0]
   expect tab.attribute(stretch("Main Street #1"), "data-tip")
     == "Main Street #1: never has a way out"
+}
+
+test "rushes are marked on the map and in the order, and one button cancels them all" {
+  tab = open_tab("/")
+  expect tab.is_visible("Rushed") and tab.is_disabled("Cancel all rushes")
+  for (name, minute) in [("Tower Road", 29), ("Kit Court", 30), ("Mill Street #3", 30)] {
+    rush(tab, name, minute)
+    expect tab.count(css(".rushed[data-name='{name}']")) == 1
+  }
+
+  tab.click("Plowing order")
+  expect tab.count(css(".rushed")) == 3
+  expect listed(tab, ".order tr:has(.badge.warning) :is(td:first-child, .link, .badge, .swatch)")
+    == "22, Mill Street #3, rushed, 40m, 23, Tower Road, rushed, 55m, 24, Kit Court, rushed, 49m"
+
+  tab.press_in("Cancel all rushes", "enter")
+  expect tab.is_focused("Cancel all rushes") and tab.is_disabled("Cancel all rushes")
+  expect tab.count(css(".rushed, .badge.warning, .standing")) == 0
+  expect tab.value("Minute of the call") == "0"
+  tab.press("escape")
+  expect waits(tab) == "2h 34m, 59m, 2h 16m, 2h 10m, 1h 14m, 3h 44m, 51m"
+}
+
+test "a closed road shows both its signs, and can be clicked through them" {
+  tab = open_tab("/")
+  rush(tab, "Camp Road #1", 5)
+  (closed, rushed) = (tab.bounding_box(css(".closed-sign")), tab.bounding_box(css(".rushed")))
+  expect (rushed.x - closed.x).hypot(rushed.y - closed.y) > 0.8 * closed.width
+
+  rush(tab, "Kit Court", 5)
+  for name in ["Camp Road #1", "Kit Court"] {
+    tab.click(stretch(name))
+    expect listed(tab, ".inspector h2") == name
+  }
 }

@@ -21,7 +21,9 @@ path { fill: none; stroke-linecap: round; }
 .halo { stroke: #fff; stroke-width: 22; }
 .halo.inner { stroke: var(--night); stroke-width: 17; }
 
-.junction, .closed-sign { pointer-events: none; }
+.junction, .closed-sign, .rushed { pointer-events: none; }
 .junction { fill: var(--night); }
 .closed-sign circle { fill: #dc2f36; stroke: #fff; stroke-width: 1.5; }
 .closed-sign rect { fill: #fff; }
+.rush-sign { fill: #fff; stroke: var(--night); stroke-width: 1.5; }
+.bolt { fill: var(--night); }

@@ -26,6 +26,9 @@ pub view Roads(shows_change: Bool) {
       <circle class="junction" cx={point.x} cy={point.y} r="1.6"/>
     }
     for id in desk.closed { <ClosedSign id={id}/> }
+    for id, rush in desk.rushes key id {
+      if rush is not none { <RushMark id={id}/> }
+    }
   </g>
 }
 
@@ -78,4 +81,18 @@ view ClosedSign(id: Size) {
     <circle r="10"/>
     <rect x="-6" y="-2" width="12" height="4"/>
   </g>
+}
+
+// It steps to the side of the road for a closed road's sign.
+view RushMark(id: Size) {
+  spot = if desk.closed.has(id) { curves[id].beside(0.5, 19.0) } else { curves[id].middle() }
+
+  <g class="rushed" data-name={sections[id].name} transform="translate({spot.written()})">
+    <RushSign/>
+  </g>
+}
+
+pub view RushSign() {
+  <circle class="rush-sign" r="10"/>
+  <path class="bolt" d="M2.5 -7.5L-5 1.5H-0.8L-2.5 7.5L5 -1.5H0.8Z"/>
 }

@@ -11,4 +11,5 @@ pub view StretchLink(id: Size, table: Literal) {
     {sections[id].name}
   </button>
   if desk.hospital_access.has(id) { " " <span class="badge primary">"hospital"</span> }
+  if desk.rushes[id] is not none { " " <span class="badge warning">"rushed"</span> }
 }
