@@ -45,9 +45,9 @@ action find_fairest() {
   toasts.show("{message} {which_wait(search.until)}", duration: 8s)
 }
 
-// This doesn't wait for the worker, by when the choice might have been changed back.
+// This doesn't wait for the worker, by when the choice or a rush might have been changed back.
 task call_off {
-  restart on desk.until
+  restart on desk.until, desk.rushes
 
   find_fairest.stop()
 }

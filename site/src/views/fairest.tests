@@ -1,5 +1,7 @@
 import test_tabs { becomes_true, css, open_tab, wait }
-import ./reading { close, finish_search, listed, set_weights, stretch, wait_for_a_way_out, waits }
+import ./reading {
+  close, finish_search, listed, rush, set_weights, stretch, wait_for_a_way_out, waits,
+}
 
 with test_tabs
 
@@ -138,4 +140,56 @@ test "if no home has a way out, the sliders stay, and the message says why" {
   finish_search(tab)
   expect listed(tab, ".caption b") == "5, 5, 5, 5, 3, 4 tons"
   expect tab.has_text(css(".toast"), "fairer than yours. No plow can reach the hospital's door")
+}
+
+test "every policy and the search go by the rushes, which a reload forgets" {
+  set_time_limit(10m)
+  tab = open_tab("/")
+  rush(tab, "Mill Street #3", 45)
+  expect tab.texts(css(".comparison .time"))[8..16].join(", ")
+    == "1h 28m, 24m, 3h 06m, 3h 11m, 2h 28m, 3h 48m, 1h 58m, 2h 37m"
+  wait_for_a_way_out(tab)
+  tab.click("Find fairest")
+
+  // Neither of these changes a rush, so the search goes on.
+  for typed in ["1441", "45"] {
+    tab.type("Minute of the call", typed)
+    tab.click("Change the minute")
+  }
+
+  finish_search(tab)
+  expect listed(tab, ".caption b") == "1, 1, 9, 6, 3, 4 tons"
+  expect tab.has_text(css(".toast"), "within 2h 23m.")
+
+  tab.reload()
+  expect tab.count(css(".rushed")) == 0
+  expect waits(tab) == "2h 34m, 59m, 2h 16m, 2h 10m, 1h 14m, 3h 44m, 51m"
+}
+
+type RushChange = add | move | cancel | cancel_all | cancel_and_redo
+
+test "any change to the rushes calls it off" {
+  set_time_limit(120s)
+  tab = open_tab("/")
+  rush(tab, "Mill Street #3", 45)
+  tab.click("Find fairest")
+  wait(100ms)
+  expect not tab.is_visible("Find fairest")
+  match RushChange.all[each(0..RushChange.all.size)] {
+    :add => rush(tab, "Kit Court", 1440)
+    :move => {
+      tab.type("Minute of the call", "46")
+      tab.click("Change the minute")
+    }
+    :cancel => tab.click("Cancel the rush")
+    :cancel_all => tab.click("Cancel all rushes")
+    :cancel_and_redo => {
+      tab.click("Cancel the rush")
+      rush(tab, "Mill Street #3", 45)
+    }
+  }
+
+  expect tab.is_visible("Find fairest")
+  wait(1m)
+  expect listed(tab, ".caption b") == "5, 5, 5, 5, 3, 4 tons" and tab.count(css(".toast")) == 0
 }

@@ -3,10 +3,10 @@
 //
 //     stet eval -v site/src/views/figures.tests 'figures(Setting { plows: 5 })'
 import test_tabs { BrowserTab, css, open_tab, wait }
-import ../county/reference { Storm, Survey, pieces, slow_points, survey }
+import ../county/reference { Call, Storm, Survey, pieces, slow_points, survey }
 import ../county/roads { Village }
 import ../county/until { Until }
-import ./reading { band_counts, close, finish_search, listed, set_weights, stretch, totals }
+import ./reading { band_counts, close, finish_search, listed, rush, set_weights, stretch, totals }
 
 // The defaults are what the page opens with. `closed` is besides the tree on Camp Road.
 data Setting {
@@ -15,9 +15,10 @@ data Setting {
   tons: Int = 4,
   closed: List<Text> = [],
   until: Until = :cleared,
+  calls: List<Call> = [],
 }
 
-// The first is the baseline, and the last sets the length of the map's bands.
+// The first is the baseline, and the last, with no rushes, sets the length of the map's bands.
 const ready_made: List<List<Int>> = [
   [10, 1, 1, 1],
   [1, 10, 1, 1],
@@ -46,13 +47,14 @@ data Figures {
 fn Setting.roads(self) -> Survey { survey(@closed + ["Camp Road #1"]) }
 
 fn Setting.storm(self, roads: Survey, weights: [Int]) -> Storm {
-  roads.storm(weights, plows: @plows, tons: @tons, until: @until)
+  roads.storm(weights, plows: @plows, tons: @tons, until: @until, calls: @calls)
 }
 
 fn figures(setting: Setting) -> Figures {
   roads = setting.roads()
   storm = setting.storm(roads, setting.weights)
   others = ready_made.map(weights => setting.storm(roads, weights))
+  usual = Setting { ..setting, calls: [] }.storm(roads, ready_made[4])
   Figures {
     totals: totals_of(storm),
     no_way_in: no_way_in(roads),
@@ -60,7 +62,7 @@ fn figures(setting: Setting) -> Figures {
     last_homes: Village.all.filter_map(it => storm.last_home_in(it)).map(clock).join(", "),
     cut_off: cut_off_in(storm),
     changes: changes_between(others[0], storm).join(", "),
-    bands: bands_of(storm, others[4].finish().ceil_div(60)),
+    bands: bands_of(storm, usual.finish().ceil_div(60)),
     comparison: ([storm] + others).map(row_of).join(", "),
     tradeoffs: tradeoffs_of(setting, roads),
     first_jobs: first_jobs_of(storm, slow_points(setting.weights)),
@@ -167,6 +169,11 @@ fn open_with(setting: Setting) -> BrowserTab {
   tab.type("Plows", "{setting.plows}")
   tab.type("Salt in a load", "{setting.tons}")
   if not setting.closed.is_empty() { close(tab, setting.closed.map(name => name[..])) }
+  for (name, minute) in setting.calls {
+    rush(tab, name, minute)
+    tab.click("Back to the villages")
+  }
+
   tab.click(setting.until.label)
   tab
 }
@@ -197,6 +204,14 @@ const settings: List<Setting> = [
   Setting { until: :way_out },
   Setting { weights: [2, 9, 4, 7], plows: 8, tons: 1, until: :way_out },
   Setting { plows: 1, closed: ["Hospital Drive #1", "Route 9 East #1"], until: :way_out },
+  Setting { calls: [("Mill Street #3", 45)], until: :way_out },
+  // These make the shift last over five hours, and the map's bands stay as they were.
+  Setting { calls: [("Pine Point", 0), ("Tower Road", 30), ("Barn Lane", 60), ("Kit Court", 90)] },
+  // One rush is on the detour, one is on a closed road, and one has to wait for hospital access.
+  Setting {
+    closed: ["Route 9 East #1"],
+    calls: [("School Road #2", 0), ("Route 9 East #1", 0), ("Kit Court", 0)],
+  },
 ]
 
 test "the page shows the reference's figures" with test_tabs {
@@ -263,8 +278,11 @@ fn fairest_mix(setting: Setting) -> List<Int> {
 
 test "the fairest mix is the reference's" with test_tabs {
   set_time_limit(10m)
-  setting =
-    each(Setting {}, Setting { plows: 6, tons: 2, closed: ["Lake Road #1", "Sawmill Road #2"] })
+  setting = each(
+    Setting {},
+    Setting { plows: 6, tons: 2, closed: ["Lake Road #1", "Sawmill Road #2"] },
+    Setting { calls: [("Tower Road", 29), ("Kit Court", 30), ("Mill Street #3", 30)] },
+  )
   tab = open_with(setting)
   tab.click("Find fairest")
   finish_search(tab)
