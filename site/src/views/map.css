@@ -19,7 +19,7 @@
   color: var(--mist);
 }
 
-.coloring { display: flex; gap: 0.25rem; }
+.coloring { display: flex; flex-wrap: wrap; gap: 0.25rem; }
 .coloring button { color: var(--mist); }
 .coloring span { max-width: 12rem; overflow: hidden; text-overflow: ellipsis; white-space: nowrap; }
 .coloring [aria-pressed="true"] { background: #2b3c66; color: #fff; }

@@ -1,4 +1,4 @@
-import test_tabs { BrowserTab, css, open_tab }
+import test_tabs { BrowserTab, css, open_blank_tab, open_tab }
 import ./reading { listed, rush, set_weights, stretch, totals, wait_for_a_way_out, waits }
 
 with test_tabs
@@ -152,4 +152,27 @@ test "a stretch is rushed and its rush canceled with the keyboard alone" {
   expect tab.is_focused("Rush this stretch") and tab.value(field) == "0"
   tab.press("escape")
   expect tab.is_focused("Mill Street #3")
+}
+
+test "it works by touch, and fits a phone" {
+  set_time_limit(120s)
+  tab = open_blank_tab()
+  tab.add_touch_screen()
+  tab.resize(each(320, 390), 740)
+  tab.visit("/")
+  tab.click("Plowing order")
+  tab.tap("Hospital Drive #2")
+  for (typed, button) in [("1,440", "Rush this stretch"), ("1441", "Change the minute")] {
+    tab.type(field, typed)
+    tab.tap(button)
+    (input, beside) = (tab.bounding_box(field), tab.bounding_box("Change the minute"))
+    expect input.x + input.width <= beside.x and (input.y - beside.y).abs() < 4.0
+    for part in ["html", ".map", ".inspector", ".order"] {
+      expect not tab.overflows_horizontally(css(part))
+    }
+  }
+
+  expect tab.has_text(css(".standing"), "Rushed from minute 1,440.")
+  tab.tap(each("Cancel the rush", "Cancel all rushes"))
+  expect tab.count(css(".rushed, .rush [role=alert]")) == 0
 }
