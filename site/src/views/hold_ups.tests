@@ -77,3 +77,17 @@ test "it's empty for another reason if a plow works outward from the door" {
   expect tab.count(css(".hold-ups .link")) == 0
   expect tab.has_text(css(".hold-ups"), "Nothing is held up.")
 }
+
+test "on a phone, no village's name is split" {
+  set_time_limit(120s)
+  tab = open_hold_ups()
+  tab.resize(each(320, 360, 390, 414), 800)
+  tab.click(each("Even-handed", "Homes first"))
+  one_line = tab.bounding_box(css(".hold-ups tbody tr:first-child td:nth-child(3)")).height
+  for at in 0..rows(tab).size {
+    village = tab.bounding_box(css(".hold-ups tbody tr:nth-child({at + 1}) td:nth-child(2)"))
+    expect village.height == one_line
+  }
+
+  expect not tab.overflows_horizontally(css(".hold-ups"))
+}
