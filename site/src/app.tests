@@ -1,6 +1,6 @@
 import test_tabs { BrowserTab, css, open_tab }
 import ./county/shelf { max_name_length }
-import ./views/reading { save_as, set_weights, stretch, waits }
+import ./views/reading { rush, save_as, set_weights, stretch, waits }
 
 with test_tabs
 
@@ -19,6 +19,23 @@ test "How it works explains the way out, the choice and the hold-ups" {
   for words in ["has a way out from", "“Wait until” changes no plan", "Its hold-up is"] {
     expect tab.has_text(css(".method"), words)
   }
+}
+
+test "the page explains rushes wherever it says how plows choose" {
+  tab = open_tab("/")
+  expect tab.has_text(css(".report"), "the same fleet, closures and rushes.")
+  tab.click("How it works")
+  for words in ["A rush jumps the queue", "from 0 to 1,440.", "access is still claimed first"] {
+    expect tab.has_text(css(".method"), words)
+  }
+
+  set_weights(tab, 0, 0, 0, 0)
+  expect tab.has_text(css(".controls"), "after the hospital roads each plow takes")
+  rush(tab, "Kit Court", 30)
+  expect tab.has_text(
+    css(".controls"),
+    "hospital roads and any rushes that are due, each plow takes",
+  )
 }
 
 test "every report fits a phone, and a stretch's story comes right under the map" {

@@ -69,7 +69,7 @@ pub view Comparison() {
   live table = data_table.table(@rows, row => id_of(row), @columns)
 
   <p class="note">
-    "Every policy faces the same fleet and closures. Differences are from “{policies.baseline.name}”, "
+    "Every policy faces the same fleet, closures and rushes. Differences are from “{policies.baseline.name}”, "
     "and a star marks the shortest wait in a column. Choose a name to put it on the sliders. "
     <b>{which_wait(desk.until)}</b>
   </p>

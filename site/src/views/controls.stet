@@ -20,7 +20,9 @@ pub view Controls() {
       for factor in Factor.all { <WeightSlider factor={factor}/> }
       if Factor.all.all(factor => desk.weights.get(factor) == 0) {
         <p class="note">
-          "Nothing has any value, so after the hospital roads each plow takes the quickest job."
+          "Nothing has any value, so after the hospital roads "
+          if desk.has_rushes { "and any rushes that are due, " }
+          "each plow takes the quickest job."
         </p>
       }
       <Presets/>

@@ -2,6 +2,7 @@
 import ../county/county { sections }
 import ../county/weights { points_a_notch }
 import ../rules/plow { reload_seconds }
+import ../rules/rush { last_call_minute }
 
 pub view Method() {
   <dl class="method">
@@ -20,6 +21,25 @@ pub view Method() {
         "The minutes count the drive there and the plowing. Hospital access roads are claimed before "
         "any others, whatever the weights say. Plows don't plan ahead, so one notch can send a plow "
         "across the county and move a village's wait by half an hour or more."
+      </dd>
+    </div>
+    <div>
+      <dt>"A rush jumps the queue"</dt>
+      <dd>
+        "Rush a stretch from its card, with the minute of the call, from 0 to "
+        "{last_call_minute.with_commas()}. From that minute exactly, the next plow to come free takes "
+        "it, however few points it has, and fetches salt if need be. No plow drops a job. Hospital "
+        "access is still claimed first, and a rushed hospital stretch goes ahead of the rest of that. "
+        "Among rushes that are due, points a minute decide."
+      </dd>
+    </div>
+    <div>
+      <dt>"Every policy faces the same rushes"</dt>
+      <dd>
+        "A stretch that's claimed before its minute stays as it was, though a policy that would get to "
+        "it later still feels the rush. An unreachable one keeps its rush in case roads reopen. Every "
+        "report and Find fairest go by the rushes, and changing one calls off a search. They aren't "
+        "saved with a policy, and a reload forgets them."
       </dd>
     </div>
     <div>
