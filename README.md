@@ -97,11 +97,11 @@ new list. The old text is kept under "policies.unread", which the page never sho
 
 ## The rules, and what's proved
 
-These are proved of `dispatch` (site/src/rules), for any fleet and any network within the limits
-below.
+These are proved of `dispatch` (site/src/rules), for any fleet, any rushes and any network within
+the limits below.
 
 - **Planning always ends, and never panics.** That includes finding the drives and the ways out, and
-  it holds of the county with any roads closed and any weights.
+  it holds of the county with any roads closed or rushed, and any weights.
 - **Plows never jump.** Each starts at the yard. Each move begins where and when the last one ended,
   follows an open stretch, and takes that stretch's time.
 - **Plows never spread more salt than they carry.** They get more only at the yard, and never more
@@ -110,8 +110,16 @@ below.
   that a plow made. A stretch is only listed if it's closed, or no open roads join it to the yard.
 - **Hospital access roads are claimed before any others,** apart from those that are unreachable.
 - **A plow takes the most points a minute** of all the unclaimed stretches that it can reach, once
-  the hospital rule has had its say. The minutes count the quickest drive there, any trip for salt
-  and the plowing, and the job takes exactly that long.
+  the hospital rule and then the rushes that are due have had their say. The minutes count the
+  quickest drive there, any trip for salt and the plowing, and the job takes exactly that long.
+- **The plow that comes free first chooses first,** and of those free together, the lowest-numbered.
+  Of two stretches with equal points a minute it takes the quicker job, and then the first in the
+  table of roads.
+- **A rush that's due never loses to an unrushed stretch on points a minute.** From the first second
+  of its minute, it's only passed over for another that's due, or for hospital access if it isn't
+  that itself. A job is recorded as rushed just when its rush was due.
+- **A rush changes no claim made before its minute.** Add, move or cancel any rushes, and each claim
+  before the earliest minute involved keeps its place in the order, its plow, its stretch and its times.
 - **A plow does nothing but its jobs.** Each of its moves is part of exactly one. It claims the next
   just where and when the last one ended, reloads once for each job that it's short of salt for, and
   doesn't stop while a stretch that it can reach is unclaimed.
@@ -122,7 +130,7 @@ These are proved of the figures that the views are given (site/src/county).
 - **Hospital access is just the roads that the table of roads names, and the quickest drives to the
   door.** Every stretch of every such drive counts, and no other does.
 - **The roads marked as hospital access are the ones that go first,** detours included, with any
-  closures, weights and fleet.
+  closures, rushes, weights and fleet.
 - **By the time that's given for hospital access, cleared roads join the door to each end** that has
   an open drive to it. Every hospital access stretch that a plow can reach is cleared by then. No
   time is given just when neither end has a drive, or no plow can reach the door.
@@ -141,10 +149,10 @@ These are proved of the figures that the views are given (site/src/county).
   and the villages' homes add up to the county's. A wait is within half a minute of the exact average
   of the served homes' times, and the last home's is the latest of those. The longest wait is the
   longest of any village, and each change is between the same village's two waits.
-- **When the search for the fairest finishes, no setting of the sliders is fairer,** by the wait that
-  it was given. It gives other weights than it began with only if they're fairer, and then the lowest
-  of those that tie. That the county's average is what breaks a tie between longest waits is only
-  tested.
+- **When the search for the fairest finishes, no setting of the sliders is fairer,** under the rushes
+  and by the wait that it was given. It gives other weights than it began with only if they're
+  fairer, and then the lowest of those that tie. That the county's average is what breaks a tie
+  between longest waits is only tested.
 - **Saving or deleting a policy leaves the others as they were,** in their order. A name is refused
   just when it's too long, or looks blank or like another. Telling how a name looks is only tested.
 
@@ -167,16 +175,19 @@ see it. One that failed would panic, and not give a wrong figure.
 
 ### Only tested
 
-- **How a plow breaks ties.** Whole plans are compared with a slow model (rules/model.tests) on
-  generated networks, with 1 to 8 plows and 1 to 10 tons.
+- **That a rush changes nothing at all** if its stretch is unreachable, or claimed before its minute.
+  That's tried on generated networks. Whole plans are also compared with a slow model
+  (rules/model.tests), with generated rushes, 1 to 8 plows and 1 to 10 tons.
+- **That every policy is given the same rushes,** in each report and in *Find fairest*, and reading
+  the minute that's typed.
 - **Turning the county's roads and your weights into times, salt and points.** A reference
   (county/reference.tests) works those out again from the table of roads, and plays out the storm
   with the slow model. It's compared for all 80 fleets, with each one stretch closed, and for
-  generated closures, weights and fleets. It reads the rules as the page does, so it would catch a
-  slip but not a misreading.
+  generated closures, rushes, weights and fleets. It reads the rules as the page does, so it would
+  catch a slip but not a misreading.
 - **Which stretches count as held up, and the rows of *Hold-ups*.** The rows and their order are
-  compared with the reference's, for the same fleets, closures and weights. Rounding a time up to its
-  minute is only tested too.
+  compared with the reference's, for the same fleets, closures, rushes and weights. Rounding a time
+  up to its minute is only tested too.
 - **That there's no detour while the seven stretches are open,** on generated closures.
 - **What the page shows,** and which two storms *Who pays for what* compares. views/figures.tests
   compares the main figures with the reference's, and the other page tests have theirs written out.
@@ -211,7 +222,7 @@ The owner has confirmed these choices.
 - A plow may drive over uncleared roads with its blade up, at full speed, and gets no credit for it.
 - A plow goes for salt only when it hasn't enough for the stretch that it has chosen. The smallest
   load is enough for any one stretch, and the yard has no queue.
-- A policy is just its four weights. All are compared under the same fleet and closures.
+- A policy is just its four weights. All are compared under the same fleet, closures and rushes.
 - A policy's name has up to 40 characters, and can't repeat another's or be "On the sliders".
   Capitals, extra spaces and invisible characters don't make it a new name.
 - While the policy that you compare with is deleted, Traffic first stands in for it.
@@ -221,7 +232,7 @@ The owner has confirmed these choices.
 
 | In site/src | |
 |-|-|
-| rules/ | The network, the quickest drives, a plow, its choice, the dispatcher and the ways out, with their claims |
+| rules/ | The network, the quickest drives, a plow, its choice, rushes, the dispatcher and the ways out, with their claims |
 | county/ | Tamarack County's roads and hospital, the weights, the policies and what they come to |
 | drawing/ | Curves, scenery, bands of color and wording, as plain functions |
 | state/ | The page's vars |

@@ -1,6 +1,6 @@
 // Plays out a whole storm: whichever plow is free first claims the best stretch that's left.
 import ./atlas { Atlas }
-import ./offer { Offer, Points, best_offer, carry_out, max_job_seconds }
+import ./offer { Offer, Points, best_offer, carry_out, is_ascending, max_job_seconds }
 import ./plow { Hopper, Plow, Stop }
 import ./rush { CallMinute, is_due }
 
@@ -65,6 +65,9 @@ pub fn dispatch(atlas: Atlas, points: [Points], rushes: [CallMinute?], fleet: Fl
   // Each job was the best that its plow could have taken, of all that hadn't been claimed.
   claim each_was_best(result.order, atlas, points, rushes)
 
+  // Each was claimed by the plow that came free first.
+  claim each_was_first_free(result.order, atlas, fleet)
+
   // No plow ends its shift while a stretch is still unclaimed.
   claim every job in result.order {
     every plow in result.plows { job.start.time <= plow.now.time }
@@ -84,7 +87,12 @@ pub fn dispatch(atlas: Atlas, points: [Points], rushes: [CallMinute?], fleet: Fl
       credits(order, id) + mentions(waiting, id) == if atlas.can_clear(id) { 1 } else { 0 }
     }
 
-    invariant every id in waiting { atlas.can_clear(id) }
+    invariant each_was_first_free(order, atlas, fleet)
+    invariant every number, plow in plows {
+      plow.now.parts() == standing(order, number, atlas, fleet.hopper)
+    }
+
+    invariant is_ascending(waiting) and every id in waiting { atlas.can_clear(id) }
     invariant each_was_best(order, atlas, points, rushes)
     invariant every job in order {
       every id in waiting {
@@ -107,7 +115,7 @@ pub fn dispatch(atlas: Atlas, points: [Points], rushes: [CallMinute?], fleet: Fl
 
 // The stretches that a plow can get to, and those that it can't.
 fn sort_out(atlas: Atlas) -> (List<Size>, List<Size>) {
-  claim result.0.size + result.1.size == atlas.network.stretches.size
+  claim result.0.size + result.1.size == atlas.network.stretches.size and is_ascending(result.0)
   claim every id: Size {
     mentions(result.0, id) == if atlas.can_clear(id) { 1 } else { 0 }
   }
@@ -133,6 +141,7 @@ fn sort_out(atlas: Atlas) -> (List<Size>, List<Size>) {
 fn first_free(plows: [Plow]) -> Size {
   require not plows.is_empty()
   claim result < plows.size and every plow in plows { plows[result].now.time <= plow.now.time }
+  claim every number in 0..result { plows[result].now.time < plows[number].now.time }
 
   var first: Size = 0
   for number, plow in plows {
@@ -143,7 +152,8 @@ fn first_free(plows: [Plow]) -> Size {
 }
 
 fn strike_off(edit waiting: List<Size>, claimed: Size) {
-  proved require waiting.has(claimed)
+  proved require waiting.has(claimed) and is_ascending(waiting)
+  claim is_ascending(waiting)
   claim every id: Size {
     mentions(waiting, id) == mentions(old waiting, id) - if id == claimed { 1 } else { 0 }
   }
@@ -165,11 +175,15 @@ fn assign(edit plows: List<Plow>, edit order: List<Job>, atlas: Atlas, free: Siz
   claim are_in_step(plows, order) and have_done_nothing_else(plows, order)
   claim order.last() is some(job)
     and order == old order + [job]
+    and job.plow == free
     and job.offer == offer
     and job.start == old plows[free].now
   claim every number, plow in plows {
     plow.now.time == (old plows)[number].now.time + if number == free { offer.seconds } else { 0 }
   }
+
+  claim plows[free].now.parts() == offer.ending(atlas, old plows[free].now, plows[free].hopper)
+  claim every number, plow in plows { number == free or plow.now == (old plows)[number].now }
 
   (start, first_leg) = (plows[free].now, plows[free].legs.size)
   carry_out(edit plows[free], atlas, offer)
@@ -214,7 +228,33 @@ spec fn is_shift_of(plow: Plow, jobs: [Job]) -> Bool {
     }
 }
 
-spec fn each_was_best(order: [Job], atlas: Atlas, points: [Points], rushes: [CallMinute?]) -> Bool {
+// The junction, the time and the salt that these jobs leave a plow with.
+pub spec fn standing(order: [Job], number: Int, atlas: Atlas, hopper: Int) -> (Int, Int, Int) {
+  last = order.last() else return (atlas.network.yard, 0, hopper)
+  if last.plow == number { return last.offer.ending(atlas, last.start, hopper) }
+  standing(order[..order.size - 1], number, atlas, hopper)
+}
+
+// After the `earlier` jobs, no plow was free before this job's, and none with a lower number was
+// free as soon.
+pub spec fn Job.was_first_free(self, earlier: [Job], atlas: Atlas, fleet: Fleet) -> Bool {
+  @plow < fleet.plows
+    and @start.parts() == standing(earlier, @plow, atlas, fleet.hopper)
+    and every number in 0..fleet.plows {
+      (@start.time, Int(@plow)) <= (standing(earlier, number, atlas, fleet.hopper).1, number)
+    }
+}
+
+pub spec fn each_was_first_free(order: [Job], atlas: Atlas, fleet: Fleet) -> Bool {
+  every i in 0..order.size { order[i].was_first_free(order[..i], atlas, fleet) }
+}
+
+pub spec fn each_was_best(
+  order: [Job],
+  atlas: Atlas,
+  points: [Points],
+  rushes: [CallMinute?],
+) -> Bool {
   every i in 0..order.size {
     order[i].offer.is_accurate(atlas, order[i].start)
       and order[i].offer.points == points[order[i].offer.stretch]

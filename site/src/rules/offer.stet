@@ -46,7 +46,7 @@ pub spec fn least_job_seconds(atlas: Atlas, now: Stop, id: Size) -> Int {
   min(job_seconds(atlas, now, id, stretch.from), job_seconds(atlas, now, id, stretch.to))
 }
 
-// The offer describes its stretch truly, and comes in at whichever end is quicker.
+// The offer describes its stretch truly, and comes in at whichever end is quicker, or else `from`.
 pub spec fn Offer.is_accurate(self, atlas: Atlas, now: Stop) -> Bool {
   stretch = atlas.network.stretches.get(@stretch) else return false
   now.junction < atlas.network.junction_count
@@ -55,6 +55,7 @@ pub spec fn Offer.is_accurate(self, atlas: Atlas, now: Stop) -> Bool {
     and stretch.touches(@entry)
     and @seconds == job_seconds(atlas, now, @stretch, @entry)
     and @seconds == least_job_seconds(atlas, now, @stretch)
+    and (@entry == stretch.from or @seconds < job_seconds(atlas, now, @stretch, stretch.from))
 }
 
 pub fn offer_for(atlas: Atlas, now: Stop, id: Size, points: Points, rush: CallMinute?) -> Offer {
@@ -101,7 +102,8 @@ fn Offer.beats(self, other: Offer) -> Bool {
 }
 
 // Stretch `id` has no better right to be next. Hospital access goes before any other road, then a
-// rush that's due, and between two of the same kind, `id` has no more points a minute.
+// rush that's due, and between two of the same kind, `id` has no more points a minute. If it has
+// just as many, the quicker job goes first, and then the lower number.
 pub spec fn Offer.is_as_good_as(
   self,
   id: Size,
@@ -113,7 +115,15 @@ pub spec fn Offer.is_as_good_as(
   other = atlas.network.stretches[id]
   if @is_hospital_access != other.is_hospital_access { return @is_hospital_access }
   if @is_rushed != is_due(rushes[id], now.time) { return @is_rushed }
-  @points * least_job_seconds(atlas, now, id) >= points[id] * @seconds
+  seconds = least_job_seconds(atlas, now, id)
+  if @points * seconds != points[id] * @seconds { return @points * seconds > points[id] * @seconds }
+  @seconds < seconds or (@seconds == seconds and @stretch <= id)
+}
+
+pub spec fn is_ascending(ids: [Size]) -> Bool {
+  every later in 0..ids.size {
+    every earlier in 0..later { ids[earlier] < ids[later] }
+  }
 }
 
 // The best offer among the stretches that are waiting. In a dead heat, it's the first of them.
@@ -127,6 +137,7 @@ pub fn best_offer(
   require not waiting.is_empty()
   proved require points.size == atlas.network.stretches.size and rushes.size == points.size
   proved require atlas.reaches(now.junction) and every id in waiting { atlas.can_clear(id) }
+  proved require is_ascending(waiting)
   claim waiting.has(result.stretch)
   claim result.is_accurate(atlas, now) and result.points == points[result.stretch]
   claim result.is_rushed == is_due(rushes[result.stretch], now.time)
@@ -134,12 +145,44 @@ pub fn best_offer(
   claim never panics
 
   var best = offer_for(atlas, now, waiting[0], points[waiting[0]], rushes[waiting[0]])
-  for id in waiting {
+  for at, id in waiting {
+    invariant best.stretch <= waiting[max(at, 1) - 1]
+    invariant every seen in waiting[..at] { best.is_as_good_as(seen, atlas, points, rushes, now) }
+
     offer = offer_for(atlas, now, id, points[id], rushes[id])
-    if offer.beats(best) { best = offer }
+    if offer.beats(best) {
+      prove every seen in waiting[..at] {
+        offer.is_as_good_as(seen, atlas, points, rushes, now)
+      } by {
+        rates_chain(offer, best, points[seen], least_job_seconds(atlas, now, seen))
+      }
+
+      best = offer
+    }
   }
 
   best
+}
+
+// Cross-multiplied rates are ordered as the fractions would be.
+proof fn rates_chain(first: Offer, second: Offer, points: Int, seconds: Int) {
+  require seconds >= 1
+
+  spec lead = first.points * second.seconds - second.points * first.seconds
+  spec next_lead = second.points * seconds - points * second.seconds
+  spec whole_lead = first.points * seconds - points * first.seconds
+  claim if lead >= 0 and next_lead >= 0 {
+    whole_lead >= 0 and (whole_lead == 0) == (lead == 0 and next_lead == 0)
+  }
+
+  prove whole_lead * second.seconds == lead * seconds + next_lead * first.seconds
+}
+
+// The junction, the time and the salt with which a plow that takes this offer at `start` ends up.
+pub spec fn Offer.ending(self, atlas: Atlas, start: Stop, hopper: Int) -> (Int, Int, Int) {
+  stretch = atlas.network.stretches.get(@stretch) else return start.parts()
+  load = if @needs_salt { hopper } else { start.salt }
+  (stretch.other_end(@entry), start.time + @seconds, load - stretch.salt)
 }
 
 // The plow does the job, and it takes exactly as long as the offer said.
@@ -150,6 +193,7 @@ pub fn carry_out(edit plow: Plow, atlas: Atlas, offer: Offer) {
   claim plow.keeps_to(atlas.network) and atlas.reaches(plow.now.junction)
   claim plow.goes_on_from(old plow)
   claim plow.now.time == old plow.now.time + offer.seconds
+  claim plow.now.parts() == offer.ending(atlas, old plow.now, plow.hopper)
   claim plow.legs.last()?.work == :clear(offer.stretch)
   claim plow.reloads() == (old plow).reloads() + if offer.needs_salt { 1 } else { 0 }
   claim every id: Size {

@@ -11,6 +11,8 @@ pub type Hopper = Int where it >= pounds_per_ton
 // Where a plow is, in seconds since the shift began, and with how many pounds of salt aboard.
 pub data Stop { junction: Size, time: Int, salt: Int }
 
+pub spec fn Stop.parts(self) -> (Int, Int, Int) { (@junction, @time, @salt) }
+
 // A plow drives a stretch with its blade up, clears one, or takes on salt.
 pub type Work = drive(Size) | clear(Size) | reload
 
