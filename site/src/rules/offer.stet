@@ -150,32 +150,10 @@ pub fn best_offer(
     invariant every seen in waiting[..at] { best.is_as_good_as(seen, atlas, points, rushes, now) }
 
     offer = offer_for(atlas, now, id, points[id], rushes[id])
-    if offer.beats(best) {
-      prove every seen in waiting[..at] {
-        offer.is_as_good_as(seen, atlas, points, rushes, now)
-      } by {
-        rates_chain(offer, best, points[seen], least_job_seconds(atlas, now, seen))
-      }
-
-      best = offer
-    }
+    if offer.beats(best) { best = offer }
   }
 
   best
-}
-
-// Cross-multiplied rates are ordered as the fractions would be.
-proof fn rates_chain(first: Offer, second: Offer, points: Int, seconds: Int) {
-  require seconds >= 1
-
-  spec lead = first.points * second.seconds - second.points * first.seconds
-  spec next_lead = second.points * seconds - points * second.seconds
-  spec whole_lead = first.points * seconds - points * first.seconds
-  claim if lead >= 0 and next_lead >= 0 {
-    whole_lead >= 0 and (whole_lead == 0) == (lead == 0 and next_lead == 0)
-  }
-
-  prove whole_lead * second.seconds == lead * seconds + next_lead * first.seconds
 }
 
 // The junction, the time and the salt with which a plow that takes this offer at `start` ends up.
