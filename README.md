@@ -192,7 +192,7 @@ see it. One that failed would panic, and not give a wrong figure.
 - **What the page shows,** and which two storms *Who pays for what* compares. views/figures.tests
   compares the main figures with the reference's, and the other page tests have theirs written out.
 - **Running *Find fairest*:** its progress, calling it off, and putting its answer on the sliders.
-  The reference tries all the settings too, for own roads. The search runs in a worker, and takes 7
+  The reference tries all the settings too, for own roads. The search runs in a worker, and takes 5
   to 10 seconds in Chromium, for either wait. If the worker can't be loaded, it runs between the
   page's frames and takes twice as long. That last part has only been tried by hand.
 - **Where the focus goes** when a card closes, after generated steps (state/selection.tests).
