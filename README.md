@@ -119,7 +119,8 @@ the limits below.
   of its minute, it's only passed over for another that's due, or for hospital access if it isn't
   that itself. A job is recorded as rushed just when its rush was due.
 - **A rush changes no claim made before its minute.** Add, move or cancel any rushes, and each claim
-  before the earliest minute involved keeps its place in the order, its plow, its stretch and its times.
+  before the earliest minute involved keeps its place in the order, its plow, its stretch and
+  its times.
 - **A plow does nothing but its jobs.** Each of its moves is part of exactly one. It claims the next
   just where and when the last one ended, reloads once for each job that it's short of salt for, and
   doesn't stop while a stretch that it can reach is unclaimed.
