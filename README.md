@@ -97,8 +97,8 @@ new list. The old text is kept under "policies.unread", which the page never sho
 
 ## The rules, and what's proved
 
-These are proved of `dispatch` (site/src/rules), for any fleet, any rushes and any network within
-the limits below.
+These are proved of the code that plans a storm (`dispatch`, in site/src/rules), for any fleet, any
+rushes and any network within the limits below.
 
 - **Planning always ends, and never panics.** That includes finding the drives and the ways out, and
   it holds of the county with any roads closed or rushed, and any weights.
@@ -125,22 +125,24 @@ the limits below.
   just where and when the last one ended, reloads once for each job that it's short of salt for, and
   doesn't stop while a stretch that it can reach is unclaimed.
 
-These are proved of the figures that the views are given (site/src/county).
+These are proved of the figures behind the page (site/src/county), apart from the parts that are
+said to be only tested.
 
 - **Closing roads** closes just those, and changes no stretch's ends, times or salt.
 - **Hospital access is just the roads that the table of roads names, and the quickest drives to the
-  door.** Every stretch of every such drive counts, and no other does.
+  door.** Every stretch of every such drive counts. That no other stretch does is only tested.
 - **The roads marked as hospital access are the ones that go first,** detours included, with any
   closures, rushes, weights and fleet.
 - **By the time that's given for hospital access, cleared roads join the door to each end** that has
-  an open drive to it. Every hospital access stretch that a plow can reach is cleared by then. No
-  time is given just when neither end has a drive, or no plow can reach the door.
-- **The clearing times are the plan's,** and that's the plan that `dispatch` makes. A stretch has no
-  time just when it's listed as unreachable. The shift ends at the latest of the times. The trips for
-  salt are the reloads made.
+  an open drive to it. Every hospital access stretch that a plow can reach is cleared by then. It's
+  "blocked" if no plow can reach the door. That it's otherwise "blocked" just when neither end has a
+  drive is only tested.
+- **The clearing times come from a plan that keeps all the rules above.** A stretch has a time unless
+  it's listed as unreachable. The shift ends at the latest of the times. The trips for salt are the
+  reloads made.
 - **A way-out time is exact.** By then the stretch is cleared and cleared roads join it to the door,
-  and at no earlier second is that so. There's no time just when that never happens. The clearing
-  that gives it is the first after which that's so, counting those of one second in plowing order.
+  and at no earlier second is that so. If that never happens, no time is given. Stretches that are
+  finished in the same second count one by one, in plowing order.
 - **The traced drive** starts at an end of the stretch, is unbroken, ends at the door, and uses only
   roads cleared when the stretch gets its way out. No drive over those roads is quicker, from either
   end. There's a drive just when there's a way-out time.
@@ -148,14 +150,17 @@ These are proved of the figures that the views are given (site/src/county).
   that stretch's way-out time, whichever is chosen.
 - **Under either choice, each home counts once, in its own village's wait,** as served or as cut off,
   and the villages' homes add up to the county's. A wait is within half a minute of the exact average
-  of the served homes' times, and the last home's is the latest of those. The longest wait is the
-  longest of any village, and each change is between the same village's two waits.
-- **When the search for the fairest finishes, no setting of the sliders is fairer,** under the rushes
-  and by the wait that it was given. It gives other weights than it began with only if they're
-  fairer, and then the lowest of those that tie. That the county's average is what breaks a tie
-  between longest waits is only tested.
-- **Saving or deleting a policy leaves the others as they were,** in their order. A name is refused
-  just when it's too long, or looks blank or like another. Telling how a name looks is only tested.
+  of the served homes' times. The longest wait is the longest of any village. That "last home" is the
+  latest of all a village's served homes is only tested.
+- **A change in *Who waits?* or *Who pays for what* compares a village with itself.** The differences
+  in *Compare policies* and on the map are only tested.
+- **When *Find fairest* finishes, no setting of the sliders has a better score than its answer.** It
+  keeps your weights unless others score better, and then takes the lowest of those that tie. The
+  scoring is only tested: that it goes by the longest wait of any village and then the county's
+  average, under your fleet, closures, rushes and *Wait until*.
+- **Saving or deleting a policy leaves the others in the list as they were,** in their order. A name
+  is refused just when it's too long, or looks blank or like another. Telling how a name looks is only
+  tested, and so is storing the list, which can lose policies (see *What's stored*).
 
 ### Where the proofs stop
 
