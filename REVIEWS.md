@@ -57,3 +57,44 @@ committed code has none of them, and tests cover each. README.md now calls these
 
 The differences in *Compare policies* and on the map are worked out in the views, so README.md no
 longer says that every change is proved.
+
+## 2027-01-08, a second look (e62c8d4)
+
+I looked where the review above didn't, on the built page in Chromium. I found one small bug, on
+tablets and in narrow windows, and no wrong figure or lost policy. The phone bug above is still there.
+
+### What I tried
+
+- **Changing earlier entries.** I made 22 runs of 30 random steps: sliders, closures, rushes, waits,
+  cards, colorings and reports. Each ended with the same text, map and charts as a fresh page that
+  was given just the final settings.
+- **Tables.** Sorting every column both ways, searching, filtering by a plow and then taking that plow
+  away, and closing roads while on the last page.
+- **The replay and *Plows and salt*.** At every minute of four fleets' shifts, the longest 26h 22m,
+  each plow was on a road with its salt in range, and the clock's count agreed with the map. I also
+  shortened and lengthened a paused shift, shut the yard in during a replay, and searched during one.
+- **Saved policies.** Eight deletions all undone, a double click on Delete, storage that's full or
+  cleared, a frozen tab, and coming Back after another tab's changes.
+- **The map.** Clicking and dragging while zoomed in, windows from 500 to 1,440 pixels wide, emulated
+  tablets and a phone on its side, dark mode, high contrast and printing.
+
+### Bug: at some widths, the zoom buttons cover Camp Road and its "closed" sign
+
+- **Input:** open the page on a touch screen of 768 by 1,024 pixels, or in a window 800 or 1,160 wide.
+  Without zooming, tap or click the middle of Camp Road #1.
+- **Right answer:** the road and its red sign are in sight, and its card opens, as at 1,024 or 1,440
+  wide. The page says to click a road, and this is the one road that starts closed.
+- **What it did:** "Zoom in" is drawn over the road and most of the sign, so the map zooms and no card
+  opens. The road's middle is covered from about 740 to 850 pixels, and from 1,155 to 1,185. So is
+  Camp Road #2's up to about 785, and North Shore Road #3's up to 755. The cards can still be opened
+  from the tables. These are the same roads as in the phone bug, so try both after a fix.
+
+### For the owner to decide
+
+Nothing asks for these, but they could hinder a user.
+
+1. **The map can't be read on paper.** Printed without background graphics, the legend has no colors,
+   and six villages' names and the roads cleared "by 45m" are nearly white on white. The bars in *Who
+   waits?* go too. It's the same in a light high-contrast theme. Should either be supported?
+2. **On a tablet 768 pixels wide, four of the seven reports are out of sight.** The row of tabs ends
+   neatly after *Plowing order*, and nothing shows that it goes on. Should it wrap?
