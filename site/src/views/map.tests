@@ -1,4 +1,6 @@
-import test_tabs { css, open_tab }
+import test_tabs { BrowserTab, css, open_blank_tab, open_tab, wait }
+import ../county/county { section_named }
+import ../drawing/curve { curves }
 import ./reading { band_counts, close, listed, rush, stretch, wait_for_a_way_out, waits }
 
 with test_tabs
@@ -107,5 +109,67 @@ test "a closed road shows both its signs, and can be clicked through them" {
   for name in ["Camp Road #1", "Kit Court"] {
     tab.click(stretch(name))
     expect listed(tab, ".inspector h2") == name
+  }
+}
+
+type Pointer = finger | mouse
+
+const picture = css(".county")
+
+fn open_at(width: Int, pointer: Pointer) -> BrowserTab {
+  tab = open_blank_tab()
+  if pointer == :finger { tab.add_touch_screen() }
+  tab.resize(width, 800)
+  tab.visit("/")
+  tab
+}
+
+// This presses a point of the map, where `click` would look for a part of the road that's free.
+fn press_middle(tab: BrowserTab, id: Size, pointer: Pointer) {
+  middle = curves[id].middle()
+  match pointer {
+    :finger => {
+      tab.finger_down(picture, middle.x, middle.y)
+      tab.finger_up()
+    }
+    :mouse => {
+      tab.point_at(picture, middle.x, middle.y)
+      tab.pointer_down()
+      tab.pointer_up()
+    }
+  }
+
+  // Otherwise this press and the next could be a double tap.
+  wait(1s)
+}
+
+// How many times larger the map is drawn than when it all shows.
+fn zoom(tab: BrowserTab) -> Text {
+  (tab.bounding_box(picture).width / tab.bounding_box(css(".zoomable-frame")).width).to_fixed(1)
+}
+
+test "the roads by Loon Lake open their cards, and the map still zooms" {
+  set_time_limit(120s)
+  (width, pointer) = each(
+    (320, Pointer.finger),
+    (360, Pointer.finger),
+    (390, Pointer.finger),
+    (414, Pointer.finger),
+    (768, Pointer.finger),
+    (800, Pointer.mouse),
+    (1160, Pointer.mouse),
+    (1440, Pointer.mouse),
+  )
+  tab = open_at(width, pointer)
+  for name in ["Camp Road #1", "Camp Road #2", "North Shore Road #3"] {
+    press_middle(tab, section_named(name), pointer)
+    expect listed(tab, ".inspector h2") == name and zoom(tab) == "1.0"
+  }
+
+  expect not tab.bounding_box(css(".closed-sign"))
+    .overlaps(tab.bounding_box(css(".zoomable-buttons")))
+  for (button, times) in [("Zoom in", "2.0"), ("Show all", "1.0")] {
+    if pointer == :finger { tab.tap(button) } else { tab.click(button) }
+    expect zoom(tab) == times
   }
 }
