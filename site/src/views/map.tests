@@ -1,5 +1,5 @@
-import test_tabs { BrowserTab, css, open_blank_tab, open_tab, wait }
-import ../county/county { section_named }
+import test_tabs { BrowserTab, css, open_blank_tab, open_tab, role, wait }
+import ../county/county { section_named, sections }
 import ../drawing/curve { curves }
 import ./reading { band_counts, close, listed, rush, stretch, wait_for_a_way_out, waits }
 
@@ -170,6 +170,56 @@ test "the roads by Loon Lake open their cards, and the map still zooms" {
     .overlaps(tab.bounding_box(css(".zoomable-buttons")))
   for (button, times) in [("Zoom in", "2.0"), ("Show all", "1.0")] {
     if pointer == :finger { tab.tap(button) } else { tab.click(button) }
+    expect zoom(tab) == times
+  }
+}
+
+// The map is smallest at 320 pixels, and with a column on each side of it at 1,153. At any other
+// width it's the same picture, so the next test covers those.
+test "the middle of every stretch opens its own card" {
+  set_time_limit(5m)
+  (width, pointer) = each((320, Pointer.finger), (1153, Pointer.mouse))
+  tab = open_at(width, pointer)
+  tab.set_frame_rate(4)
+  for id, section in sections {
+    press_middle(tab, id, pointer)
+    expect listed(tab, ".inspector h2") == section.name
+  }
+
+  expect zoom(tab) == "1.0"
+}
+
+test "no control lies over the map, at any width" {
+  set_time_limit(5m)
+  tab = open_at(320, each(Pointer.finger, Pointer.mouse))
+  for width in 320..=1920 by 8 {
+    tab.resize(width, 800)
+    map = tab.bounding_box(picture)
+    controls = tab.bounding_boxes(css("button, input, select, :has(> button)"))
+    expect not controls.any(control => control.overlaps(map))
+  }
+}
+
+test "one road's tooltip doesn't take the clicks of those beneath it" {
+  set_time_limit(120s)
+  tab = open_at(1280, :mouse)
+  above = curves[section_named("Main Street #2")].middle()
+  for name in ["Hospital Drive #1", "Church Street #2", "Water Street #2"] {
+    tab.point_at(picture, above.x, above.y)
+    wait(1s)
+    expect tab.bounding_box(role(:tooltip)).overlaps(tab.bounding_box(stretch(name)))
+    press_middle(tab, section_named(name), :mouse)
+    expect listed(tab, ".inspector h2") == name
+  }
+}
+
+test "the map zooms from the keyboard" {
+  tab = open_at(each(320, 1440), :mouse)
+  for (target, key, times) in [
+    ("Zoom in", "enter", "2.0"), ("Zoom in", "space", "4.0"), ("Zoom out", "enter", "2.0"),
+    (css(".zoomable-frame"), "0", "1.0"), (css(".zoomable-frame"), "+", "2.0"),
+  ] {
+    tab.press_in(target, key)
     expect zoom(tab) == times
   }
 }
