@@ -20,6 +20,9 @@ tried in Chromium.
   choose it under *Plowing order*, *Unreachable* or *Hold-ups*. Closing its card returns the focus to
   that name, or to the open report's tab if the name has gone. Going on from one card to its
   hold-up's doesn't change where the focus returns.
+- **Zoom** with the buttons under the map, by pinching or double-clicking, or with +, − and 0. No
+  control lies over the map, so every stretch can be pressed without zooming, at any width from 320
+  pixels.
 - **Choose what to *Wait until*:** a home's own road is cleared, or there's a way out.
 - **Save** your weights under a name, and *Compare policies* ranks them by each village's wait.
   *Who pays for what* shows the winners and losers of each weight by itself.

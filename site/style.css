@@ -88,6 +88,9 @@ main { max-width: 92rem; margin-inline: auto; padding: 1rem 1.5rem 3rem; }
 /* These quote a policy's name, which may be one long word. */
 p.note, .toast { overflow-wrap: anywhere; }
 
+/* A road's tooltip lies over other roads, which still have to take their clicks. */
+.floating-panel:has([role="tooltip"]) { pointer-events: none; }
+
 /* Orange always means a longer wait, and teal a shorter one. */
 .longer { --tone: light-dark(#c2470a, #ff9a5c); }
 .shorter { --tone: light-dark(#0a7785, #4fd1de); }

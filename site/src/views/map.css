@@ -6,7 +6,9 @@
 }
 
 .county { display: block; width: 100%; }
-.map :global(.zoomable-buttons) { flex-direction: column; scale: 0.85; transform-origin: 100% 100%; }
+
+/* Roads run to every edge of the map, so its buttons have a row of their own. */
+.map :global(.zoomable-buttons) { position: static; justify-content: end; padding-inline: 1rem; }
 .map :global(.zoomable-buttons button) { background: var(--dusk); }
 
 .legend {
@@ -57,8 +59,4 @@
 
 @media (max-width: 46rem) {
   .ramp, .marks { font-size: 0.65rem; }
-
-  /* The small map has no room for buttons that can't be pressed. */
-  .map :global(.zoomable-buttons) { flex-direction: column-reverse; translate: 0.4rem 0.4rem; }
-  .map :global(.zoomable-buttons :is(:disabled, [aria-disabled="true"])) { opacity: 0; pointer-events: none; }
 }
