@@ -1,5 +1,5 @@
 import test_tabs { BrowserTab, css, open_tab }
-import ./reading { close, listed, set_weights, stretch, totals, wait_for_a_way_out, waits }
+import ./reading { close, listed, rush, set_weights, stretch, totals, wait_for_a_way_out, waits }
 
 with test_tabs
 
@@ -110,4 +110,93 @@ test "choosing the hold-up's name opens its card, which closes back to the table
   expect listed(tab, ".fate, .way-out, .held-up") == "Cleared after 3h 09m, Way out after 3h 09m"
   tab.press("escape")
   expect tab.is_focused("Hollow Road #1")
+}
+
+// The card's own times, then those without its rush, and then what the rush makes later.
+fn times(tab: BrowserTab) -> List<Text> { tab.texts(css(".fate, .way-out, .without-rush p")) }
+
+test "a card says when its rush makes the caller wait longer, until that's canceled" {
+  tab = open_tab("/")
+  rush(tab, "Summit Road #3", 120)
+  expect times(tab) == [
+    "Cleared after 2h 26m",
+    "Way out after 2h 26m",
+    "Without this rush, it's cleared after 2h 08m, with a way out after 2h 08m.",
+    "The rush makes the clearing 18m later.",
+    "The rush makes the way out 18m later.",
+  ]
+
+  tab.click("Cancel the rush")
+  expect times(tab) == ["Cleared after 2h 08m", "Way out after 2h 08m"]
+}
+
+test "only the time that's later is called later, under either wait" {
+  tab = open_tab("/")
+  tab.click(each("Own road is cleared", "There's a way out"))
+  rush(tab, "Notch Road #2", 0)
+  expect times(tab) == [
+    "Cleared after 25m",
+    "Way out after 3h 37m",
+    "Without this rush, it's cleared after 2h 28m, with a way out after 2h 28m.",
+    "The rush makes the way out 1h 09m later.",
+  ]
+
+  tab.click("Cancel the rush")
+  rush(tab, "Gully Road #2", 30)
+  expect times(tab) == [
+    "Cleared after 48m",
+    "Way out after 1h 11m",
+    "Without this rush, it's cleared after 37m, with a way out after 3h 09m.",
+    "The rush makes the clearing 11m later.",
+  ]
+}
+
+test "the times without a rush keep the other rushes, and follow the sliders" {
+  tab = open_tab("/")
+  for (name, minute) in [("Tower Road", 29), ("Mill Street #3", 30), ("Kit Court", 30)] {
+    rush(tab, name, minute)
+  }
+
+  expect times(tab) == [
+    "Cleared after 49m",
+    "Way out after 3h 38m",
+    "Without this rush, it's cleared after 4h 18m, with a way out after 4h 18m.",
+  ]
+
+  tab.click("Homes first")
+  expect times(tab) == [
+    "Cleared after 1h 01m",
+    "Way out after 1h 13m",
+    "Without this rush, it's cleared after 1h 47m, with a way out after 1h 47m.",
+  ]
+}
+
+test "a rush that costs 18 seconds within the same minute isn't called later" {
+  tab = open_tab("/")
+  rush(tab, "Outlet Drive #2", 15)
+  expect times(tab) == [
+    "Cleared after 27m",
+    "Way out after 27m",
+    "Without this rush, it's cleared after 27m, with a way out after 27m.",
+  ]
+}
+
+test "with no way out, only the clearing is compared" {
+  tab = open_tab("/")
+  close(tab, ["Hospital Drive #2"])
+  rush(tab, "Kit Court", 30)
+  expect times(tab) == [
+    "Cleared after 54m",
+    "It never has a way out.",
+    "Without this rush, it's cleared after 2h 37m.",
+  ]
+}
+
+test "nothing is compared unless the rush is why the stretch is claimed" {
+  tab = open_tab("/")
+  rush(tab, "Gully Road #2", 33)
+  expect times(tab) == ["Cleared after 37m", "Way out after 3h 09m"]
+  tab.click("Cancel the rush")
+  rush(tab, "Camp Road #2", 45)
+  expect times(tab) == ["Unreachable"]
 }
