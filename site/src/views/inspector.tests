@@ -1,4 +1,6 @@
-import test_tabs { BrowserTab, css, open_tab }
+import random
+import test_tabs { BrowserTab, css, open_tab, wait }
+import ../drawing/words { span }
 import ./reading { close, listed, rush, set_weights, stretch, totals, wait_for_a_way_out, waits }
 
 with test_tabs
@@ -199,4 +201,71 @@ test "nothing is compared unless the rush is why the stretch is claimed" {
   tab.click("Cancel the rush")
   rush(tab, "Camp Road #2", 45)
   expect times(tab) == ["Unreachable"]
+}
+
+// The minutes in a line such as "Cleared after 2h 08m", or none if it gives no time.
+fn minutes_in(tab: BrowserTab, selector: Str) -> Int? {
+  line = listed(tab, selector)
+  time = try line.cut_text(" after ").1
+  (hours, minutes) = time.replace("m", "").cut_text("h ")
+  if minutes is some(rest) {
+    60 * (try hours.to_int()) + (try rest.to_int())
+  } else {
+    hours.to_int()
+  }
+}
+
+// Cancels the open card's rush, and words the comparison that the card should have had.
+fn comparison_by_canceling(tab: BrowserTab) -> List<Text> {
+  was_the_reason = tab.has_text(css(".reason"), "because it's rushed")
+  (rushed_clearing, rushed_way_out) = (minutes_in(tab, ".fate"), minutes_in(tab, ".way-out"))
+  tab.click("Cancel the rush")
+  if not was_the_reason { return [] }
+
+  clearing = minutes_in(tab, ".fate") else panic("canceling a rush strands no road")
+  way_out = minutes_in(tab, ".way-out")
+  ending = way_out.map(time => ", with a way out after {span(time)}") else ""
+  var lines: List<Text> = ["Without this rush, it's cleared after {span(clearing)}{ending}."]
+  if rushed_clearing is some(rushed) and rushed > clearing {
+    lines.push("The rush makes the clearing {span(rushed - clearing)} later.")
+  }
+
+  if rushed_way_out is some(rushed) and way_out is some(time) and rushed > time {
+    lines.push("The rush makes the way out {span(rushed - time)} later.")
+  }
+
+  lines
+}
+
+// It waits before each click on the map, since two with no time between them may zoom it.
+test "in any storm, the times without a rush are those that canceling it gives" {
+  set_time_limit(120s)
+  (tab, seed) = (open_tab("/"), each(0..12))
+  var rng = random.new(u64(seed))
+  set_weights(tab, rng.below(11), rng.below(11), rng.below(11), rng.below(11))
+  tab.type("Plows", "{1 + rng.below(8)}")
+  tab.type("Salt in a load", "{1 + rng.below(10)}")
+  if rng.below(2) == 0 { wait_for_a_way_out(tab) }
+  var names = sections.map(section => section.name)
+  rng.shuffle(edit names)
+  for name in names[..4] {
+    wait(1s)
+    close(tab, [name])
+  }
+
+  // The first of these is closed, and the last is for the hospital, where only an early call
+  // counts.
+  called = names[3..10].filter(name => name != "Hospital Drive #2") + ["Hospital Drive #2"]
+  for name in called {
+    wait(1s)
+    rush(tab, name, rng.below(if name == "Hospital Drive #2" { 3 } else { 120 }))
+  }
+
+  for name in called {
+    wait(1s)
+    tab.click(stretch(name))
+    shown = tab.texts(css(".without-rush p"))
+    expect shown == comparison_by_canceling(tab)
+    expect tab.count(css(".without-rush")) == 0
+  }
 }
