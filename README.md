@@ -84,6 +84,10 @@ map.
   was. An unreachable one stays unreachable, and keeps its rush in case roads reopen.
 - Every rush is marked on the map and beside the stretch's name in the tables, even one that changes
   nothing. The card gives the rush as the reason just when it was due as the stretch was claimed.
+- **A rush can make its own stretch wait longer.** So where the card gives the rush as the reason, it
+  also gives the clearing and way-out times that canceling just that rush would, under either *Wait
+  until*. For each that shows a later minute with the rush, it says so, with the difference between
+  the two minutes. If there's never a way out, it gives just the clearing time.
 - Rushes aren't part of a policy. Every policy faces the same ones, in every report and in *Find
   fairest*. They don't change the times that the map's colors stand for, so that the map can be
   compared before and after a rush.
@@ -149,6 +153,9 @@ said to be only tested.
 - **The traced drive** starts at an end of the stretch, is unbroken, ends at the door, and uses only
   roads cleared when the stretch gets its way out. No drive over those roads is quicker, from either
   end. There's a drive just when there's a way-out time.
+- **A stretch's times without its rush** are those of the storm in which that rush is canceled and
+  every other stays as it is, under either wait. Which cards give them, and what they call later, is
+  only tested.
 - **The choice of wait changes no plan.** A home's wait ends when its own stretch is cleared, or at
   that stretch's way-out time, whichever is chosen.
 - **Under either choice, each home counts once, in its own village's wait,** as served or as cut off,
@@ -198,6 +205,8 @@ see it. One that failed would panic, and not give a wrong figure.
   compared with the reference's, for the same fleets, closures, rushes and weights. Rounding a time
   up to its minute is only tested too.
 - **That there's no detour while the seven stretches are open,** on generated closures.
+- **That a card's times without its rush are those that *Cancel the rush* then shows,** in storms
+  with generated weights, fleets, closures and rushes (views/inspector.tests).
 - **What the page shows,** and which two storms *Who pays for what* compares. views/figures.tests
   compares the main figures with the reference's, and the other page tests have theirs written out.
 - **Running *Find fairest*:** its progress, calling it off, and putting its answer on the sliders.

@@ -29,6 +29,7 @@ test "the page explains rushes wherever it says how plows choose" {
     expect tab.has_text(css(".method"), words)
   }
 
+  expect tab.has_text(css(".method"), "times that you'd get by canceling just that rush")
   set_weights(tab, 0, 0, 0, 0)
   expect tab.has_text(css(".controls"), "after the hospital roads each plow takes")
   rush(tab, "Kit Court", 30)

@@ -3,6 +3,7 @@ import ../county/county { Rushes, atlas_without, door, no_rushes, section_named 
 import ../county/hospital { hospital_stretches }
 import ../county/outcome { Outcome }
 import ../county/policy { even_handed }
+import ../county/unrushed { canceling }
 import ../county/until { Until }
 import ../county/weights { Factor, Weight, Weights }
 import ../drawing/bands { Bands }
@@ -62,6 +63,6 @@ pub fn reopen_all() { @closed.clear() }
 
 pub fn rush(id: Size, minute: CallMinute) { @rushes[id] = minute }
 
-pub fn cancel_rush(id: Size) { @rushes[id] = none }
+pub fn cancel_rush(id: Size) { @rushes = canceling(@rushes, id) }
 
 pub fn cancel_all_rushes() { @rushes = no_rushes }

@@ -4,8 +4,9 @@ import ../county/county { sections }
 import ../county/hold_up { delay_of }
 import ../county/hospital { is_on_detour }
 import ../county/roads { Road }
+import ../county/unrushed { minutes_lost, times_without_rush }
 import ../county/weights { Factor }
-import ../drawing/words { exact_span, moment }
+import ../drawing/words { exact_span, moment, span }
 import ../rules/dispatch { Job }
 import ../state/desk
 import ../state/policies
@@ -62,6 +63,7 @@ view Fate(id: Size) {
       <p class="note otherwise">"With “{policies.baseline.name}” it takes {moment(time)}."</p>
     }
     <WayOut id={id}/>
+    if order[at].offer.is_rushed { <WithoutRush id={id}/> }
     <p class="reason">"It's number {at + 1} of {order.size}. {reason(order[at])}"</p>
   } else {
     <p class="fate danger">"Unreachable"</p>
@@ -91,6 +93,27 @@ view WayOut(id: Size) {
   } else {
     <p class="way-out danger">"It never has a way out."</p>
   }
+}
+
+// A rush can backfire, since the first plow to come free takes it, however far off that is.
+view WithoutRush(id: Size) {
+  live without = times_without_rush(desk.atlas, desk.rushes, desk.fleet, desk.weights, id)
+
+  cleared_at = @without.cleared_at else return
+
+  <div class="without-rush" role="status">
+    <p>
+      "Without this rush, it's cleared after {moment(cleared_at)}"
+      if @without.way_out_at is some(time) { ", with a way out after {moment(time)}" }
+      "."
+    </p>
+    if minutes_lost(desk.outcome.cleared_at[id], cleared_at) is some(minutes) {
+      <p class="longer">"The rush makes the clearing {span(minutes)} later."</p>
+    }
+    if minutes_lost(desk.ways_out.time(id), @without.way_out_at) is some(minutes) {
+      <p class="longer">"The rush makes the way out {span(minutes)} later."</p>
+    }
+  </div>
 }
 
 fn reason(job: Job) -> Text {

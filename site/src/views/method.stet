@@ -34,6 +34,15 @@ pub view Method() {
       </dd>
     </div>
     <div>
+      <dt>"A rush can backfire"</dt>
+      <dd>
+        "The plow that takes it may be far away, and the roads that lead out may be left for later. So "
+        "when a stretch is claimed because it's rushed, its card also gives the clearing and way-out "
+        "times that you'd get by canceling just that rush. If the rush makes either a later minute, "
+        "the card says by how much."
+      </dd>
+    </div>
+    <div>
       <dt>"Every policy faces the same rushes"</dt>
       <dd>
         "A stretch that's claimed before its minute stays as it was, though a policy that would get to "

@@ -1,0 +1,52 @@
+// What a stretch's times would be without its own rush.
+import ../rules/dispatch { Fleet }
+import ../rules/wait { minute_of }
+import ../rules/way_out { WaysOut }
+import ./county { CountyAtlas, Rushes, door, sections }
+import ./outcome { Outcome }
+import ./until { Until }
+import ./weights { Weights }
+
+// The rushes that are left once this stretch's is canceled.
+pub fn canceling(rushes: Rushes, id: Size) -> Rushes {
+  require id < sections.size
+  claim every other, rush in result {
+    rush == if other == id { none } else { rushes[other] }
+  }
+
+  var left = rushes
+  left[id] = none
+  left
+}
+
+// The seconds at which a stretch is cleared and has a way out, if it ever does.
+pub data Times { cleared_at: Int?, way_out_at: Int? }
+
+pub fn times_without_rush(
+  atlas: CountyAtlas,
+  rushes: Rushes,
+  fleet: Fleet,
+  weights: Weights,
+  id: Size,
+) -> Times {
+  require id < sections.size
+
+  // They're the times of the storm that follows a cancellation, whichever wait is chosen.
+  claim every until: Until {
+    canceled = Outcome(atlas, canceling(rushes, id), fleet, weights, until)
+    result.cleared_at == canceled.cleared_at[id]
+      and result.way_out_at == WaysOut(atlas.network, door, canceled.plan.order).time(id)
+  }
+
+  outcome = Outcome(atlas, canceling(rushes, id), fleet, weights, :way_out)
+  Times { cleared_at: outcome.cleared_at[id], way_out_at: outcome.wait_ends_at[id] }
+}
+
+// It goes by the minutes that a card shows, and is none unless the rushed time's is the later.
+pub fn minutes_lost(rushed: Int?, unrushed: Int?) -> Int? {
+  minutes = minute_of(try rushed) - minute_of(try unrushed)
+  if minutes > 0 { minutes } else { none }
+}
+
+expect [minutes_lost(121, 120), minutes_lost(180, 1)] == [1, 2]
+expect [minutes_lost(120, 61), minutes_lost(60, 61), minutes_lost(none, 1)] == [none, none, none]
