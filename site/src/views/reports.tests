@@ -1,4 +1,5 @@
 import test_tabs { BrowserTab, css, open_tab }
+import ./reading { close }
 
 with test_tabs
 
@@ -28,5 +29,19 @@ test "all seven tabs show whole, and the arrow keys go through them in order" {
     expect tab.is_focused(title) and tab.texts(css("[role=tab][aria-selected=true]")) == [title]
     expect not tab.overflows_horizontally(css("html"))
     tab.press("right")
+  }
+}
+
+test "no tab or other choice has to be scrolled to, at any width" {
+  set_time_limit(5m)
+  tab = open_tab("/")
+
+  // This gives Unreachable its longest title.
+  close(tab, ["Depot Street #1", "North Street #1", "Ledge Road #1"])
+  expect tab.is_visible("Unreachable (141)")
+  for width in 320..=1920 by 16 {
+    tab.resize(width, 800)
+    expect whole_tabs(tab) == 7
+    expect not tab.overflows_horizontally(css("html, :has(> button), [role=tab]"))
   }
 }
