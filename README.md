@@ -25,7 +25,8 @@ tried in Chromium.
   pixels.
 - **Choose what to *Wait until*:** a home's own road is cleared, or there's a way out.
 - **Save** your weights under a name, and *Compare policies* ranks them by each village's wait.
-  *Who pays for what* shows the winners and losers of each weight by itself.
+  *Who pays for what* shows the winners and losers of each weight by itself. The seven reports' tabs
+  take as many rows as they need, so all are in sight.
 - ***Find fairest*** tries all 14,641 settings of the sliders. The longest wait of any village
   decides, and then the county's average, both in whole minutes. If nothing is fairer, the sliders
   stay. Otherwise a tie goes to the lowest Traffic, then School buses, Homes and Steep hills. It takes
