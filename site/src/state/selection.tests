@@ -1,4 +1,4 @@
-import test_tabs { BrowserTab, css, open_tab }
+import test_tabs { BrowserTab, css, open_tab, role }
 import ../views/reading { stretch }
 
 with test_tabs
@@ -100,4 +100,26 @@ test "whatever happens while a card is open, closing it keeps the keyboard's pla
   // With no card to close, Escape leaves the focus where it is.
   tab.press_in("Traffic", "escape")
   expect tab.is_focused("Traffic")
+}
+
+const menus: List<Text> = ["Filter by Village", "Filter by Plow", "Columns"]
+
+fn has_open_menu(tab: BrowserTab) -> Bool { tab.is_visible(css(".table-choices")) }
+
+fn has_card(tab: BrowserTab) -> Bool { tab.count(css(".inspector")) == 1 }
+
+test "Escape closes a table's menu first, and then the card" {
+  set_time_limit(120s)
+  (tab, menu, tabs_in) = (open_tab("/"), menus[each(0..menus.size)], each(false, true))
+  tab.click("Plowing order")
+  tab.click("Hospital Drive #2")
+  tab.click(role(:button, menu))
+  if tabs_in { tab.press("tab") }
+  expect has_open_menu(tab)
+    and tab.count(css(".table-choices :focus")) == if tabs_in { 1 } else { 0 }
+
+  tab.press("escape")
+  expect not has_open_menu(tab) and has_card(tab) and tab.is_focused(role(:button, menu))
+  tab.press("escape")
+  expect not has_card(tab) and tab.is_focused("Hospital Drive #2")
 }
