@@ -123,3 +123,31 @@ test "Escape closes a table's menu first, and then the card" {
   tab.press("escape")
   expect not has_card(tab) and tab.is_focused("Hospital Drive #2")
 }
+
+// A menu stays open while the keyboard goes elsewhere.
+type WithMenuOpen = stay | tick_a_choice | tab_out | search | go_to_a_slider | open_a_card
+
+test "wherever the keyboard is, Escape closes just the open menu and goes to its button" {
+  set_time_limit(120s)
+  (tab, menu) = (open_tab("/"), menus[each(0..menus.size)])
+  tab.click("Plowing order")
+  expect tab.count(css("[popovertarget]")) == menus.size
+  if each(false, true) { tab.click("Hospital Drive #2") }
+  for step in WithMenuOpen.all {
+    tab.press_in(role(:button, menu), "enter")
+    match step {
+      :stay => {}
+      :tick_a_choice => for key in ["tab", "tab", "space", "space"] { tab.press(key) }
+      :tab_out => tab.press("shift+tab")
+      :search => tab.press_in("Search", "h")
+      :go_to_a_slider => tab.focus("Traffic")
+      :open_a_card => tab.press_in("Hospital Drive #1", "enter")
+    }
+
+    expect has_open_menu(tab)
+    before = (tab.texts(css(".aside, .order")), tab.value("Search"))
+    tab.press("escape")
+    expect not has_open_menu(tab) and tab.is_focused(role(:button, menu))
+    expect (tab.texts(css(".aside, .order")), tab.value("Search")) == before
+  }
+}
