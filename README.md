@@ -20,6 +20,9 @@ tried in Chromium.
   choose it under *Plowing order*, *Unreachable* or *Hold-ups*. Closing its card returns the focus to
   that name, or to the open report's tab if the name has gone. Going on from one card to its
   hold-up's doesn't change where the focus returns.
+- **Escape** closes one thing at a time. While a table's filter or *Columns* is open, it closes just
+  that and leaves the focus on its button. Otherwise it closes the card. A tooltip that's showing goes
+  before either.
 - **Zoom** with the buttons under the map, by pinching or double-clicking, or with +, − and 0. No
   control lies over the map, so every stretch can be pressed without zooming, at any width from 320
   pixels.

@@ -8,8 +8,21 @@ import ./views/map { CountyMap }
 import ./views/wait_until { WaitUntil }
 import ./views/waits { Waits }
 
+// A table's menu stays open when the focus leaves it. Left to the browser, Escape would then not
+// bring the focus back, and might clear the search box instead.
+fn close_menu_or_card(key: KeyEvent) {
+  if Window.find(".table-choices:popover-open", "id") is [(menu, _), ..] {
+    key.prevent_default()
+    button = "[popovertarget='{menu}']"
+    Window.click_match(button, 0)
+    Window.focus_match(button, 0)
+  } else {
+    selection.clear()
+  }
+}
+
 view Page() {
-  <main on.keydown.escape={selection.clear()}>
+  <main on.keydown.escape={close_menu_or_card(event)}>
     <header class="masthead">
       <h1>"Whose road is plowed first?"</h1>
       <p>
