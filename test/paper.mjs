@@ -1,0 +1,96 @@
+#!/usr/bin/env node
+// Prints the page to a PDF and reads its colors back. A page test can turn on the print styles, but
+// it can't leave out the background graphics, as a browser does when it prints.
+import assert from "node:assert/strict";
+import { inflateSync } from "node:zlib";
+import { with_page } from "./support/chromium.mjs";
+
+const white = "rgb(255, 255, 255)";
+
+// The color of each shape that's filled in a printout.
+async function fills_of(page, { backgrounds }) {
+  const { data } = await page.send("Page.printToPDF", { printBackground: backgrounds });
+  const pdf = Buffer.from(data, "base64");
+  const fills = [];
+  for (const stream of pdf.toString("latin1").matchAll(/FlateDecode\s+\/Length (\d+)>> stream\n/g)) {
+    const start = stream.index + stream[0].length;
+    const content = inflateSync(pdf.subarray(start, start + Number(stream[1]))).toString("latin1");
+    const saved = [];
+    let color = "rgb(0, 0, 0)";
+    for (const words of content.split("\n").map(line => line.split(" "))) {
+      const operator = words.at(-1);
+      if (operator === "q") saved.push(color);
+      if (operator === "Q") color = saved.pop();
+      if (operator === "rg") color = `rgb(${words.slice(-4, -1).map(part => Math.round(255 * part)).join(", ")})`;
+      if (operator === "f" || operator === "f*") fills.push(color);
+    }
+  }
+
+  return fills;
+}
+
+// `lost` has the colors that some shape has only if background graphics are turned on.
+async function print(page) {
+  const fills = await fills_of(page, { backgrounds: false });
+  const all_fills = await fills_of(page, { backgrounds: true });
+  const count = (colors, color) => colors.filter(it => it === color).length;
+  const lost = [...new Set(all_fills)].filter(color => count(fills, color) < count(all_fills, color));
+  return { fills, lost };
+}
+
+// Each match's color under the print styles, and the backgrounds behind it, with the nearest first.
+function inks(page, selector, property, pseudo = null) {
+  return page.evaluate((selector, property, pseudo) => {
+    const backgrounds = it => it ? [getComputedStyle(it).backgroundColor, ...backgrounds(it.parentElement)] : [];
+    return [...document.querySelectorAll(selector)].map(it => ({
+      name: it.textContent || it.parentElement.dataset.name,
+      color: getComputedStyle(it, pseudo)[property],
+      backgrounds: backgrounds(it),
+    }));
+  }, selector, property, pseudo);
+}
+
+function luminance(color) {
+  assert.match(color, /^rgb\(/);
+  const [red, green, blue] = color.match(/\d+/g).map(part => part / 255)
+    .map(part => part <= 0.04045 ? part / 12.92 : ((part + 0.055) / 1.055) ** 2.4);
+  return 0.2126 * red + 0.7152 * green + 0.0722 * blue;
+}
+
+// WCAG asks for a contrast of 4.5 for text, and 3 for a drawing.
+function expect_contrast(found, { fills, lost }, least) {
+  for (const { name, color, backgrounds } of found) {
+    const behind = backgrounds.find(it => fills.includes(it) && !lost.includes(it)) ?? white;
+    const [dark, light] = [color, behind].map(luminance).sort((a, b) => a - b);
+    assert((light + 0.05) / (dark + 0.05) >= least, `"${name}" is ${color} on ${behind}`);
+  }
+}
+
+async function check_the_opening_page(page) {
+  const paper = await print(page);
+  for (const [selector, property, count, least] of [
+    [".totals dt + dd", "color", 4, 4.5],
+    [".village", "fill", 7, 4.5],
+    ["[data-band='0'] .road", "stroke", 31, 3],
+  ]) {
+    const found = await inks(page, selector, property);
+    assert.equal(found.length, count, selector);
+    expect_contrast(found, paper, least);
+  }
+
+  const legend = await inks(page, ".ramp li", "backgroundColor", "::before");
+  assert.equal(new Set(legend.map(it => it.color)).size, 6);
+  for (const [band, { name, color }] of legend.entries()) {
+    assert(paper.fills.includes(color), `the legend has no color for "${name}"`);
+    const roads = await inks(page, `[data-band='${band}'] .road`, "stroke");
+    assert.deepEqual(new Set(roads.map(it => it.color)), new Set([color]));
+  }
+
+  const bars = await inks(page, ".waits .bar", "backgroundColor");
+  assert.equal(paper.fills.filter(color => bars.some(bar => bar.color === color)).length, 7, "bars");
+}
+
+await with_page(async page => {
+  await page.send("Emulation.setEmulatedMedia", { media: "print" });
+  await check_the_opening_page(page);
+});
