@@ -90,7 +90,51 @@ async function check_the_opening_page(page) {
   assert.equal(paper.fills.filter(color => bars.some(bar => bar.color === color)).length, 7, "bars");
 }
 
-await with_page(async page => {
-  await page.send("Emulation.setEmulatedMedia", { media: "print" });
-  await check_the_opening_page(page);
-});
+// Nothing may be lost but the tint behind the whole page, and all the map's words have to stand out.
+async function check_nothing_is_lost(page) {
+  const paper = await print(page);
+  const [tint] = await inks(page, "body", "backgroundColor");
+  assert.deepEqual(paper.lost.filter(color => color !== tint.color), []);
+  for (const [selector, property] of [
+    [".totals :is(dt, dd), .legend :is(p, li, .coloring button), .clock", "color"],
+    [".names text", "fill"],
+    [".who-waits :is(h2, p, span, small, b)", "color"],
+  ]) {
+    expect_contrast(await inks(page, selector, property), paper, 4.5);
+  }
+}
+
+// Clicks the control that begins with these words, or the stretch that has this name.
+function click(page, words) {
+  return page.evaluate(async words => {
+    [...document.querySelectorAll("button, label, .stretch")]
+      .find(it => (it.dataset.name ?? it.ariaLabel ?? it.textContent.trim()).startsWith(words))
+      .dispatchEvent(new MouseEvent("click", { bubbles: true }));
+    await new Promise(requestAnimationFrame);
+    for (const animation of document.getAnimations()) animation.finish();
+  }, words);
+}
+
+// Between them these show every report, both colorings, both waits, and the totals' warnings.
+const visits = [
+  [],
+  ["Who pays for what", "Change from"],
+  ["Plowing order", "There's a way out"],
+  ["Plows and salt", "Clearing time"],
+  ["Unreachable", "Kit Court", "Rush this stretch"],
+  ["Hold-ups", "Hospital Drive #2", "Mark as closed", "Back to the villages"],
+  ["How it works", "Own road is cleared"],
+];
+
+for (const scheme of ["light", "dark"]) {
+  await with_page(async page => {
+    const features = [{ name: "prefers-color-scheme", value: scheme }];
+    await page.send("Emulation.setEmulatedMedia", { media: "print", features });
+    for (const clicks of visits) {
+      console.log(`${scheme}: ${clicks.join(", ")}`);
+      for (const words of clicks) await click(page, words);
+      await check_nothing_is_lost(page);
+      if (clicks.length === 0) await check_the_opening_page(page);
+    }
+  });
+}
