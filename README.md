@@ -35,6 +35,10 @@ tried in Chromium.
   stay. Otherwise a tie goes to the lowest Traffic, then School buses, Homes and Steep hills. It takes
   some seconds, and changing the sliders, the fleet, the closures, a rush or *Wait until* calls it
   off.
+- **Print** with the browser's usual settings. The map keeps its dark ground, and the legend and the
+  charts their colors. An open card prints in place of *Who waits?*, as on the screen.
+
+High-contrast themes aren't supported, and the map may be unreadable in one.
 
 ### Hospital access
 

@@ -39,6 +39,9 @@
 html, body { background: light-dark(#edf2fa, #080d1a); }
 main { max-width: 92rem; margin-inline: auto; padding: 1rem 1.5rem 3rem; }
 
+/* The map's ground, its legend and the charts' bars are backgrounds, which printing would leave out. */
+main { -webkit-print-color-adjust: exact; print-color-adjust: exact; }
+
 .masthead { display: flex; flex-wrap: wrap; align-items: baseline; gap: 0.25rem 1.25rem; margin-bottom: 1rem; }
 .masthead h1 { margin: 0; font-size: 1.9rem; }
 .masthead p { margin: 0; color: var(--muted-foreground); }

@@ -66,7 +66,31 @@ function expect_contrast(found, { fills, lost }, least) {
   }
 }
 
+function settle(page) {
+  return page.evaluate(async () => {
+    await new Promise(requestAnimationFrame);
+    for (const animation of document.getAnimations()) animation.finish();
+  });
+}
+
+async function set_media(page, media, scheme) {
+  await page.send("Emulation.setEmulatedMedia", { media, features: [{ name: "prefers-color-scheme", value: scheme }] });
+  await settle(page);
+}
+
+// Clicks the control that begins with these words, or the stretch that has this name.
+async function click(page, words) {
+  await page.evaluate(words => {
+    [...document.querySelectorAll("button, label, .stretch")]
+      .find(it => (it.dataset.name ?? it.ariaLabel ?? it.textContent.trim()).startsWith(words))
+      .dispatchEvent(new MouseEvent("click", { bubbles: true }));
+  }, words);
+  await settle(page);
+}
+
 async function check_the_opening_page(page) {
+  // The first report's cells are tinted in the bars' colors, and would be counted with them.
+  await click(page, "How it works");
   const paper = await print(page);
   for (const [selector, property, count, least] of [
     [".totals dt + dd", "color", 4, 4.5],
@@ -104,15 +128,11 @@ async function check_nothing_is_lost(page) {
   }
 }
 
-// Clicks the control that begins with these words, or the stretch that has this name.
-function click(page, words) {
-  return page.evaluate(async words => {
-    [...document.querySelectorAll("button, label, .stretch")]
-      .find(it => (it.dataset.name ?? it.ariaLabel ?? it.textContent.trim()).startsWith(words))
-      .dispatchEvent(new MouseEvent("click", { bubbles: true }));
-    await new Promise(requestAnimationFrame);
-    for (const animation of document.getAnimations()) animation.finish();
-  }, words);
+async function check_a_dark_device_prints_the_same(page) {
+  const usual = await fills_of(page, { backgrounds: false });
+  await set_media(page, "", "dark");
+  assert.deepEqual(await fills_of(page, { backgrounds: false }), usual);
+  await set_media(page, "print", "light");
 }
 
 // Between them these show every report, both colorings, both waits, and the totals' warnings.
@@ -120,21 +140,19 @@ const visits = [
   [],
   ["Who pays for what", "Change from"],
   ["Plowing order", "There's a way out"],
-  ["Plows and salt", "Clearing time"],
+  ["Plows and salt", "Way-out time"],
   ["Unreachable", "Kit Court", "Rush this stretch"],
   ["Hold-ups", "Hospital Drive #2", "Mark as closed", "Back to the villages"],
   ["How it works", "Own road is cleared"],
 ];
 
-for (const scheme of ["light", "dark"]) {
-  await with_page(async page => {
-    const features = [{ name: "prefers-color-scheme", value: scheme }];
-    await page.send("Emulation.setEmulatedMedia", { media: "print", features });
-    for (const clicks of visits) {
-      console.log(`${scheme}: ${clicks.join(", ")}`);
-      for (const words of clicks) await click(page, words);
-      await check_nothing_is_lost(page);
-      if (clicks.length === 0) await check_the_opening_page(page);
-    }
-  });
-}
+await with_page(async page => {
+  await set_media(page, "print", "light");
+  for (const clicks of visits) {
+    console.log(clicks.join(", ") || "The opening page");
+    for (const words of clicks) await click(page, words);
+    await check_nothing_is_lost(page);
+    await check_a_dark_device_prints_the_same(page);
+    if (clicks.length === 0) await check_the_opening_page(page);
+  }
+});

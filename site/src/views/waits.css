@@ -1,4 +1,4 @@
-.who-waits { grid-template-rows: auto auto auto 1fr auto; }
+.who-waits { grid-template-rows: auto auto auto 1fr auto; break-inside: avoid; }
 .waits small { font-size: 0.72rem; line-height: 1.3; }
 .details { display: flex; justify-content: space-between; gap: 0.4rem; margin-top: 1px; }
 
