@@ -6,6 +6,7 @@ villages wait longer for your choice.
 
     stet run --watch    # serves it on port 8080 (needs Node 22.15 or later)
     stet test           # some of the page tests need Chromium
+    stet test --scripts # also prints the built page, and reads the PDF
     stet prove
     stet release        # writes the site to site/dist
 
@@ -221,7 +222,13 @@ see it. One that failed would panic, and not give a wrong figure.
   The reference tries all the settings too, for own roads. The search runs in a worker, and takes 5
   to 10 seconds in Chromium, for either wait. If the worker can't be loaded, it runs between the
   page's frames and takes twice as long. That last part has only been tried by hand.
-- **Where the focus goes** when a card closes, after generated steps (state/selection.tests).
+- **Where the focus goes** when a card closes, after generated steps, and what Escape closes
+  (state/selection.tests).
+- **That every stretch can be pressed, and every tab seen.** The middles of all 141 are pressed at two
+  widths. That no control is over the map is checked every 8 pixels from 320 to 1,920, and the tabs
+  every 16. Touch screens are emulated.
+- **Printing.** test/paper.mjs has Chromium print each report to a PDF without background graphics,
+  and checks its colors and their contrast. Where the sheets break has only been looked at by hand.
 - **The browser's storage,** including Undo, two tabs, and a save or a deletion that it refuses.
   state/policies.tests mixes those at random, and compares what's stored with a plain list.
 
