@@ -33,7 +33,7 @@ function connect(browser) {
   });
 
   return (method, params, sessionId) => new Promise((resolve, reject) => {
-    const id = waiting.push(({ error, result }) => error ? reject(new Error(error.message)) : resolve(result)) - 1;
+    const id = waiting.push(({ error, result }) => error ? reject(new Error(`${method}: ${error.message}`)) : resolve(result)) - 1;
     browser.stdio[3].write(JSON.stringify({ id, method, params, sessionId }) + "\0");
   });
 }
@@ -48,7 +48,7 @@ export async function with_page(steps) {
   const ended = new Promise(resolve => browser.on("close", resolve));
   const send_to_browser = connect(browser);
   const server = http.createServer(serve);
-  await new Promise(resolve => server.listen(process.env.PORT, "127.0.0.1", resolve));
+  await new Promise(resolve => server.listen(0, "127.0.0.1", resolve));
 
   async function run() {
     const { targetId } = await send_to_browser("Target.createTarget", { url: "about:blank" });
@@ -61,7 +61,7 @@ export async function with_page(steps) {
       return reply.result.value;
     }
 
-    await send("Page.navigate", { url: process.env.URL });
+    await send("Page.navigate", { url: `http://127.0.0.1:${server.address().port}/` });
     await evaluate(async () => {
       while (!document.querySelector("main")) await new Promise(requestAnimationFrame);
     });
