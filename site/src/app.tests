@@ -1,6 +1,7 @@
 import test_tabs { BrowserTab, css, open_tab }
 import ./county/shelf { max_name_length }
-import ./views/reading { rush, save_as, set_weights, stretch, waits }
+import ./views/acting { rush, save_as, set_weights }
+import ./views/reading { stretch, waits }
 
 with test_tabs
 

@@ -3,7 +3,8 @@ import json
 import random
 import test_tabs { BrowserTab, open_tab, wait }
 import ../county/policy { even_handed }
-import ../views/reading { save_as, saved_names }
+import ../views/acting { save_as }
+import ../views/reading { saved_names }
 
 with test_tabs
 

@@ -1,4 +1,5 @@
 import test_tabs { BrowserTab, css, open_tab, role }
+import ../views/acting { show_unreachable }
 import ../views/reading { stretch }
 
 with test_tabs
@@ -38,7 +39,7 @@ const open_report = "[role=tab][aria-selected=true]"
 fn show(tab: BrowserTab, report: Report) {
   match report {
     :order => tab.click("Plowing order")
-    :unreachable => tab.click(css("[role=tab]:nth-of-type(5)"))
+    :unreachable => show_unreachable(tab)
     :hold_ups => tab.click("Hold-ups")
     :method => tab.click("How it works")
   }

@@ -1,10 +1,11 @@
 // The policy that the others are compared with is the one that was chosen.
 import json
-import test_tabs { BrowserTab, css, open_tab }
+import test_tabs { BrowserTab, open_tab }
 import ../county/policy { Policy, presets }
 import ../county/shelf { Shelf }
 import ../county/weights { Weights }
-import ./reading { listed, save_as }
+import ./acting { save_as }
+import ./reading { listed, policy_names, row_parts }
 
 with test_tabs
 
@@ -30,10 +31,8 @@ const namesakes: List<Policy> = [
 
 // The row of the table that doesn't differ from the baseline, not counting the sliders' own.
 fn baseline_row(tab: BrowserTab) -> Size? {
-  tab.texts(css(".comparison .change"))[8..]
-    .chunks(8)
-    .list()
-    .find_where(row => row.all(it => it == "same"))
+  rows = List.filled_by(policy_names(tab).size, at => row_parts(tab, at, ".change"))
+  rows[1..].find_where(row => row == List<Text>.filled(8, "same"))
 }
 
 test "the chosen policy is the baseline while it's stored, and Traffic first is otherwise" {

@@ -1,19 +1,17 @@
-import test_tabs { BrowserTab, css, open_tab }
-import ./reading { listed }
+import test_tabs { css, open_tab }
+import ./reading { listed, policy_row }
 
 with test_tabs
-
-fn row(tab: BrowserTab, at: Int, part: Str = ".time") -> Text {
-  tab.texts(css(".comparison {part}"))[at * 8..at * 8 + 8].join(", ")
-}
 
 test "each policy has a row of waits, with its differences from the baseline" {
   tab = open_tab("/")
   expect listed(tab, ".policy-name")
     == "On the sliders, Traffic first, Buses first, Homes first, Hills first, Even-handed"
-  expect row(tab, 0) == "2h 34m, 59m, 2h 16m, 2h 10m, 1h 14m, 3h 44m, 51m, 2h 12m"
-  expect row(tab, 2) == "2h 27m, 2h 27m, 3h 37m, 2h 54m, 33m, 3h 44m, 1h 29m, 3h 00m"
-  expect row(tab, 2, part: ".change")
+  expect policy_row(tab, "On the sliders")
+    == "2h 34m, 59m, 2h 16m, 2h 10m, 1h 14m, 3h 44m, 51m, 2h 12m"
+  expect policy_row(tab, "Buses first")
+    == "2h 27m, 2h 27m, 3h 37m, 2h 54m, 33m, 3h 44m, 1h 29m, 3h 00m"
+  expect policy_row(tab, "Buses first", part: ".change")
     == "+54m, +2h 03m, +1h 13m, +21m, −2h 08m, −14m, −1h 39m, +41m"
   expect listed(tab, ".shortest") == "1h 33m, 24m, 33m, 56m, 1h 00m, 1h 21m, 58m, 47m"
 }
@@ -30,10 +28,11 @@ test "choosing a name puts it on the sliders, and every row follows the fleet" {
   tab.click("Use Hills first")
   tab.type("Plows", "5")
   expect tab.value("Steep hills") == "10"
-  expect row(tab, 4) == "1h 24m, 1h 28m, 2h 20m, 47m, 1h 56m, 2h 12m, 25m, 1h 55m"
-  expect row(tab, 0) == row(tab, 4)
+  expect policy_row(tab, "Hills first")
+    == "1h 24m, 1h 28m, 2h 20m, 47m, 1h 56m, 2h 12m, 25m, 1h 55m"
+  expect policy_row(tab, "On the sliders") == policy_row(tab, "Hills first")
 }
 
 test "each row shows its own weights" {
-  expect open_tab("/").texts(css(".weights > span"))[8..12] == ["1", "10", "1", "1"]
+  expect policy_row(open_tab("/"), "Buses first", part: ".weights > span") == "1, 10, 1, 1"
 }

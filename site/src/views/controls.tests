@@ -1,5 +1,6 @@
 import test_tabs { css, open_tab }
-import ./reading { band_counts, set_weights, totals, waits }
+import ./acting { set_weights }
+import ./reading { band_counts, totals, waits }
 
 with test_tabs
 

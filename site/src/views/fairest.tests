@@ -1,7 +1,6 @@
 import test_tabs { becomes_true, css, open_tab, wait }
-import ./reading {
-  close, finish_search, listed, rush, set_weights, stretch, wait_for_a_way_out, waits,
-}
+import ./acting { close, finish_search, rush, set_weights, wait_for_a_way_out }
+import ./reading { listed, policy_row, stretch, waits }
 
 with test_tabs
 
@@ -146,7 +145,7 @@ test "every policy and the search go by the rushes, which a reload forgets" {
   set_time_limit(10m)
   tab = open_tab("/")
   rush(tab, "Mill Street #3", 45)
-  expect tab.texts(css(".comparison .time"))[8..16].join(", ")
+  expect policy_row(tab, "Traffic first")
     == "1h 28m, 24m, 3h 06m, 3h 11m, 2h 28m, 3h 48m, 1h 58m, 2h 37m"
   wait_for_a_way_out(tab)
   tab.click("Find fairest")

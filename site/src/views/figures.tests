@@ -6,7 +6,8 @@ import test_tabs { BrowserTab, css, open_tab, wait }
 import ../county/reference { Call, Storm, Survey, pieces, slow_points, survey }
 import ../county/roads { Village }
 import ../county/until { Until }
-import ./reading { band_counts, close, finish_search, listed, rush, set_weights, stretch, totals }
+import ./acting { close, finish_search, rush, set_weights }
+import ./reading { band_counts, listed, stretch, totals }
 
 // The defaults are what the page opens with. `closed` is besides the tree on Camp Road.
 data Setting {

@@ -1,5 +1,6 @@
 import test_tabs { BrowserTab, css, open_tab }
-import ./reading { close, listed, set_weights, wait_for_a_way_out }
+import ./acting { close, set_weights, wait_for_a_way_out }
+import ./reading { listed }
 
 with test_tabs
 

@@ -1,7 +1,8 @@
 import test_tabs { BrowserTab, css, open_tab }
 import ../county/county { sections }
 import ../drawing/curve { curves }
-import ./reading { close, listed, stretch, totals, waits }
+import ./acting { close, show_unreachable }
+import ./reading { listed, stretch, totals, waits }
 
 with test_tabs
 
@@ -22,7 +23,7 @@ fn expect_detour(tab: BrowserTab, detour: List<Text>) {
 
   expect outlined.sorted() == expected
 
-  tab.click(css("[role=tab]:nth-of-type(5)"))
+  show_unreachable(tab)
   unreachable = tab.texts(css(".stranded td:has(.badge) .link"))
   tab.click("Plowing order")
   cleared = tab.texts(css(".order td:has(.badge) .link"))

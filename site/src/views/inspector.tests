@@ -1,7 +1,8 @@
 import random
 import test_tabs { BrowserTab, css, open_tab, wait }
 import ../drawing/words { span }
-import ./reading { close, listed, rush, set_weights, stretch, totals, wait_for_a_way_out, waits }
+import ./acting { close, rush, set_weights, wait_for_a_way_out }
+import ./reading { listed, stretch, totals, waits }
 
 with test_tabs
 

@@ -1,7 +1,8 @@
-import test_tabs { BrowserTab, css, open_blank_tab, open_tab, role, wait }
+import test_tabs { BrowserTab, css, open_tab, role, wait }
 import ../county/county { section_named, sections }
 import ../drawing/curve { curves }
-import ./reading { band_counts, close, listed, rush, stretch, wait_for_a_way_out, waits }
+import ./acting { Pointer, close, open_at, rush, wait_for_a_way_out }
+import ./reading { band_counts, listed, stretch, waits }
 
 with test_tabs
 
@@ -112,17 +113,7 @@ test "a closed road shows both its signs, and can be clicked through them" {
   }
 }
 
-type Pointer = finger | mouse
-
 const picture = css(".county")
-
-fn open_at(width: Int, pointer: Pointer) -> BrowserTab {
-  tab = open_blank_tab()
-  if pointer == :finger { tab.add_touch_screen() }
-  tab.resize(width, 800)
-  tab.visit("/")
-  tab
-}
 
 // This presses a point of the map, where `click` would look for a part of the road that's free.
 fn press_middle(tab: BrowserTab, id: Size, pointer: Pointer) {

@@ -11,7 +11,7 @@ test "the order begins with the seven hospital stretches" {
     "Hospital Drive #1", "Hospital Drive #2", "Hollow Road #1", "Turnpike #1",
   ]
   expect tab.count(css(".order .badge")) == 7
-  expect tab.texts(css(".order tbody td"))[49..56].join(", ")
+  expect listed(tab, ".order tbody tr:nth-child(8) td")
     == "8, Hollow Road #1, Crow Hollow, Plow 1, 458.8, 12m, 16m"
 }
 

@@ -1,18 +1,13 @@
-// Helpers for the page tests. To work out the figures that those expect, see figures.tests.
-import test_tabs { BrowserTab, becomes_true, css }
+// What the page tests read back from the page. What they do to it is in acting.tests, and
+// figures.tests works out the figures that they expect.
+import test_tabs { BrowserTab, css }
+import ../county/policy { presets }
 
 pub fn stretch(name: Str) -> Text { css(".stretch[data-name='{name}']") }
 
 // How many stretches the map draws in each band of time.
 pub fn band_counts(tab: BrowserTab) -> List<Int> {
   List.filled_by(6, band => Int(tab.count(css(".stretch[data-band='{band}']"))))
-}
-
-pub fn set_weights(tab: BrowserTab, traffic: Int, buses: Int, homes: Int, hills: Int) {
-  tab.type("Traffic", "{traffic}")
-  tab.type("School buses", "{buses}")
-  tab.type("Homes", "{homes}")
-  tab.type("Steep hills", "{hills}")
 }
 
 // The text of every element that matches, in one line.
@@ -24,31 +19,25 @@ pub fn waits(tab: BrowserTab) -> Text { listed(tab, ".waits .minutes") }
 // Hospital access, the average home, the last stretch and the trips for salt.
 pub fn totals(tab: BrowserTab) -> Text { listed(tab, ".totals dt + dd") }
 
-pub fn wait_for_a_way_out(tab: BrowserTab) { tab.click("There's a way out") }
+// The names of the rows of Compare policies, from the top.
+pub fn policy_names(tab: BrowserTab) -> List<Text> { tab.texts(css(".policy-name")) }
 
-pub fn close(tab: BrowserTab, names: [Str]) {
-  for name in names {
-    tab.click(stretch(name))
-    tab.click("Mark as closed")
-  }
-
-  tab.click("Back to the villages")
+// The text of each `part` in one row of Compare policies, counting from 0.
+pub fn row_parts(tab: BrowserTab, at: Int, part: Str) -> List<Text> {
+  tab.texts(css(".comparison tbody tr:nth-child({at + 1}) {part}"))
 }
 
-// Leaves the stretch's card open.
-pub fn rush(tab: BrowserTab, name: Str, minute: Int) {
-  tab.click(stretch(name))
-  tab.type("Minute of the call", "{minute}")
-  tab.click("Rush this stretch")
+// A policy's row of Compare policies. Its times are each village's, and then the county's.
+pub fn policy_row(tab: BrowserTab, name: Str, part: Str = ".time") -> Text {
+  at = policy_names(tab).find_where(it => it == name) else panic("no row has that name")
+  row_parts(tab, at, part).join(", ")
 }
 
-pub fn save_as(tab: BrowserTab, name: Str) {
-  tab.type("Policy name", name)
-  tab.click("Save")
-}
+// Until the table is sorted, saved policies come after the sliders' row and the ready-made ones.
+const first_saved_row = 1 + presets.size
 
-pub fn saved_names(tab: BrowserTab) -> List<Text> { tab.texts(css(".policy-name"))[6..] }
+pub fn saved_names(tab: BrowserTab) -> List<Text> { policy_names(tab)[first_saved_row..] }
 
-pub fn finish_search(tab: BrowserTab) {
-  expect becomes_true(1m, () => tab.is_visible("Find fairest"))
+pub fn saved_weights(tab: BrowserTab) -> List<Text> {
+  tab.texts(css(".weights"))[first_saved_row..]
 }

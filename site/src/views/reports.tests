@@ -1,5 +1,5 @@
 import test_tabs { BrowserTab, css, open_tab }
-import ./reading { close }
+import ./acting { close }
 
 with test_tabs
 

@@ -1,5 +1,6 @@
-import test_tabs { BrowserTab, css, open_blank_tab, open_tab }
-import ./reading { listed, rush, set_weights, stretch, totals, wait_for_a_way_out, waits }
+import test_tabs { BrowserTab, css, open_tab }
+import ./acting { open_at, rush, set_weights, wait_for_a_way_out }
+import ./reading { listed, stretch, totals, waits }
 
 with test_tabs
 
@@ -9,14 +10,14 @@ const field = "Minute of the call"
 fn story(tab: BrowserTab) -> Text { listed(tab, ".fate, .reason") }
 
 // Closes any card, and reads the totals, the waits and the comparison.
-fn figures(tab: BrowserTab) -> Text {
+fn all_results(tab: BrowserTab) -> Text {
   tab.press("escape")
   tab.click("Compare policies")
   listed(tab, ".totals, .who-waits, .comparison")
 }
 
 // The same for just the weights that are on the sliders.
-fn own_figures(tab: BrowserTab) -> Text {
+fn own_results(tab: BrowserTab) -> Text {
   tab.press("escape")
   listed(tab, ".totals, .waits :is(.minutes, .details), .comparison tbody tr:first-child .time")
 }
@@ -30,7 +31,7 @@ fn first_rows(tab: BrowserTab, count: Int) -> List<Text> {
 test "rushing Mill Street #3 lets Crow Hollow out, and canceling puts everything back" {
   set_time_limit(120s)
   tab = open_tab("/")
-  (before, rows) = (figures(tab), first_rows(tab, 34))
+  (before, rows) = (all_results(tab), first_rows(tab, 34))
   rush(tab, "Mill Street #3", 45)
   expect first_rows(tab, 34) == rows
   expect story(tab).starts_with(
@@ -51,7 +52,7 @@ test "rushing Mill Street #3 lets Crow Hollow out, and canceling puts everything
   tab.press("escape")
   expect listed(tab, "[data-village=crow_hollow] .minutes") == "3h 11m"
   tab.click("Own road is cleared")
-  expect figures(tab) == before
+  expect all_results(tab) == before
 }
 
 test "a rush counts from its minute exactly, and a bad minute changes nothing" {
@@ -91,20 +92,20 @@ test "a plow fetches salt for a rush, and takes one that's worth no points" {
 
 test "a rush changes nothing if it comes too late, or until the stretch can be reached" {
   tab = open_tab("/")
-  before = own_figures(tab)
+  before = own_results(tab)
   rush(tab, "Gully Road #2", 33)
   expect story(tab).contains("It's number 25 of 139.") and not story(tab).contains("rush")
   expect listed(tab, ".standing")
     == "Rushed from minute 33. With these weights, it's claimed before then."
-  expect own_figures(tab) == before
+  expect own_results(tab) == before
 
   // Traffic first gets to Gully Road #2 much later, so it does feel that rush.
-  all_before = figures(tab)
+  all_before = all_results(tab)
   expect tab.has_text(css(".verdict"), "Millbrook loses the most, at 1h 14m.")
   rush(tab, "Camp Road #2", 45)
   expect listed(tab, ".fate, .standing")
     == "Unreachable, Rushed from minute 45. That's kept in case roads reopen."
-  expect figures(tab) == all_before
+  expect all_results(tab) == all_before
 
   tab.click(stretch("Camp Road #1"))
   tab.click("Reopen this stretch")
@@ -156,10 +157,7 @@ test "a stretch is rushed and its rush canceled with the keyboard alone" {
 
 test "it works by touch, and fits a phone" {
   set_time_limit(120s)
-  tab = open_blank_tab()
-  tab.add_touch_screen()
-  tab.resize(each(320, 390), 740)
-  tab.visit("/")
+  tab = open_at(each(320, 390), :finger, height: 740)
   tab.click("Plowing order")
   tab.tap("Hospital Drive #2")
   for (typed, button) in [("1,440", "Rush this stretch"), ("1441", "Change the minute")] {

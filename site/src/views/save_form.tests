@@ -1,11 +1,10 @@
 import test_tabs { BrowserTab, css, open_blank_tab, open_tab }
-import ./reading { listed, save_as, saved_names, set_weights, waits }
+import ./acting { save_as, set_weights }
+import ./reading { listed, policy_row, saved_names, saved_weights, waits }
 
 with test_tabs
 
 fn compared_with(tab: BrowserTab) -> Text { listed(tab, ".baseline option:checked") }
-
-fn saved_weights(tab: BrowserTab) -> List<Text> { tab.texts(css(".weights"))[6..] }
 
 test "a saved policy outlasts a reload, and can be used again or compared with" {
   tab = open_tab("/")
@@ -14,8 +13,8 @@ test "a saved policy outlasts a reload, and can be used again or compared with" 
   expect tab.value("Policy name") == ""
   tab.reload()
   expect saved_names(tab) == ["School day"]
-  expect tab.texts(css(".comparison .time"))[48..55].join(", ")
-    == "2h 34m, 3h 32m, 3h 28m, 1h 41m, 1h 08m, 3h 33m, 51m"
+  expect policy_row(tab, "School day")
+    == "2h 34m, 3h 32m, 3h 28m, 1h 41m, 1h 08m, 3h 33m, 51m, 2h 57m"
 
   tab.type("Compared with", "School day")
   expect listed(tab, ".waits .change") == "same, −2h 33m, −1h 12m, +29m, +6m, +11m, same"

@@ -1,5 +1,6 @@
 import test_tabs { css, open_tab }
-import ./reading { listed, set_weights }
+import ./acting { set_weights }
+import ./reading { listed }
 
 with test_tabs
 

@@ -1,5 +1,6 @@
 import test_tabs { css, open_tab }
-import ./reading { close, listed }
+import ./acting { close }
+import ./reading { listed }
 
 with test_tabs
 

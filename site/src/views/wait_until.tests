@@ -1,5 +1,6 @@
 import test_tabs { css, open_tab }
-import ./reading { close, listed, stretch, totals, wait_for_a_way_out, waits }
+import ./acting { close, wait_for_a_way_out }
+import ./reading { listed, policy_row, stretch, totals, waits }
 
 with test_tabs
 
@@ -40,7 +41,7 @@ test "the comparison, its stars and the trade-offs follow the choice" {
   star = ".comparison tr:has(td:nth-child(7) .shortest)"
   expect listed(tab, "{star} .policy-name") == "Homes first"
   wait_for_a_way_out(tab)
-  expect tab.texts(css(".comparison .time"))[24..32].join(", ")
+  expect policy_row(tab, "Homes first")
     == "1h 45m, 1h 34m, 1h 50m, 3h 31m, 1h 23m, 3h 38m, 2h 54m, 2h 02m"
   expect listed(tab, "{star} :is(.policy-name, td:nth-child(7) .time)") == "Hills first, 3h 12m"
 

@@ -1,5 +1,6 @@
 import test_tabs { css, open_tab }
-import ./reading { listed, wait_for_a_way_out, waits }
+import ./acting { wait_for_a_way_out }
+import ./reading { listed, waits }
 
 with test_tabs
 
