@@ -1,5 +1,7 @@
 import random
 import ../rules/dispatch { ways_of }
+import ../rules/samples { Plows, Tons }
+import ./closures { yard_exits }
 import ./county { atlas_without, no_rushes, section_named }
 import ./hold_up { hold_ups }
 import ./reference { Call, Storm, Survey, pieces, slow_points, survey }
@@ -29,7 +31,7 @@ test "waiting for a way out takes Crow Hollow from 51 minutes to over three hour
 }
 
 test "if the yard is shut in, nothing is cleared" {
-  atlas = without(["Depot Street #1", "North Street #1", "Ledge Road #1"])
+  atlas = without(yard_exits)
   outcome = Outcome(atlas, no_rushes, fleet, even, :cleared)
   expect outcome.plan.unreachable.size == 141 and outcome.finish == 0
   expect outcome.county_wait() == Wait { minutes: none, served: 0, cut_off: 2578 }
@@ -110,11 +112,21 @@ test "it agrees with each one stretch closed" {
   for piece in pieces { compare_without([piece.name], even) }
 }
 
-type Plows = Size where 1 <= it <= 8
-type Tons = Int where 1 <= it <= 10
 type Percent = Int where 0 <= it <= 100
 
 // A generated list would be short and keep to the lowest numbers, so a seed picks the closures.
+// It closes about `of_the_seven` percent of the hospital's roads, and `of_the_rest` of the others.
+fn drawn_closures(seed: u32, of_the_seven: Int, of_the_rest: Int) -> List<Text> {
+  var draws = random.new(seed), closed = List<Text>()
+  for piece in pieces {
+    if draws.below(100) < if piece.is_for_hospital() { of_the_seven } else { of_the_rest } {
+      closed.push(piece.name)
+    }
+  }
+
+  closed
+}
+
 test "it agrees for any closures, weights and fleet" (
   seed: u32,
   closing: Percent,
@@ -122,12 +134,7 @@ test "it agrees for any closures, weights and fleet" (
   plows: Plows,
   tons: Tons,
 ) {
-  var draws = random.new(seed), closed = List<Text>()
-  for piece in pieces {
-    if draws.below(100) < closing { closed.push(piece.name) }
-  }
-
-  compare_without(closed, weights, plows: plows, tons: tons)
+  compare_without(drawn_closures(seed, closing, closing), weights, plows: plows, tons: tons)
 }
 
 type Few = Int where 0 <= it <= 20
@@ -135,14 +142,7 @@ type Few = Int where 0 <= it <= 20
 // A detour needs one of the seven closed, and most other roads open. So this closes about a third
 // of the seven, and up to a fifth of the rest.
 fn closures_near_the_hospital(seed: u32, closing: Few) -> List<Text> {
-  var draws = random.new(seed), closed = List<Text>()
-  for piece in pieces {
-    if draws.below(100) < if piece.is_for_hospital() { 30 } else { closing } {
-      closed.push(piece.name)
-    }
-  }
-
-  closed
+  drawn_closures(seed, 30, closing)
 }
 
 test "it agrees where the hospital needs a detour" (

@@ -1,6 +1,6 @@
 import ./model { Truck, Way, slow_drives, slow_order }
 import ./network { Stretch }
-import ./samples { Sketch, around_yard, network_of, road, rushes_of, unrushed }
+import ./samples { Plows, Sketch, Tons, around_yard, network_of, road, rushes_of, unrushed }
 
 // For each job, its stretch, its plow and when it was cleared.
 fn summary(plan: Plan) -> List<(Int, Int, Int)> {
@@ -86,9 +86,6 @@ type FewPlows = Size where 1 <= it <= 3
 test "the order agrees with a slow model" (sketches: List<Sketch>, plows: FewPlows, is_big: Bool) {
   compare_with_model(sketches, Fleet { plows, hopper: if is_big { 5000 } else { 2000 } })
 }
-
-type Plows = Size where 1 <= it <= 8
-type Tons = Int where 1 <= it <= 10
 
 test "it agrees for any fleet that the page allows" (
   sketches: List<Sketch>,

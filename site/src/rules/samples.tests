@@ -1,6 +1,10 @@
-// Small networks for the tests of the rules.
+// Small networks and fleets for the tests of the rules.
 import ./network { Network, Stretch }
 import ./rush { CallMinute }
+
+// The fleets that the page allows.
+pub type Plows = Size where 1 <= it <= 8
+pub type Tons = Int where 1 <= it <= 10
 
 type Junction = Size where it < 6
 type Minutes = Int where 1 <= it <= 5

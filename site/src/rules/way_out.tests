@@ -3,7 +3,7 @@ import ./dispatch { Fleet, Plan, dispatch, ways_of }
 import ./model { slow_drives, slow_finishes, slow_ways_out }
 import ./network { Stretch }
 import ./offer { Points }
-import ./samples { Sketch, around_yard, network_of, road, unrushed }
+import ./samples { Plows, Sketch, around_yard, network_of, road, unrushed }
 
 fn plan_for(network: Network, points: [Points], plows: Size) -> Plan {
   dispatch(Atlas(network), points, unrushed(points.size), Fleet { plows, hopper: 2000 })
@@ -48,7 +48,6 @@ test "the drive leaves by the quicker end, and keeps off a shortcut that's clear
 }
 
 type Door = Size where it < 6
-type Plows = Size where 1 <= it <= 8
 
 test "the ways out agree with a slow model" (sketches: List<Sketch>, door: Door, plows: Plows) {
   network = network_of(sketches)

@@ -27,7 +27,7 @@ pub fn set_weights(tab: BrowserTab, traffic: Int, buses: Int, homes: Int, hills:
 
 pub fn wait_for_a_way_out(tab: BrowserTab) { tab.click("There's a way out") }
 
-pub fn close(tab: BrowserTab, names: [Str]) {
+pub fn close(tab: BrowserTab, names: [Text]) {
   for name in names {
     tab.click(stretch(name))
     tab.click("Mark as closed")

@@ -1,5 +1,5 @@
 import test_tabs { css, open_tab }
-import ./reading { listed, policy_row }
+import ./reading { listed, opening_waits, policy_row }
 
 with test_tabs
 
@@ -7,8 +7,7 @@ test "each policy has a row of waits, with its differences from the baseline" {
   tab = open_tab("/")
   expect listed(tab, ".policy-name")
     == "On the sliders, Traffic first, Buses first, Homes first, Hills first, Even-handed"
-  expect policy_row(tab, "On the sliders")
-    == "2h 34m, 59m, 2h 16m, 2h 10m, 1h 14m, 3h 44m, 51m, 2h 12m"
+  expect policy_row(tab, "On the sliders") == "{opening_waits}, 2h 12m"
   expect policy_row(tab, "Buses first")
     == "2h 27m, 2h 27m, 3h 37m, 2h 54m, 33m, 3h 44m, 1h 29m, 3h 00m"
   expect policy_row(tab, "Buses first", part: ".change")

@@ -1,12 +1,12 @@
 import test_tabs { css, open_tab }
 import ./acting { set_weights }
-import ./reading { band_counts, totals, waits }
+import ./reading { band_counts, opening_waits, totals, waits }
 
 with test_tabs
 
 test "the page opens on even weights, with each village's wait" {
   tab = open_tab("/")
-  expect waits(tab) == "2h 34m, 59m, 2h 16m, 2h 10m, 1h 14m, 3h 44m, 51m"
+  expect waits(tab) == opening_waits
   expect totals(tab) == "18m, 2h 12m, 4h 42m, 7"
   expect tab.texts(css("[data-village=loon_lake] .note")) == ["Cottages, 197 homes, 6 cut off"]
   expect tab.count(css(".waits .cut-off")) == 1

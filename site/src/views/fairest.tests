@@ -1,6 +1,7 @@
 import test_tabs { becomes_true, css, open_tab, wait }
+import ../county/closures { yard_exits }
 import ./acting { close, finish_search, rush, set_weights, wait_for_a_way_out }
-import ./reading { listed, policy_row, stretch, waits }
+import ./reading { listed, opening_waits, policy_row, stretch, waits }
 
 with test_tabs
 
@@ -42,7 +43,7 @@ test "of two settings with the same longest wait, the county's average decides" 
 test "where every setting ties, the sliders stay" {
   set_time_limit(5m)
   tab = open_tab("/")
-  close(tab, ["Depot Street #1", "North Street #1", "Ledge Road #1"])
+  close(tab, yard_exits)
   tab.click("Find fairest")
   finish_search(tab)
   expect listed(tab, ".caption b") == "5, 5, 5, 5, 3, 4 tons"
@@ -162,7 +163,7 @@ test "every policy and the search go by the rushes, which a reload forgets" {
 
   tab.reload()
   expect tab.count(css(".rushed")) == 0
-  expect waits(tab) == "2h 34m, 59m, 2h 16m, 2h 10m, 1h 14m, 3h 44m, 51m"
+  expect waits(tab) == opening_waits
 }
 
 type RushChange = add | move | cancel | cancel_all | cancel_and_redo

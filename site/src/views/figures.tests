@@ -3,6 +3,7 @@
 //
 //     stet eval -v site/src/views/figures.tests 'figures(Setting { plows: 5 })'
 import test_tabs { BrowserTab, css, open_tab, wait }
+import ../county/closures { yard_exits }
 import ../county/reference { Call, Storm, Survey, pieces, slow_points, survey }
 import ../county/roads { Village }
 import ../county/until { Until }
@@ -169,7 +170,7 @@ fn open_with(setting: Setting) -> BrowserTab {
   set_weights(tab, traffic, buses, homes, hills)
   tab.type("Plows", "{setting.plows}")
   tab.type("Salt in a load", "{setting.tons}")
-  if not setting.closed.is_empty() { close(tab, setting.closed.map(name => name[..])) }
+  if not setting.closed.is_empty() { close(tab, setting.closed) }
   for (name, minute) in setting.calls {
     rush(tab, name, minute)
     tab.click("Back to the villages")
@@ -201,7 +202,7 @@ const settings: List<Setting> = [
   Setting { weights: [1, 1, 1, 10], plows: 5, closed: ["Lake Road #1", "Sawmill Road #2"] },
   // There's one stretch for eight plows, and then none.
   Setting { plows: 8, closed: ["Depot Street #1", "North Street #1", "Ledge Road #2"] },
-  Setting { closed: ["Depot Street #1", "North Street #1", "Ledge Road #1"] },
+  Setting { closed: yard_exits },
   Setting { until: :way_out },
   Setting { weights: [2, 9, 4, 7], plows: 8, tons: 1, until: :way_out },
   Setting { plows: 1, closed: ["Hospital Drive #1", "Route 9 East #1"], until: :way_out },

@@ -1,4 +1,5 @@
 import test_tabs { BrowserTab, css, open_tab }
+import ../county/closures { yard_exits }
 import ../county/county { sections }
 import ../drawing/curve { curves }
 import ./acting { close, show_unreachable }
@@ -91,7 +92,7 @@ test "with the last stretch to the door closed, the hospital is blocked" {
 test "a detour is marked even if no plow can get to it" {
   set_time_limit(120s)
   tab = open_tab("/")
-  close(tab, ["Hospital Drive #1", "Depot Street #1", "North Street #1", "Ledge Road #1"])
+  close(tab, ["Hospital Drive #1"] + yard_exits)
   expect hospital_total(tab) == "blocked"
   expect tab.count(css(".hospital-access")) == 11
   tab.click(stretch("Mill Street #2"))

@@ -1,8 +1,9 @@
 import random
 import test_tabs { BrowserTab, css, open_tab, wait }
+import ../county/closures { yard_exits }
 import ../drawing/words { span }
 import ./acting { close, rush, set_weights, wait_for_a_way_out }
-import ./reading { listed, stretch, totals, waits }
+import ./reading { listed, opening_waits, stretch, totals, waits }
 
 with test_tabs
 
@@ -34,7 +35,7 @@ test "reopening a stretch brings back the one beyond it too" {
   tab.click("Reopen this stretch")
   tab.click("Back to the villages")
   expect tab.count(css(".stretch.unreachable, .closed-sign, .cut-off, .left-out")) == 0
-  expect waits(tab) == "2h 34m, 59m, 2h 16m, 2h 10m, 1h 14m, 3h 44m, 51m"
+  expect waits(tab) == opening_waits
 }
 
 test "with the highway bridge closed, plows go round, and clear that way to the hospital first" {
@@ -47,7 +48,7 @@ test "with the highway bridge closed, plows go round, and clear that way to the 
 
 test "with the yard shut in, every village is cut off" {
   tab = open_tab("/")
-  close(tab, ["Depot Street #1", "North Street #1", "Ledge Road #1"])
+  close(tab, yard_exits)
   expect totals(tab) == "blocked, cut off, none, 0"
   expect tab.texts(css(".waits .minutes")) == List.filled(7, "cut off")
   expect tab.count(css(".stretch.unreachable")) == 141

@@ -2,7 +2,7 @@ import test_tabs { BrowserTab, css, open_tab, role, wait }
 import ../county/county { section_named, sections }
 import ../drawing/curve { curves }
 import ./acting { Pointer, close, open_at, rush, wait_for_a_way_out }
-import ./reading { band_counts, listed, stretch, waits }
+import ./reading { band_counts, listed, opening_waits, stretch, waits }
 
 with test_tabs
 
@@ -97,7 +97,7 @@ test "rushes are marked on the map and in the order, and one button cancels them
   expect tab.count(css(".rushed, .badge.warning, .standing")) == 0
   expect tab.value("Minute of the call") == "0"
   tab.press("escape")
-  expect waits(tab) == "2h 34m, 59m, 2h 16m, 2h 10m, 1h 14m, 3h 44m, 51m"
+  expect waits(tab) == opening_waits
 }
 
 test "a closed road shows both its signs, and can be clicked through them" {

@@ -16,6 +16,8 @@ pub fn listed(tab: BrowserTab, selector: Str) -> Text { tab.texts(css(selector))
 // Millbrook, Tollgate, Fox Run, Highledge, Barley Flats, Loon Lake and Crow Hollow.
 pub fn waits(tab: BrowserTab) -> Text { listed(tab, ".waits .minutes") }
 
+pub const opening_waits = "2h 34m, 59m, 2h 16m, 2h 10m, 1h 14m, 3h 44m, 51m"
+
 // Hospital access, the average home, the last stretch and the trips for salt.
 pub fn totals(tab: BrowserTab) -> Text { listed(tab, ".totals dt + dd") }
 

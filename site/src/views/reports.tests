@@ -1,4 +1,5 @@
 import test_tabs { BrowserTab, css, open_tab }
+import ../county/closures { yard_exits }
 import ./acting { close }
 
 with test_tabs
@@ -37,7 +38,7 @@ test "no tab or other choice has to be scrolled to, at any width" {
   tab = open_tab("/")
 
   // This gives Unreachable its longest title.
-  close(tab, ["Depot Street #1", "North Street #1", "Ledge Road #1"])
+  close(tab, yard_exits)
   expect tab.is_visible("Unreachable (141)")
   for width in 320..=1920 by 16 {
     tab.resize(width, 800)

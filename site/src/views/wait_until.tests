@@ -1,6 +1,6 @@
 import test_tabs { css, open_tab }
 import ./acting { close, wait_for_a_way_out }
-import ./reading { listed, policy_row, stretch, totals, waits }
+import ./reading { listed, opening_waits, policy_row, stretch, totals, waits }
 
 with test_tabs
 
@@ -14,7 +14,7 @@ test "the page opens on own roads, and goes back to them at a reload" {
 
   tab.reload()
   expect tab.is_checked("Own road is cleared")
-  expect waits(tab) == "2h 34m, 59m, 2h 16m, 2h 10m, 1h 14m, 3h 44m, 51m"
+  expect waits(tab) == opening_waits
 }
 
 test "the choice is made by keyboard, and while a card is open" {
