@@ -1,5 +1,6 @@
 import test_tabs { css, open_tab }
-import ./reading { listed, opening_waits, policy_row }
+import ./acting { save_as }
+import ./reading { listed, opening_waits, policy_names, policy_row }
 
 with test_tabs
 
@@ -34,4 +35,12 @@ test "choosing a name puts it on the sliders, and every row follows the fleet" {
 
 test "each row shows its own weights" {
   expect policy_row(open_tab("/"), "Buses first", part: ".weights > span") == "1, 10, 1, 1"
+}
+
+test "the table offers pages only once it has more than ten rows" {
+  tab = open_tab("/")
+  for name in ["One", "Two", "Three", "Four"] { save_as(tab, name) }
+  expect policy_names(tab).size == 10 and not tab.is_visible("Rows per page")
+  save_as(tab, "Five")
+  expect policy_names(tab).size == 11 and tab.is_visible("Rows per page")
 }

@@ -1,6 +1,6 @@
 import test_tabs { BrowserTab, css, open_tab }
 import ./acting { close, set_weights, wait_for_a_way_out }
-import ./reading { listed }
+import ./reading { hold_up_rows, listed }
 
 with test_tabs
 
@@ -10,15 +10,10 @@ fn open_hold_ups() -> BrowserTab {
   tab
 }
 
-fn rows(tab: BrowserTab) -> List<Text> {
-  cells = tab.texts(css(".hold-ups tbody :is(td:not(:has(.link)), .link)"))
-  cells.chunks(5).map(row => row.join(", "))
-}
-
 test "under either choice, the stretches that hold up most homes come first" {
   tab = open_hold_ups()
   tab.click(each("Own road is cleared", "There's a way out"))
-  expect rows(tab) == [
+  expect hold_up_rows(tab) == [
     "Mill Street #3, Millbrook, 3h 09m, 129, 2h 53m",
     "Hospital Drive #2, Millbrook, 18m, 84, 13m",
     "North Shore Road #2, Loon Lake, 4h 17m, 65, 19m",
@@ -28,8 +23,8 @@ test "under either choice, the stretches that hold up most homes come first" {
   ]
 
   tab.click("Homes first")
-  expect rows(tab).size == 5
-  expect rows(tab)[..2] == [
+  expect hold_up_rows(tab).size == 5
+  expect hold_up_rows(tab)[..2] == [
     "Mill Street #2, Millbrook, 1h 50m, 1,344, 1h 30m",
     "Sawmill Road #2, Crow Hollow, 3h 38m, 177, 3h 05m",
   ]
@@ -41,7 +36,7 @@ test "the list follows the closures" {
   tab.click("Homes first")
   wait_for_a_way_out(tab)
   close(tab, ["Lake Road #1", "Sawmill Road #2"])
-  expect rows(tab)[0] == "Church Street #2, Millbrook, 1h 18m, 1,390, 58m"
+  expect hold_up_rows(tab)[0] == "Church Street #2, Millbrook, 1h 18m, 1,390, 58m"
 }
 
 test "a name opens its card and gets the focus back, or the tab does if it has gone" {
@@ -85,7 +80,7 @@ test "on a phone, no village's name is split" {
   tab.resize(each(320, 360, 390, 414), 800)
   tab.click(each("Even-handed", "Homes first"))
   one_line = tab.bounding_box(css(".hold-ups tbody tr:first-child td:nth-child(3)")).height
-  for at in 0..rows(tab).size {
+  for at in 0..hold_up_rows(tab).size {
     village = tab.bounding_box(css(".hold-ups tbody tr:nth-child({at + 1}) td:nth-child(2)"))
     expect village.height == one_line
   }

@@ -205,6 +205,23 @@ test "nothing is compared unless the rush is why the stretch is claimed" {
   expect times(tab) == ["Unreachable"]
 }
 
+test "a rush on a detour goes first of all, and can still put off its own way out" {
+  tab = open_tab("/")
+  close(tab, ["Hospital Drive #1"])
+  rush(tab, "Mill Street #3", 0)
+  expect listed(tab, ".held-up, .detour")
+    == "Held up by Hospital Drive #2, It's on a detour to the hospital."
+  expect tab.has_text(css(".reason"), "It's number 1 of 138.")
+  expect tab.has_text(css(".reason"), "because it's rushed, and hospital access goes first")
+  expect times(tab) == [
+    "Cleared after 9m",
+    "Way out after 23m",
+    "Without this rush, it's cleared after 13m, with a way out after 16m.",
+    "The rush makes the way out 7m later.",
+  ]
+  expect totals(tab).starts_with("23m,")
+}
+
 // The minutes in a line such as "Cleared after 2h 08m", or none if it gives no time.
 fn minutes_in(tab: BrowserTab, selector: Str) -> Int? {
   line = listed(tab, selector)

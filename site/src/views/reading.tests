@@ -21,6 +21,11 @@ pub const opening_waits = "2h 34m, 59m, 2h 16m, 2h 10m, 1h 14m, 3h 44m, 51m"
 // Hospital access, the average home, the last stretch and the trips for salt.
 pub fn totals(tab: BrowserTab) -> Text { listed(tab, ".totals dt + dd") }
 
+pub fn hold_up_rows(tab: BrowserTab) -> List<Text> {
+  cells = tab.texts(css(".hold-ups tbody :is(td:not(:has(.link)), .link)"))
+  cells.chunks(5).map(row => row.join(", "))
+}
+
 // The names of the rows of Compare policies, from the top.
 pub fn policy_names(tab: BrowserTab) -> List<Text> { tab.texts(css(".policy-name")) }
 

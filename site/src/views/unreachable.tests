@@ -1,6 +1,6 @@
 import test_tabs { css, open_tab }
-import ./acting { close }
-import ./reading { listed }
+import ./acting { close, rush, show_unreachable }
+import ./reading { hold_up_rows, listed }
 
 with test_tabs
 
@@ -32,4 +32,15 @@ test "a wait of five minutes isn't shown without the homes that it leaves out" {
   expect tab.texts(css(".totals > div"))[1]
     == "Average home waits 5m 2,571 cut off until own road is cleared"
   expect tab.has_text(css(".report"), "115 in Highledge")
+}
+
+test "a rush that changes nothing is still marked, here and in Hold-ups" {
+  tab = open_tab("/")
+  rush(tab, "Camp Road #2", 45)
+  rush(tab, "Mill Street #3", 1440)
+  show_unreachable(tab)
+  expect listed(tab, ".stranded :is(.link, .badge)") == "Camp Road #1, Camp Road #2, rushed"
+  tab.click("Hold-ups")
+  expect hold_up_rows(tab)[0] == "Mill Street #3, Millbrook, 3h 09m, 129, 2h 53m"
+  expect listed(tab, ".hold-ups tbody tr:first-child .badge") == "rushed"
 }

@@ -1,4 +1,5 @@
 import test_tabs { css, open_tab }
+import ../county/closures { yard_exits }
 import ./acting { close, wait_for_a_way_out }
 import ./reading { listed, opening_waits, policy_row, stretch, totals, waits }
 
@@ -85,4 +86,16 @@ test "if no plow can reach the door, every home is cut off, and that's the reaso
 
   tab.click("Own road is cleared")
   expect totals(tab) == "blocked, 2h 11m, 4h 16m, 6" and not tab.has_text(css("main"), reason)
+}
+
+test "with the yard shut in too, the door is still the reason, but for the plowing order" {
+  tab = open_tab("/")
+  reason = "No plow can reach the hospital's door, so no home has a way out."
+  close(tab, yard_exits)
+  wait_for_a_way_out(tab)
+  expect listed(tab, ".verdict") == reason and tab.is_disabled("Watch the plows")
+  tab.click("Hold-ups")
+  expect tab.has_text(css(".hold-ups"), reason)
+  tab.click("Plowing order")
+  expect tab.has_text(css(".order"), "No plow can leave the yard.")
 }
