@@ -1,9 +1,7 @@
 // What it means for one policy to be fairer than another, and the search for the fairest.
-import ../rules/dispatch { Fleet }
-import ./county { CountyAtlas, Rushes, atlas_without }
+import ./conditions { Conditions }
 import ./outcome { Outcome }
 import ./roads { Village }
-import ./until { Until }
 import ./weights { Weights, max_weight }
 
 const notches = max_weight + 1
@@ -36,84 +34,61 @@ fn unfairness(outcome: Outcome) -> (Int, Int) {
   (outcome.longest_wait()?.1 else 0, outcome.county_wait().minutes else 0)
 }
 
-fn score(
-  atlas: CountyAtlas,
-  rushes: Rushes,
-  fleet: Fleet,
-  until: Until,
-  weights: Weights,
-) -> (Int, Int) {
-  unfairness(Outcome(atlas, rushes, fleet, weights, until))
+fn score(conditions: Conditions, weights: Weights) -> (Int, Int) {
+  unfairness(Outcome(conditions, weights))
 }
 
 // A search through every setting of the sliders, which can be done a part at a time. `best` is the
 // fairest of `start` and the first `tried` settings, and `least` is its unfairness.
 pub type Search {
+  pub readonly conditions: Conditions,
   pub readonly start: Weights,
-  pub readonly fleet: Fleet,
-  pub readonly closed: List<Size>,
-  pub readonly rushes: Rushes,
-  pub readonly until: Until,
   pub readonly tried: Size,
   pub readonly best: Weights,
   pub readonly least: (Int, Int),
 }
   claim @tried <= setting_count
-  claim is_best_of(@tried, atlas_without(@closed), @rushes, @fleet, @until, @start, @best, @least)
+  claim is_best_of(@tried, @conditions, @start, @best, @least)
 
 spec fn is_best_of(
   tried: Int,
-  atlas: CountyAtlas,
-  rushes: Rushes,
-  fleet: Fleet,
-  until: Until,
+  conditions: Conditions,
   start: Weights,
   best: Weights,
   least: (Int, Int),
 ) -> Bool {
-  least == score(atlas, rushes, fleet, until, best)
-    and (best == start
-      or (number_of(best) < tried and least < score(atlas, rushes, fleet, until, start)))
+  least == score(conditions, best)
+    and (best == start or (number_of(best) < tried and least < score(conditions, start)))
     and every other: Weights {
       if number_of(other) < tried {
-        least < score(atlas, rushes, fleet, until, other)
-          or (least == score(atlas, rushes, fleet, until, other)
+        least < score(conditions, other)
+          or (least == score(conditions, other)
             and (best == start or number_of(best) <= number_of(other)))
       }
     }
 }
 
-pub fn Search.new(
-  start: Weights,
-  fleet: Fleet,
-  closed: List<Size>,
-  rushes: Rushes,
-  until: Until,
-) -> Search {
-  claim result.start == start and result.fleet == fleet and result.closed == closed
-  claim result.rushes == rushes and result.until == until
+pub fn Search.new(conditions: Conditions, start: Weights) -> Search {
+  claim result.conditions == conditions and result.start == start
 
-  least = score(atlas_without(closed), rushes, fleet, until, start)
-  Search { start, fleet, closed, rushes, until, tried: 0, best: start, least }
+  Search { conditions, start, tried: 0, best: start, least: score(conditions, start) }
 }
 
 pub fn Search.is_finished(self) -> Bool { @tried == setting_count }
 
 // The search once it has tried `count` more settings, or all that are left.
 pub fn Search.after(self, count: Size) -> Search {
-  claim result.start == @start and result.fleet == @fleet and result.closed == @closed
-  claim result.rushes == @rushes and result.until == @until
+  claim result.conditions == @conditions and result.start == @start
   claim result.tried == min(@tried + count, setting_count)
 
-  atlas = atlas_without(@closed)
   tried = min(@tried + count, setting_count)
   var best = @best, least = @least
   for number in @tried..tried {
     // The type's claim holds of the settings so far.
-    invariant is_best_of(number, atlas, @rushes, @fleet, @until, @start, best, least)
+    invariant is_best_of(number, @conditions, @start, best, least)
 
     weights = setting_at(number)
-    found = score(atlas, @rushes, @fleet, @until, weights)
+    found = score(@conditions, weights)
     if found < least { (best, least) = (weights, found) }
   }
 
@@ -121,20 +96,17 @@ pub fn Search.after(self, count: Size) -> Search {
 }
 
 // Once a search is finished, no other setting is fairer than the one that it found, under the
-// rushes and by the wait that it was asked about.
+// conditions that it was asked about.
 pub proof fn none_is_fairer(search: Search, other: Weights) {
   require search.is_finished()
 
-  spec atlas = atlas_without(search.closed)
-  spec (best, start) = (search.best, search.start)
-  claim search.least == score(atlas, search.rushes, search.fleet, search.until, best)
-  claim search.least <= score(atlas, search.rushes, search.fleet, search.until, other)
+  spec (conditions, best, start) = (search.conditions, search.best, search.start)
+  claim search.least == score(conditions, best)
+  claim search.least <= score(conditions, other)
 
   // The sliders only move to something fairer, and then a tie goes to the lowest weights.
-  claim best == start
-    or search.least < score(atlas, search.rushes, search.fleet, search.until, start)
-  claim if best != start
-      and search.least == score(atlas, search.rushes, search.fleet, search.until, other) {
+  claim best == start or search.least < score(conditions, start)
+  claim if best != start and search.least == score(conditions, other) {
     (best.traffic, best.buses, best.homes, best.hills)
       <= (other.traffic, other.buses, other.homes, other.hills)
   }

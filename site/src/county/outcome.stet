@@ -1,14 +1,14 @@
 // What a policy comes to in Tamarack County: the plan, and who waits how long.
 import ../rules/atlas { can_clear_route, no_route_is_quicker }
-import ../rules/dispatch { Fleet, Job, Plan, credits, dispatch }
+import ../rules/dispatch { Job, Plan, credits, dispatch }
 import ../rules/quickest { all_of_a_drive_counts, signposted, signs_are_quickest }
 import ../rules/wait { Frontage, Wait, wait_of }
 import ../rules/way_out { WaysOut, no_route_is_clear_sooner, the_drive_is_clear }
-import ./county { CountyAtlas, Rushes, atlas_without, door, end_of, sections }
+import ./conditions { Conditions }
+import ./county { CountyAtlas, atlas_without, door, end_of, sections }
 import ./courses { Approach }
 import ./hospital { has_way_in, hospital_stretches }
 import ./roads { Village }
-import ./until { Until }
 import ./weights { Weights }
 
 // `cleared_at` has the second at which each stretch is cleared, and `finish` is the last of those.
@@ -30,20 +30,16 @@ pub type Outcome {
   claim if @plan.order.is_empty() { @finish == 0 } else { @cleared_at.has(@finish) }
   claim @plan.plows.sum(plow => plow.reloads()) == @plan.order.count(job => job.offer.needs_salt)
 
-pub fn Outcome.new(
-  atlas: CountyAtlas,
-  rushes: Rushes,
-  fleet: Fleet,
-  weights: Weights,
-  until: Until,
-) -> Outcome {
+pub fn Outcome.new(conditions: Conditions, weights: Weights) -> Outcome {
+  spec atlas = conditions.atlas
+
   // So all that's proved of `dispatch` holds of what the page shows, whichever wait is chosen.
-  claim result.plan == dispatch(atlas, weights.points(), rushes, fleet)
+  claim result.plan == dispatch(atlas, weights.points(), conditions.rushes, conditions.fleet)
 
   // No road that a plow could get to is shown as unreachable, and no other is shown as cleared.
   claim every id, time in result.cleared_at { (time is not none) == atlas.can_clear(id) }
   claim every id, time in result.wait_ends_at {
-    time == match until {
+    time == match conditions.until {
       :cleared => result.cleared_at[id]
       :way_out => WaysOut(atlas.network, door, result.plan.order).time(id)
     }
@@ -52,13 +48,13 @@ pub fn Outcome.new(
   claim never panics
   claim terminates
 
-  plan = dispatch(atlas, weights.points(), rushes, fleet)
+  plan = dispatch(conditions.atlas, weights.points(), conditions.rushes, conditions.fleet)
   finish = plan.order.map(job => job.cleared_at).max() else 0
   cleared_at = clearing_times(plan.order, sections.size)
-  wait_ends_at = match until {
+  wait_ends_at = match conditions.until {
     :cleared => cleared_at
     :way_out => {
-      ways = WaysOut(atlas.network, door, plan.order)
+      ways = WaysOut(conditions.atlas.network, door, plan.order)
       List.filled_by(sections.size, id => ways.time(id))
     }
   }
@@ -68,15 +64,9 @@ pub fn Outcome.new(
 
 // Whatever the dispatcher sets, no road is claimed ahead of one that the map marks as hospital
 // access.
-pub proof fn hospital_roads_go_first(
-  closed: [Size],
-  rushes: Rushes,
-  fleet: Fleet,
-  weights: Weights,
-  until: Until,
-) {
-  spec marked = hospital_stretches(atlas_without(closed))
-  spec order = Outcome(atlas_without(closed), rushes, fleet, weights, until).plan.order
+pub proof fn hospital_roads_go_first(conditions: Conditions, weights: Weights) {
+  spec marked = hospital_stretches(conditions.atlas)
+  spec order = Outcome(conditions, weights).plan.order
   claim every later in 0..order.size {
     every earlier in 0..later {
       marked.has(order[earlier].offer.stretch) or not marked.has(order[later].offer.stretch)
@@ -88,15 +78,13 @@ pub proof fn hospital_roads_go_first(
 // any open drive to it.
 pub proof fn the_way_in_is_clear(
   closed: [Size],
-  rushes: Rushes,
-  fleet: Fleet,
+  conditions: Conditions,
   weights: Weights,
-  until: Until,
   approach: Approach,
   open_drive: [Size],
 ) {
   spec atlas = atlas_without(closed)
-  spec outcome = Outcome(atlas, rushes, fleet, weights, until)
+  spec outcome = Outcome(Conditions { ..conditions, atlas }, weights)
   spec route = signposted(atlas, end_of(approach), door)
 
   require atlas.network.is_route(end_of(approach), door, open_drive)
@@ -128,18 +116,16 @@ spec fn Outcome.is_cleared_by(self, time: Int, id: Size) -> Bool {
 
 // A way-out time is exact, and the drive that's traced is clear by then.
 pub proof fn the_way_out_is_exact(
-  atlas: CountyAtlas,
-  rushes: Rushes,
-  fleet: Fleet,
+  conditions: Conditions,
   weights: Weights,
-  until: Until,
   id: Size,
   any_time: Int,
   any_route: [Size],
 ) {
   require id < sections.size
 
-  spec outcome = Outcome(atlas, rushes, fleet, weights, until)
+  spec atlas = conditions.atlas
+  spec outcome = Outcome(conditions, weights)
   spec ways = WaysOut(atlas.network, door, outcome.plan.order)
   claim (ways.time(id) is none) == (ways.drive(id) is none)
   claim if ways.time(id) is some(time) and ways.drive(id) is some(drive) {

@@ -1,20 +1,25 @@
 import random
-import ../rules/dispatch { ways_of }
+import ../rules/dispatch { Fleet, ways_of }
 import ../rules/samples { Plows, Tons }
 import ./closures { yard_exits }
-import ./county { atlas_without, no_rushes, section_named }
+import ./county { Rushes, no_rushes, section_named }
 import ./hold_up { hold_ups }
 import ./reference { Call, Storm, Survey, pieces, slow_points, survey }
+import ./until { Until }
 
-const fleet = Fleet { plows: 3, hopper: 8000 }
 const even = Weights { traffic: 5, buses: 5, homes: 5, hills: 5 }
 
 fn without(names: [Text]) -> CountyAtlas { atlas_without(names.map(name => section_named(name))) }
 
+// The opening page's fleet and wait, with no rushes.
+fn usual(atlas: CountyAtlas) -> Conditions {
+  Conditions { atlas, rushes: no_rushes, fleet: Fleet { plows: 3, hopper: 8000 }, until: :cleared }
+}
+
 test "even weights give each village the wait that the reference does" {
   compare_without(["Camp Road #1"], even)
   atlas = without(["Camp Road #1"])
-  outcome = Outcome(atlas, no_rushes, fleet, even, :cleared)
+  outcome = Outcome(usual(atlas), even)
   expect Village.all.filter_map(it => outcome.wait_in(it).minutes)
     == [154, 59, 136, 130, 74, 224, 51]
   expect outcome.county_wait() == Wait { minutes: 132, served: 2572, cut_off: 6 }
@@ -24,7 +29,7 @@ test "even weights give each village the wait that the reference does" {
 }
 
 test "waiting for a way out takes Crow Hollow from 51 minutes to over three hours" {
-  outcome = Outcome(without(["Camp Road #1"]), no_rushes, fleet, even, :way_out)
+  outcome = Outcome(Conditions { ..usual(without(["Camp Road #1"])), until: :way_out }, even)
   expect Village.all.filter_map(it => outcome.wait_in(it).minutes)
     == [155, 60, 137, 131, 75, 242, 191]
   expect outcome.county_wait() == Wait { minutes: 141, served: 2572, cut_off: 6 }
@@ -32,7 +37,7 @@ test "waiting for a way out takes Crow Hollow from 51 minutes to over three hour
 
 test "if the yard is shut in, nothing is cleared" {
   atlas = without(yard_exits)
-  outcome = Outcome(atlas, no_rushes, fleet, even, :cleared)
+  outcome = Outcome(usual(atlas), even)
   expect outcome.plan.unreachable.size == 141 and outcome.finish == 0
   expect outcome.county_wait() == Wait { minutes: none, served: 0, cut_off: 2578 }
   expect outcome.longest_wait() is none and outcome.hospital_cleared_at(atlas) is none
@@ -43,7 +48,7 @@ const open_county = atlas_without([])
 test "whatever the weights, the seven hospital stretches go first and all are cleared" (
   weights: Weights,
 ) {
-  order = Outcome(open_county, no_rushes, fleet, weights, :cleared).plan.order
+  order = Outcome(usual(open_county), weights).plan.order
   expect order.size == 141
   expect order[..7].all(
     job => sections[job.offer.stretch].road is :hospital_drive | :main_street | :route_9_east
@@ -70,9 +75,9 @@ fn compare(
   expect atlas.network == reference.network
   expect weights.points().map(it => Int(it)) == slow_points(notches)
 
+  (rushes, fleet) = (rushes_for(calls), Fleet { plows, hopper: tons * 2000 })
   for until in Until.all {
-    outcome =
-      Outcome(atlas, rushes_for(calls), Fleet { plows, hopper: tons * 2000 }, weights, until)
+    outcome = Outcome(Conditions { atlas, rushes, fleet, until }, weights)
     storm = reference.storm(notches, plows: plows, tons: tons, until: until, calls: calls)
     compare_storm(atlas, outcome, storm)
     if until == :way_out {
@@ -188,7 +193,7 @@ test "if there's a way to the hospital, it's plowed by the time that's given" (
 ) {
   closed = closures_near_the_hospital(seed, closing)
   (roads, atlas) = (survey(closed), without(closed))
-  outcome = Outcome(atlas, no_rushes, fleet, weights, :cleared)
+  outcome = Outcome(usual(atlas), weights)
   expect (outcome.hospital_cleared_at(atlas) is none) == roads.is_blocked()
 
   time = outcome.hospital_cleared_at(atlas) else return
@@ -216,7 +221,7 @@ test "doubling every weight changes no job" (
       hills: times * hills,
     }
 
-    ways_of(Outcome(open_county, no_rushes, fleet, weights, :cleared).plan)
+    ways_of(Outcome(usual(open_county), weights).plan)
   })
 
   expect plans[0] == plans[1]

@@ -1,9 +1,7 @@
 // Who gains and who pays for one weight.
-import ../rules/dispatch { Fleet }
-import ./county { CountyAtlas, Rushes }
+import ./conditions { Conditions }
 import ./outcome { Outcome }
 import ./roads { Village }
-import ./until { Until }
 import ./weights { Factor, Weights, max_weight }
 
 // How many minutes longer a village waits. It's none if the village is cut off.
@@ -28,15 +26,8 @@ pub fn effects(before: Outcome, after: Outcome) -> List<Effect> {
 }
 
 // What comes of moving one slider all the way up from 0, with the others left where they are.
-pub fn effects_of(
-  factor: Factor,
-  atlas: CountyAtlas,
-  rushes: Rushes,
-  fleet: Fleet,
-  weights: Weights,
-  until: Until,
-) -> List<Effect> {
-  ignored = Outcome(atlas, rushes, fleet, weights.setting(factor, 0), until)
-  favored = Outcome(atlas, rushes, fleet, weights.setting(factor, max_weight), until)
+pub fn effects_of(conditions: Conditions, weights: Weights, factor: Factor) -> List<Effect> {
+  ignored = Outcome(conditions, weights.setting(factor, 0))
+  favored = Outcome(conditions, weights.setting(factor, max_weight))
   effects(ignored, favored)
 }

@@ -1,8 +1,8 @@
 // What a stretch's times would be without its own rush.
-import ../rules/dispatch { Fleet }
 import ../rules/wait { minute_of }
 import ../rules/way_out { WaysOut }
-import ./county { CountyAtlas, Rushes, door, sections }
+import ./conditions { Conditions }
+import ./county { Rushes, door, sections }
 import ./outcome { Outcome }
 import ./until { Until }
 import ./weights { Weights }
@@ -22,23 +22,19 @@ pub fn canceling(rushes: Rushes, id: Size) -> Rushes {
 // The seconds at which a stretch is cleared and has a way out, if it ever does.
 pub data Times { cleared_at: Int?, way_out_at: Int? }
 
-pub fn times_without_rush(
-  atlas: CountyAtlas,
-  rushes: Rushes,
-  fleet: Fleet,
-  weights: Weights,
-  id: Size,
-) -> Times {
+pub fn times_without_rush(conditions: Conditions, weights: Weights, id: Size) -> Times {
   require id < sections.size
 
   // They're the times of the storm that follows a cancellation, whichever wait is chosen.
   claim every until: Until {
-    canceled = Outcome(atlas, canceling(rushes, id), fleet, weights, until)
+    rushes = canceling(conditions.rushes, id)
+    canceled = Outcome(Conditions { ..conditions, rushes, until }, weights)
     result.cleared_at == canceled.cleared_at[id]
-      and result.way_out_at == WaysOut(atlas.network, door, canceled.plan.order).time(id)
+      and result.way_out_at == WaysOut(conditions.atlas.network, door, canceled.plan.order).time(id)
   }
 
-  outcome = Outcome(atlas, canceling(rushes, id), fleet, weights, :way_out)
+  rushes = canceling(conditions.rushes, id)
+  outcome = Outcome(Conditions { ..conditions, rushes, until: :way_out }, weights)
   Times { cleared_at: outcome.cleared_at[id], way_out_at: outcome.wait_ends_at[id] }
 }
 

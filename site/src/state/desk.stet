@@ -1,4 +1,5 @@
 // What the dispatcher has set, and the storm that follows from it.
+import ../county/conditions { Conditions }
 import ../county/county { Rushes, atlas_without, door, no_rushes, section_named }
 import ../county/hospital { hospital_stretches }
 import ../county/outcome { Outcome }
@@ -33,7 +34,8 @@ pub live has_rushes = @rushes != no_rushes
 pub live fleet = Fleet { plows: @plows, hopper: @tons * pounds_per_ton }
 pub live atlas = atlas_without(@closed)
 pub live hospital_access = hospital_stretches(@atlas)
-pub live outcome = Outcome(@atlas, @rushes, @fleet, @weights, @until)
+pub live conditions = Conditions { fleet: @fleet, until: @until, rushes: @rushes, atlas: @atlas }
+pub live outcome = Outcome(@conditions, @weights)
 pub live ways_out = WaysOut(@atlas.network, door, @outcome.plan.order)
 
 // Then every home is cut off, however much is cleared.
@@ -41,9 +43,10 @@ pub live waits_in_vain = @until == :way_out and not @atlas.reaches(door)
 
 // These don't depend on the weights or the rushes, so a color keeps its meaning while a slider is
 // dragged or a road is rushed.
-pub live bands = Bands.for_shift(
-  minute_of(Outcome(@atlas, no_rushes, @fleet, even_handed.weights, :cleared).finish)
-)
+pub live bands = {
+  usual = Conditions { fleet: @fleet, until: :cleared, rushes: no_rushes, atlas: @atlas }
+  Bands.for_shift(minute_of(Outcome(usual, even_handed.weights).finish))
+}
 
 pub fn set_weight(factor: Factor, weight: Weight) { @weights = @weights.setting(factor, weight) }
 

@@ -17,10 +17,7 @@ pub live saved = @reader.value.policies
 pub live are_unreadable = @reader.is_unreadable
 pub live all: List<Policy> = presets + @saved
 pub live baseline = @all.first_where(it => it.id() == @baseline_id) else traffic_first
-
-// It has the desk's fleet, closures, rushes and wait, so any difference is down to the weights.
-pub live baseline_outcome =
-  Outcome(desk.atlas, desk.rushes, desk.fleet, @baseline.weights, desk.until)
+pub live baseline_outcome = Outcome(desk.conditions, @baseline.weights)
 
 pub fn compare_with(id: Str) { @baseline_id = id }
 

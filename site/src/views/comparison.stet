@@ -47,7 +47,7 @@ fn by_name(waits: [Int?]) -> Waits {
 }
 
 fn row_for(origin: Origin, policy: Policy) -> Row {
-  waits = waits_of(Outcome(desk.atlas, desk.rushes, desk.fleet, policy.weights, desk.until))
+  waits = waits_of(Outcome(desk.conditions, policy.weights))
   Row { origin, name: policy.name, weights: policy.weights, waits, sort: by_name(waits) }
 }
 

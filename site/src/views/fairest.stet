@@ -14,7 +14,8 @@ var tried = 0
 action find_fairest() {
   skip if running
 
-  var search = Search(desk.weights, desk.fleet, desk.closed, desk.rushes, desk.until)
+  asked = (desk.weights, desk.fleet, desk.closed)
+  var search = Search(desk.conditions, desk.weights)
   var has_worker = true
   while not search.is_finished() {
     @tried = search.tried
@@ -29,9 +30,7 @@ action find_fairest() {
     }
 
     // An answer to an old question mustn't overwrite what the person has set since.
-    if (desk.weights, desk.fleet, desk.closed) != (search.start, search.fleet, search.closed) {
-      return
-    }
+    if (desk.weights, desk.fleet, desk.closed) != asked { return }
   }
 
   var message: Text = "No setting of the sliders is fairer than yours."
@@ -42,7 +41,7 @@ action find_fairest() {
     message += " {door_is_cut_off}"
   }
 
-  toasts.show("{message} {which_wait(search.until)}", duration: 8s)
+  toasts.show("{message} {which_wait(search.conditions.until)}", duration: 8s)
 }
 
 // This doesn't wait for the worker, by when the choice or a rush might have been changed back.

@@ -97,7 +97,7 @@ view WayOut(id: Size) {
 
 // A rush can backfire, since the first plow to come free takes it, however far off that is.
 view WithoutRush(id: Size) {
-  live without = times_without_rush(desk.atlas, desk.rushes, desk.fleet, desk.weights, id)
+  live without = times_without_rush(desk.conditions, desk.weights, id)
 
   cleared_at = @without.cleared_at else return
 

@@ -9,9 +9,7 @@ import ./controls { icon_of }
 import ./left_out { LeftOut }
 
 pub view Tradeoffs() {
-  live charts = Factor.all.map(
-    factor => effects_of(factor, desk.atlas, desk.rushes, desk.fleet, desk.weights, desk.until)
-  )
+  live charts = Factor.all.map(factor => effects_of(desk.conditions, desk.weights, factor))
 
   // The charts share a scale, so that their bars can be compared.
   live largest =
