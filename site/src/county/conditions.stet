@@ -1,7 +1,8 @@
 // What every policy faces. A policy is just its weights, so two storms that are played out under
 // the same conditions differ only by those.
 import ../rules/dispatch { Fleet }
-import ./county { CountyAtlas, Rushes }
+import ./county { CountyAtlas }
+import ./rushes { Rushes }
 import ./until { Until }
 
 // The atlas stands for the closures. It's slow to work out, so all the policies share one. It

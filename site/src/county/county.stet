@@ -2,7 +2,6 @@
 import ../rules/atlas { Atlas }
 import ../rules/network { Network, Stretch }
 import ../rules/quickest { is_on_the_way }
-import ../rules/rush { CallMinute }
 import ./courses { Approach, Point, course, hospital, units_per_mile, yard }
 import ./roads { Road, Village, hospital_access }
 
@@ -59,10 +58,6 @@ pub fn Section.is_highway(self) -> Bool { @road.vehicles >= 5000 }
 
 pub type CountyAtlas = Atlas
   where it.network.stretches.size == sections.size and it.network.junction_count == junctions.size
-
-pub type Rushes = List<CallMinute?> where it.size == sections.size
-
-pub const no_rushes: Rushes = List<CallMinute?>.filled(sections.size, none)
 
 // The build works this out, so a road that breaks a limit stops the build and not the page.
 const all_open = Network {

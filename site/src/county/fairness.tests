@@ -1,5 +1,6 @@
 import ../rules/dispatch { Fleet }
-import ./county { atlas_without, no_rushes, section_named }
+import ./county { atlas_without, section_named }
+import ./rushes { no_rushes }
 
 // Only Ledge Road and Highledge's loop can be reached, so storms are short, and many settings tie.
 const closed: List<Size> =

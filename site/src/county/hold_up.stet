@@ -1,7 +1,6 @@
 // The stretches whose clearing others have to wait for, before they have a way out.
-import ../rules/cleared { Clearing }
 import ../rules/wait { minute_of }
-import ../rules/way_out { WaysOut }
+import ../rules/way_out { Clearing, WaysOut }
 import ./county { sections }
 
 // A stretch is held up by another, and waits this many minutes more for its way out.

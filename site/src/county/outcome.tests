@@ -2,9 +2,10 @@ import random
 import ../rules/dispatch { Fleet, ways_of }
 import ../rules/samples { Plows, Tons }
 import ./closures { yard_exits }
-import ./county { Rushes, no_rushes, section_named }
+import ./county { section_named }
 import ./hold_up { hold_ups }
 import ./reference { Call, Storm, Survey, pieces, slow_points, survey }
+import ./rushes { Rushes, no_rushes }
 import ./until { Until }
 
 const even = Weights { traffic: 5, buses: 5, homes: 5, hills: 5 }

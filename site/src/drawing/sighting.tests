@@ -1,5 +1,6 @@
-import ../county/county { atlas_without, no_rushes }
+import ../county/county { atlas_without }
 import ../county/policy { even_handed }
+import ../county/rushes { no_rushes }
 import ../rules/dispatch { Fleet, dispatch }
 
 test "a plow doesn't jump in the drawing either" {

@@ -1,8 +1,8 @@
 // Plays out a whole storm: whichever plow is free first claims the best stretch that's left.
 import ./atlas { Atlas }
+import ./call_minute { CallMinute, is_due }
 import ./offer { Offer, Points, best_offer, carry_out, is_ascending, max_job_seconds }
 import ./plow { Hopper, Plow, Stop }
-import ./rush { CallMinute, is_due }
 
 pub type PlowCount = Size where it >= 1
 pub data Fleet { plows: PlowCount, hopper: Hopper }

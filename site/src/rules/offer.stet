@@ -1,8 +1,8 @@
 // How a free plow chooses its next stretch, and then goes and clears it.
 import ./atlas { Atlas, are_connected, max_drive_seconds }
+import ./call_minute { CallMinute, is_due }
 import ./network { Seconds, max_stretch_seconds }
 import ./plow { Plow, Stop, reload_seconds }
-import ./rush { CallMinute, is_due }
 
 // What a stretch is worth under some policy. The limit lets it be multiplied by a job's seconds.
 pub type Points = Int where 0 <= it <= 1_000_000_000

@@ -1,6 +1,6 @@
 // Small networks and fleets for the tests of the rules.
+import ./call_minute { CallMinute }
 import ./network { Network, Stretch }
-import ./rush { CallMinute }
 
 // The fleets that the page allows.
 pub type Plows = Size where 1 <= it <= 8

@@ -1,12 +1,15 @@
 // When cleared roads first join each stretch to a door.
 import ./atlas { Atlas, no_route_is_quicker }
-import ./cleared {
-  Cleared, Clearing, Route, are_open, is_enough, joins_both_ends, no_others_are_joined, same_drives,
+import ./cleared_proofs {
+  Cleared, Route, are_open, is_enough, joins_both_ends, no_others_are_joined, same_drives,
   stay_joined,
 }
 import ./dispatch { Job }
 import ./network { Network, Stretch }
 import ./quickest { quickest_route }
+
+// A stretch is finished at this second. `number` is its place in the plowing order.
+pub data Clearing { stretch: Size, time: Int, number: Size }
 
 // `clearings` are in the order that they're finished, and a *turn* is a place in that list. `turns`
 // has the one in which each stretch gets its way out, if it ever does.

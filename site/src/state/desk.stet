@@ -1,17 +1,17 @@
 // What the dispatcher has set, and the storm that follows from it.
 import ../county/conditions { Conditions }
-import ../county/county { Rushes, atlas_without, door, no_rushes, section_named }
+import ../county/county { atlas_without, door, section_named }
 import ../county/hospital { hospital_stretches }
 import ../county/outcome { Outcome }
 import ../county/policy { even_handed }
-import ../county/unrushed { canceling }
+import ../county/rushes { Rushes, canceling, no_rushes }
 import ../county/until { Until }
 import ../county/weights { Factor, Weight, Weights }
 import ../drawing/bands { Bands }
 import ../rules/atlas { Atlas }
+import ../rules/call_minute { CallMinute }
 import ../rules/dispatch { Fleet }
 import ../rules/network { pounds_per_ton }
-import ../rules/rush { CallMinute }
 import ../rules/wait { minute_of }
 import ../rules/way_out { WaysOut }
 

@@ -4,8 +4,8 @@ import ../county/county { sections }
 import ../county/hold_up { delay_of }
 import ../county/hospital { is_on_detour }
 import ../county/roads { Road }
-import ../county/unrushed { minutes_lost, times_without_rush }
 import ../county/weights { Factor }
+import ../county/without_rush { minutes_lost, times_without_rush }
 import ../drawing/words { exact_span, moment, span }
 import ../rules/dispatch { Job }
 import ../state/desk

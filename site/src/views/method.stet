@@ -1,8 +1,8 @@
 // The model's rules and assumptions, in a dispatcher's words.
 import ../county/county { sections }
 import ../county/weights { points_a_notch }
+import ../rules/call_minute { last_call_minute }
 import ../rules/plow { reload_seconds }
-import ../rules/rush { last_call_minute }
 
 pub view Method() {
   <dl class="method">

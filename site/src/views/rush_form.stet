@@ -1,6 +1,6 @@
 // Rushes one stretch from the minute of a call, or changes or cancels its rush.
 import icons { Icon }
-import ../rules/rush { last_call_minute, read_call_minute }
+import ../rules/call_minute { last_call_minute, read_call_minute }
 import ../state/desk
 
 pub view RushForm(id: Size) {

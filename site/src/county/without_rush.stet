@@ -2,22 +2,11 @@
 import ../rules/wait { minute_of }
 import ../rules/way_out { WaysOut }
 import ./conditions { Conditions }
-import ./county { Rushes, door, sections }
+import ./county { door, sections }
 import ./outcome { Outcome }
+import ./rushes { canceling }
 import ./until { Until }
 import ./weights { Weights }
-
-// The rushes that are left once this stretch's is canceled.
-pub fn canceling(rushes: Rushes, id: Size) -> Rushes {
-  require id < sections.size
-  claim every other, rush in result {
-    rush == if other == id { none } else { rushes[other] }
-  }
-
-  var left = rushes
-  left[id] = none
-  left
-}
 
 // The seconds at which a stretch is cleared and has a way out, if it ever does.
 pub data Times { cleared_at: Int?, way_out_at: Int? }

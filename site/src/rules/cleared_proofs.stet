@@ -1,9 +1,7 @@
-// What it means for cleared roads to join a stretch to a door. It's all for the proofs, but for
-// `Clearing`.
+// What it means for cleared roads to join a stretch to a door. It's all for the proofs in
+// way_out.stet.
 import ./network { Network, Stretch }
-
-// A stretch is finished at this second. `number` is its place in the plowing order.
-pub data Clearing { stretch: Size, time: Int, number: Size }
+import ./way_out { Clearing }
 
 pub spec data Route { stretches: [Size] }
 

@@ -1,8 +1,8 @@
 // What a rush can and can't do to a plan. These are only proofs.
 import ./atlas { Atlas }
+import ./call_minute { CallMinute }
 import ./dispatch { Fleet, Job, credits, dispatch, each_was_best, each_was_first_free, standing }
 import ./offer { Points }
-import ./rush { CallMinute }
 
 // Once its call has come, a stretch is only passed over for another that has called, or for
 // hospital access if it isn't that itself. Points have no say in it.

@@ -1,4 +1,4 @@
-// A call that sends one stretch to the front of the queue.
+// The minute from which a stretch is rushed: when that's due, and how it's typed.
 
 pub const last_call_minute = 1440
 
