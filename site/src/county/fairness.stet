@@ -1,5 +1,6 @@
 // What it means for one policy to be fairer than another, and the search for the fairest.
 import ./conditions { Conditions }
+import ./home_waits { county_wait, longest_wait, wait_in }
 import ./outcome { Outcome }
 import ./roads { Village }
 import ./weights { Weights, max_weight }
@@ -27,11 +28,11 @@ fn setting_at(number: Size) -> Weights {
 
 // Less is fairer. The village that waits longest decides it, and the county's average breaks a tie.
 fn unfairness(outcome: Outcome) -> (Int, Int) {
-  spec waits = Village.all.map(village => outcome.wait_in(village).minutes)
+  spec waits = Village.all.map(village => wait_in(outcome, village).minutes)
   claim every wait in waits { (wait else result.0) <= result.0 }
   claim waits.has(result.0) or every wait in waits { wait is none }
 
-  (outcome.longest_wait()?.1 else 0, outcome.county_wait().minutes else 0)
+  (longest_wait(outcome)?.1 else 0, county_wait(outcome).minutes else 0)
 }
 
 fn score(conditions: Conditions, weights: Weights) -> (Int, Int) {

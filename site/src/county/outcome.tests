@@ -1,11 +1,15 @@
 import random
 import ../rules/dispatch { Fleet, ways_of }
 import ../rules/samples { Plows, Tons }
+import ../rules/wait { Wait }
 import ./closures { yard_exits }
-import ./county { section_named }
+import ./county { CountyAtlas, atlas_without, section_named }
 import ./hold_up { hold_ups }
+import ./home_waits { county_wait, last_home_in, longest_wait, wait_in }
 import ./reference { Call, Storm, Survey, pieces, slow_points, survey }
+import ./roads { Village }
 import ./rushes { Rushes, no_rushes }
+import ./totals { hospital_cleared_at, salt_trips }
 import ./until { Until }
 
 const even = Weights { traffic: 5, buses: 5, homes: 5, hills: 5 }
@@ -21,27 +25,27 @@ test "even weights give each village the wait that the reference does" {
   compare_without(["Camp Road #1"], even)
   atlas = without(["Camp Road #1"])
   outcome = Outcome(usual(atlas), even)
-  expect Village.all.filter_map(it => outcome.wait_in(it).minutes)
+  expect Village.all.filter_map(it => wait_in(outcome, it).minutes)
     == [154, 59, 136, 130, 74, 224, 51]
-  expect outcome.county_wait() == Wait { minutes: 132, served: 2572, cut_off: 6 }
-  expect outcome.longest_wait() == some((Village.loon_lake, 224))
-  expect (outcome.finish, outcome.salt_trips()) == (16_872, 7)
-  expect outcome.hospital_cleared_at(atlas) == 1046
+  expect county_wait(outcome) == Wait { minutes: 132, served: 2572, cut_off: 6 }
+  expect longest_wait(outcome) == some((Village.loon_lake, 224))
+  expect (outcome.finish, salt_trips(outcome)) == (16_872, 7)
+  expect hospital_cleared_at(outcome, atlas) == 1046
 }
 
 test "waiting for a way out takes Crow Hollow from 51 minutes to over three hours" {
   outcome = Outcome(Conditions { ..usual(without(["Camp Road #1"])), until: :way_out }, even)
-  expect Village.all.filter_map(it => outcome.wait_in(it).minutes)
+  expect Village.all.filter_map(it => wait_in(outcome, it).minutes)
     == [155, 60, 137, 131, 75, 242, 191]
-  expect outcome.county_wait() == Wait { minutes: 141, served: 2572, cut_off: 6 }
+  expect county_wait(outcome) == Wait { minutes: 141, served: 2572, cut_off: 6 }
 }
 
 test "if the yard is shut in, nothing is cleared" {
   atlas = without(yard_exits)
   outcome = Outcome(usual(atlas), even)
   expect outcome.plan.unreachable.size == 141 and outcome.finish == 0
-  expect outcome.county_wait() == Wait { minutes: none, served: 0, cut_off: 2578 }
-  expect outcome.longest_wait() is none and outcome.hospital_cleared_at(atlas) is none
+  expect county_wait(outcome) == Wait { minutes: none, served: 0, cut_off: 2578 }
+  expect longest_wait(outcome) is none and hospital_cleared_at(outcome, atlas) is none
 }
 
 const open_county = atlas_without([])
@@ -94,12 +98,12 @@ fn compare_storm(atlas: CountyAtlas, outcome: Outcome, storm: Storm) {
   expect ways_of(outcome.plan) == storm.order
   expect outcome.cleared_at == List.filled_by(pieces.size, id => storm.cleared_at(id))
   expect outcome.wait_ends_at == List.filled_by(pieces.size, id => storm.wait_ends_at(id))
-  expect (outcome.finish, outcome.salt_trips()) == (storm.finish(), storm.salt_trips())
-  expect outcome.hospital_cleared_at(atlas) == storm.hospital_cleared_at
-  expect figures_of(outcome.county_wait()) == storm.wait_in(Village.all)
+  expect (outcome.finish, salt_trips(outcome)) == (storm.finish(), storm.salt_trips())
+  expect hospital_cleared_at(outcome, atlas) == storm.hospital_cleared_at
+  expect figures_of(county_wait(outcome)) == storm.wait_in(Village.all)
   for village in Village.all {
-    expect figures_of(outcome.wait_in(village)) == storm.wait_in([village])
-    expect outcome.last_home_in(village) == storm.last_home_in(village)
+    expect figures_of(wait_in(outcome, village)) == storm.wait_in([village])
+    expect last_home_in(outcome, village) == storm.last_home_in(village)
   }
 }
 
@@ -195,9 +199,9 @@ test "if there's a way to the hospital, it's plowed by the time that's given" (
   closed = closures_near_the_hospital(seed, closing)
   (roads, atlas) = (survey(closed), without(closed))
   outcome = Outcome(usual(atlas), weights)
-  expect (outcome.hospital_cleared_at(atlas) is none) == roads.is_blocked()
+  expect (hospital_cleared_at(outcome, atlas) is none) == roads.is_blocked()
 
-  time = outcome.hospital_cleared_at(atlas) else return
+  time = hospital_cleared_at(outcome, atlas) else return
   unplowed = pieces.filter(piece => {
     outcome.cleared_at[section_named(piece.name)].map(cleared_at => cleared_at > time) else true
   })

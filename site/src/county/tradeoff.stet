@@ -1,5 +1,6 @@
 // Who gains and who pays for one weight.
 import ./conditions { Conditions }
+import ./home_waits { wait_in }
 import ./outcome { Outcome }
 import ./roads { Village }
 import ./weights { Factor, Weights, max_weight }
@@ -13,7 +14,7 @@ pub fn effects(before: Outcome, after: Outcome) -> List<Effect> {
   claim every at, village in Village.all {
     result[at].village == village
       and result[at].minutes
-        == match (before.wait_in(village).minutes, after.wait_in(village).minutes) {
+        == match (wait_in(before, village).minutes, wait_in(after, village).minutes) {
           (some(was), some(now)) => some(now - was)
           else => none
         }
@@ -21,7 +22,7 @@ pub fn effects(before: Outcome, after: Outcome) -> List<Effect> {
 
   Village.all.map(village => Effect {
     village,
-    minutes: after.wait_in(village).beyond(before.wait_in(village)),
+    minutes: wait_in(after, village).beyond(wait_in(before, village)),
   })
 }
 

@@ -2,6 +2,7 @@
 import fields
 import icons { Icon }
 import extra/data_table
+import ../county/home_waits { county_wait, wait_in }
 import ../county/outcome { Outcome }
 import ../county/policy { Policy, presets, sliders_name }
 import ../county/roads { Village }
@@ -37,7 +38,7 @@ const places: List<Text> = Village.all.map(village => "{village.label}") + ["Cou
 const wait_fields: List<Text> = Village.all.map(village => "sort.{village.name}") + ["sort.county"]
 
 fn waits_of(outcome: Outcome) -> List<Int?> {
-  Village.all.map(village => outcome.wait_in(village).minutes) + [outcome.county_wait().minutes]
+  Village.all.map(village => wait_in(outcome, village).minutes) + [county_wait(outcome).minutes]
 }
 
 fn by_name(waits: [Int?]) -> Waits {

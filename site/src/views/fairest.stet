@@ -2,6 +2,7 @@
 import worker
 import widgets/toasts
 import ../county/fairness { Search, setting_count }
+import ../county/home_waits { county_wait }
 import ../drawing/words { span, door_is_cut_off, which_wait }
 import ../state/desk
 
@@ -36,7 +37,7 @@ action find_fairest() {
   var message: Text = "No setting of the sliders is fairer than yours."
   if search.best != desk.weights {
     desk.set_weights(search.best)
-    message = announcement(search.least.0, desk.outcome.county_wait().cut_off)
+    message = announcement(search.least.0, county_wait(desk.outcome).cut_off)
   } else if desk.waits_in_vain {
     message += " {door_is_cut_off}"
   }

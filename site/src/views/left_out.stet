@@ -1,11 +1,12 @@
 // Closing a road can shorten an average wait, so a report of waits says whom they leave out.
+import ../county/home_waits { wait_in }
 import ../county/roads { Village }
 import ../drawing/words { door_is_cut_off }
 import ../state/desk
 
 pub view LeftOut() {
   live places = Village.all.filter_map(village => {
-    homes = desk.outcome.wait_in(village).cut_off
+    homes = wait_in(desk.outcome, village).cut_off
     if homes > 0 { some("{homes.with_commas()} in {village.label}") } else { none }
   })
 

@@ -1,17 +1,19 @@
 // The storm in four figures.
 import ../county/courses { Approach }
+import ../county/home_waits { county_wait }
 import ../county/hospital { has_way_in }
+import ../county/totals { hospital_cleared_at, salt_trips }
 import ../drawing/words { moment, wait_text }
 import ../state/desk
 
 pub view Totals() {
   outcome = desk.outcome
-  wait = outcome.county_wait()
+  wait = county_wait(outcome)
 
   <dl class="totals">
     <div>
       <dt>"Hospital access clear"</dt>
-      if outcome.hospital_cleared_at(desk.atlas) is some(time) {
+      if hospital_cleared_at(outcome, desk.atlas) is some(time) {
         <dd>{moment(time)}</dd>
         for approach in Approach.all {
           if not has_way_in(desk.atlas, approach) {
@@ -36,6 +38,6 @@ pub view Totals() {
         if outcome.plan.order.is_empty() { "none" } else { {moment(outcome.finish)} }
       </dd>
     </div>
-    <div><dt>"Trips back for salt"</dt><dd>"{outcome.salt_trips()}"</dd></div>
+    <div><dt>"Trips back for salt"</dt><dd>"{salt_trips(outcome)}"</dd></div>
   </dl>
 }

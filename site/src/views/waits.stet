@@ -1,5 +1,6 @@
 // Each village's wait under the weights that are on the sliders, beside its wait under the
 // baseline.
+import ../county/home_waits { last_home_in, longest_wait, wait_in }
 import ../county/roads { Village }
 import ../county/tradeoff { effects }
 import ../drawing/words { moment, verdict, wait_text }
@@ -10,7 +11,7 @@ import ./change { Change }
 // How many minutes a full bar stands for. It goes up by whole hours, so the bars seldom rescale.
 live full_scale = {
   longest =
-    max(desk.outcome.longest_wait()?.1 else 0, policies.baseline_outcome.longest_wait()?.1 else 0)
+    max(longest_wait(desk.outcome)?.1 else 0, longest_wait(policies.baseline_outcome)?.1 else 0)
   (longest / 60 + 1) * 60
 }
 
@@ -41,7 +42,7 @@ pub view Waits() {
 }
 
 view VillageWait(village: Village, change: Int?) {
-  live wait = desk.outcome.wait_in(village)
+  live wait = wait_in(desk.outcome, village)
 
   <li data-village={village.name}>
     <div class="line">
@@ -53,7 +54,7 @@ view VillageWait(village: Village, change: Int?) {
       if @wait.minutes is some(minutes) {
         <div class="bar" style.width="{percent(minutes)}%"></div>
       }
-      if policies.baseline_outcome.wait_in(village).minutes is some(minutes) {
+      if wait_in(policies.baseline_outcome, village).minutes is some(minutes) {
         <div class="tick" style.left="{percent(minutes)}%"></div>
       }
     </div>
@@ -64,7 +65,7 @@ view VillageWait(village: Village, change: Int?) {
           ", " <b class="cut-off danger">"{@wait.cut_off.with_commas()} cut off"</b>
         }
       </small>
-      if desk.outcome.last_home_in(village) is some(time) {
+      if last_home_in(desk.outcome, village) is some(time) {
         <small class="last-home muted">"last home " <b>{moment(time)}</b></small>
       }
     </div>
