@@ -1,5 +1,5 @@
 // The stretches whose clearing others have to wait for, before they have a way out.
-import ../rules/wait { minute_of }
+import ../rules/wait { minutes_later }
 import ../rules/way_out { Clearing, WaysOut }
 import ./county { sections }
 
@@ -9,8 +9,7 @@ pub data Delay { stretch: Size, by: Size, minutes: Int }
 // It's none unless the way out shows a later minute than the clearing.
 pub fn delay_of(ways: WaysOut, own: Clearing) -> Delay? {
   last = try ways.given_by(own.stretch)
-  minutes = minute_of(last.time) - minute_of(own.time)
-  if minutes > 0 { Delay { stretch: own.stretch, by: last.stretch, minutes } } else { none }
+  Delay { stretch: own.stretch, by: last.stretch, minutes: try minutes_later(last.time, own.time) }
 }
 
 // A clearing, with the homes on the stretches that it holds up, and their longest extra wait.

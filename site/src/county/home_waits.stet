@@ -37,7 +37,9 @@ pub proof fn villages_add_up(amount: fn(Int) -> Int) {
 
 spec fn homes_on(id: Int) -> Int { sections.get(id)?.road.homes else 0 }
 
-spec fn time_of(outcome: Outcome, id: Int) -> Int? { try outcome.wait_ends_at.get(id) }
+spec fn time_of(outcome: Outcome, id: Int) -> Int? {
+  if 0 <= id < sections.size { outcome.wait_ends_at(id) } else { none }
+}
 
 spec fn served_on(outcome: Outcome, id: Int) -> Int {
   if time_of(outcome, id) is none { 0 } else { homes_on(id) }
@@ -77,7 +79,7 @@ fn frontages(outcome: Outcome, villages: [Village]) -> List<Frontage> {
     invariant are_gathered(outcome, found, villages, id)
 
     if villages.has(section.road.village) {
-      found.push(Frontage { homes: section.road.homes, wait_ends_at: outcome.wait_ends_at[id] })
+      found.push(Frontage { homes: section.road.homes, wait_ends_at: outcome.wait_ends_at(id) })
     }
   }
 
@@ -87,18 +89,18 @@ fn frontages(outcome: Outcome, villages: [Village]) -> List<Frontage> {
 // The second at which the wait of a village's last home ends, leaving out those that are cut off.
 pub fn last_home_in(outcome: Outcome, village: Village) -> Int? {
   claim every id, section in sections {
-    if section.has_homes_in(village) and outcome.wait_ends_at[id] is some(time) {
+    if section.has_homes_in(village) and outcome.wait_ends_at(id) is some(time) {
       result is some(last) and time <= last
     }
   }
 
   claim result is none or any id, section in sections {
-    section.has_homes_in(village) and outcome.wait_ends_at[id] == result
+    section.has_homes_in(village) and outcome.wait_ends_at(id) == result
   }
 
   var last: Int? = none
   for id, section in sections {
-    if section.has_homes_in(village) and outcome.wait_ends_at[id] is some(time) {
+    if section.has_homes_in(village) and outcome.wait_ends_at(id) is some(time) {
       last = max(time, last else time)
     }
   }

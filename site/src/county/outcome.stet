@@ -2,18 +2,20 @@
 import ../rules/dispatch { Job, Plan, credits, dispatch }
 import ../rules/way_out { WaysOut }
 import ./conditions { Conditions }
-import ./county { door, sections }
+import ./county { CountyAtlas, door, sections }
 import ./weights { Weights }
 
 // `cleared_at` has the second at which each stretch is cleared, and `finish` is the last of those.
-// `wait_ends_at` has the second at which the chosen wait ends for the homes on each stretch.
+// `awaited` has the ways out if they're what the homes wait for. Otherwise they aren't worked out,
+// which spares a search by own roads from doing so for every setting.
 pub type Outcome {
   pub readonly plan: Plan,
   pub readonly cleared_at: List<Int?>,
   pub readonly finish: Int,
-  pub readonly wait_ends_at: List<Int?>,
+  awaited: WaysOut?,
 }
-  claim @cleared_at.size == sections.size and @wait_ends_at.size == sections.size
+  claim @cleared_at.size == sections.size
+  claim if @awaited is some(ways) { ways.network.stretches.size == sections.size }
   // The times are the plan's, and a stretch has none just when the plan lists it as unreachable.
   claim every job in @plan.order {
     job.offer.stretch < @cleared_at.size and @cleared_at[job.offer.stretch] == job.cleared_at
@@ -32,28 +34,27 @@ pub fn Outcome.new(conditions: Conditions, weights: Weights) -> Outcome {
 
   // No road that a plow could get to is shown as unreachable, and no other is shown as cleared.
   claim every id, time in result.cleared_at { (time is not none) == atlas.can_clear(id) }
-  claim every id, time in result.wait_ends_at {
-    time == match conditions.until {
+  claim every id in 0..sections.size {
+    result.wait_ends_at(id) == match conditions.until {
       :cleared => result.cleared_at[id]
       :way_out => WaysOut(atlas.network, door, result.plan.order).time(id)
     }
   }
 
+  // The ways out are the plan's, whether they're kept or worked out when they're asked for.
+  claim result.ways_out(atlas) == WaysOut(atlas.network, door, result.plan.order)
   claim never panics
   claim terminates
 
   plan = dispatch(conditions.atlas, weights.points(), conditions.rushes, conditions.fleet)
   finish = plan.order.map(job => job.cleared_at).max() else 0
   cleared_at = clearing_times(plan.order, sections.size)
-  wait_ends_at = match conditions.until {
-    :cleared => cleared_at
-    :way_out => {
-      ways = WaysOut(conditions.atlas.network, door, plan.order)
-      List.filled_by(sections.size, id => ways.time(id))
-    }
+  awaited = match conditions.until {
+    :cleared => none
+    :way_out => some(WaysOut(conditions.atlas.network, door, plan.order))
   }
 
-  Outcome { plan, cleared_at, finish, wait_ends_at }
+  Outcome { plan, cleared_at, finish, awaited }
 }
 
 fn clearing_times(order: [Job], stretch_count: Size) -> List<Int?> {
@@ -74,4 +75,17 @@ fn clearing_times(order: [Job], stretch_count: Size) -> List<Int?> {
   }
 
   times
+}
+
+// The second at which the chosen wait ends for the homes on stretch `id`, if it ever does.
+pub fn Outcome.wait_ends_at(self, id: Size) -> Int? {
+  require id < sections.size
+  claim never panics
+
+  if @awaited is some(ways) { ways.time(id) } else { @cleared_at[id] }
+}
+
+// The ways out, whichever wait is chosen. The atlas is the one that the storm was played out on.
+pub fn Outcome.ways_out(self, atlas: CountyAtlas) -> WaysOut {
+  @awaited else WaysOut(atlas.network, door, @plan.order)
 }

@@ -3,7 +3,7 @@ import ../rules/dispatch { Fleet, ways_of }
 import ../rules/samples { Plows, Tons }
 import ../rules/wait { Wait }
 import ./closures { yard_exits }
-import ./county { CountyAtlas, atlas_without, section_named }
+import ./county { atlas_without, section_named }
 import ./hold_up { hold_ups }
 import ./home_waits { county_wait, last_home_in, longest_wait, wait_in }
 import ./reference { Call, Storm, Survey, pieces, slow_points, survey }
@@ -86,7 +86,7 @@ fn compare(
     storm = reference.storm(notches, plows: plows, tons: tons, until: until, calls: calls)
     compare_storm(atlas, outcome, storm)
     if until == :way_out {
-      found = hold_ups(WaysOut(atlas.network, door, outcome.plan.order))
+      found = hold_ups(outcome.ways_out(atlas))
       expect found.map(
         it => (Int(it.clearing.stretch), it.clearing.time, it.homes, it.longest_minutes)
       ) == storm.hold_ups()
@@ -97,7 +97,7 @@ fn compare(
 fn compare_storm(atlas: CountyAtlas, outcome: Outcome, storm: Storm) {
   expect ways_of(outcome.plan) == storm.order
   expect outcome.cleared_at == List.filled_by(pieces.size, id => storm.cleared_at(id))
-  expect outcome.wait_ends_at == List.filled_by(pieces.size, id => storm.wait_ends_at(id))
+  for id in 0..pieces.size { expect outcome.wait_ends_at(id) == storm.wait_ends_at(id) }
   expect (outcome.finish, salt_trips(outcome)) == (storm.finish(), storm.salt_trips())
   expect hospital_cleared_at(outcome, atlas) == storm.hospital_cleared_at
   expect figures_of(county_wait(outcome)) == storm.wait_in(Village.all)

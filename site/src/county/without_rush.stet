@@ -1,5 +1,4 @@
 // What a stretch's times would be without its own rush.
-import ../rules/wait { minute_of }
 import ../rules/way_out { WaysOut }
 import ./conditions { Conditions }
 import ./county { door, sections }
@@ -23,15 +22,9 @@ pub fn times_without_rush(conditions: Conditions, weights: Weights, id: Size) ->
   }
 
   rushes = canceling(conditions.rushes, id)
-  outcome = Outcome(Conditions { ..conditions, rushes, until: :way_out }, weights)
-  Times { cleared_at: outcome.cleared_at[id], way_out_at: outcome.wait_ends_at[id] }
+  outcome = Outcome(Conditions { ..conditions, rushes }, weights)
+  Times {
+    cleared_at: outcome.cleared_at[id],
+    way_out_at: outcome.ways_out(conditions.atlas).time(id),
+  }
 }
-
-// It goes by the minutes that a card shows, and is none unless the rushed time's is the later.
-pub fn minutes_lost(rushed: Int?, unrushed: Int?) -> Int? {
-  minutes = minute_of(try rushed) - minute_of(try unrushed)
-  if minutes > 0 { minutes } else { none }
-}
-
-expect [minutes_lost(121, 120), minutes_lost(180, 1)] == [1, 2]
-expect [minutes_lost(120, 61), minutes_lost(60, 61), minutes_lost(none, 1)] == [none, none, none]

@@ -3,6 +3,13 @@
 // A moment belongs to the first whole minute by which it has happened.
 pub fn minute_of(seconds: Int) -> Int { seconds.ceil_div(60) }
 
+// How much later one moment is than another, going by the minutes that the page shows for them.
+// It's none unless that's a later minute.
+pub fn minutes_later(time: Int?, other: Int?) -> Int? {
+  minutes = minute_of(try time) - minute_of(try other)
+  if minutes > 0 { minutes } else { none }
+}
+
 // The homes on one stretch, and the second at which their wait ends, if it ever does.
 pub data Frontage { homes: Int, wait_ends_at: Int? } where homes >= 0
 

@@ -15,3 +15,6 @@ test "homes that no plow gets to have no wait to report, rather than a wait of n
 
 expect wait_of([Frontage { homes: 1, wait_ends_at: 89 }]).minutes == 1
 expect wait_of([Frontage { homes: 1, wait_ends_at: 90 }]).minutes == 2
+
+expect [minutes_later(121, 120), minutes_later(180, 1)] == [1, 2]
+expect [minutes_later(120, 61), minutes_later(60, 61), minutes_later(none, 1)] == [none, none, none]

@@ -13,7 +13,6 @@ import ../rules/call_minute { CallMinute }
 import ../rules/dispatch { Fleet }
 import ../rules/network { pounds_per_ton }
 import ../rules/wait { minute_of }
-import ../rules/way_out { WaysOut }
 
 pub const max_plows = 8
 pub const max_tons = 10
@@ -36,7 +35,7 @@ pub live atlas = atlas_without(@closed)
 pub live hospital_access = hospital_stretches(@atlas)
 pub live conditions = Conditions { fleet: @fleet, until: @until, rushes: @rushes, atlas: @atlas }
 pub live outcome = Outcome(@conditions, @weights)
-pub live ways_out = WaysOut(@atlas.network, door, @outcome.plan.order)
+pub live ways_out = @outcome.ways_out(@atlas)
 
 // Then every home is cut off, however much is cleared.
 pub live waits_in_vain = @until == :way_out and not @atlas.reaches(door)

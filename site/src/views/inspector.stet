@@ -5,9 +5,10 @@ import ../county/hold_up { delay_of }
 import ../county/hospital { is_on_detour }
 import ../county/roads { Road }
 import ../county/weights { Factor }
-import ../county/without_rush { minutes_lost, times_without_rush }
+import ../county/without_rush { times_without_rush }
 import ../drawing/words { exact_span, moment, span }
 import ../rules/dispatch { Job }
+import ../rules/wait { minutes_later }
 import ../state/desk
 import ../state/policies
 import ../state/selection
@@ -107,10 +108,10 @@ view WithoutRush(id: Size) {
       if @without.way_out_at is some(time) { ", with a way out after {moment(time)}" }
       "."
     </p>
-    if minutes_lost(desk.outcome.cleared_at[id], cleared_at) is some(minutes) {
+    if minutes_later(desk.outcome.cleared_at[id], cleared_at) is some(minutes) {
       <p class="longer">"The rush makes the clearing {span(minutes)} later."</p>
     }
-    if minutes_lost(desk.ways_out.time(id), @without.way_out_at) is some(minutes) {
+    if minutes_later(desk.ways_out.time(id), @without.way_out_at) is some(minutes) {
       <p class="longer">"The rush makes the way out {span(minutes)} later."</p>
     }
   </div>

@@ -34,7 +34,7 @@ pub view Roads(shows_change: Bool) {
 
 fn swing_of(id: Size) -> Swing? {
   (ours, theirs) =
-    (try desk.outcome.wait_ends_at[id], try policies.baseline_outcome.wait_ends_at[id])
+    (try desk.outcome.wait_ends_at(id), try policies.baseline_outcome.wait_ends_at(id))
   Swing.of(minute_of(ours) - minute_of(theirs))
 }
 
@@ -42,7 +42,7 @@ fn tip_for(id: Size) -> Text {
   cleared_at = desk.outcome.cleared_at[id] else return "unreachable"
   match desk.until {
     :cleared => moment(cleared_at)
-    :way_out => desk.outcome.wait_ends_at[id].map(time => "way out after {moment(time)}")
+    :way_out => desk.outcome.wait_ends_at(id).map(time => "way out after {moment(time)}")
       else "never has a way out"
   }
 }
@@ -52,7 +52,7 @@ fn tip_for(id: Size) -> Text {
 view RoadLine(id: Size, shows_change: Bool) {
   live cleared_at = desk.outcome.cleared_at[id]
   live is_snowed_in = @cleared_at is some(time) and time > replay.now
-  live wait_ends_at = desk.outcome.wait_ends_at[id]
+  live wait_ends_at = desk.outcome.wait_ends_at(id)
   live is_waiting = @wait_ends_at.map(time => time > replay.now) else true
   live has_no_way_out = @cleared_at is not none and not @is_snowed_in and @is_waiting
 
