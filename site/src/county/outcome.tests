@@ -2,6 +2,7 @@ import random
 import ../rules/dispatch { Fleet, ways_of }
 import ../rules/samples { Plows, Tons }
 import ../rules/wait { Wait }
+import ./blockage { blockage_of }
 import ./closures { yard_exits }
 import ./county { atlas_without, section_named }
 import ./hold_up { hold_ups }
@@ -46,6 +47,13 @@ test "if the yard is shut in, nothing is cleared" {
   expect outcome.plan.unreachable.size == 141 and outcome.finish == 0
   expect county_wait(outcome) == Wait { minutes: none, served: 0, cut_off: 2578 }
   expect longest_wait(outcome) is none and hospital_cleared_at(outcome, atlas) is none
+  expect blockage_of(atlas, :cleared) == :yard_shut_in
+  expect blockage_of(atlas, :way_out) == :door_out_of_reach
+}
+
+test "with any one of the yard's exits open, some homes have their own road cleared" {
+  exit = yard_exits[each(0..yard_exits.size)]
+  compare_without(pieces.map(piece => piece.name).filter(name => name != exit), even)
 }
 
 const open_county = atlas_without([])
@@ -85,6 +93,7 @@ fn compare(
     outcome = Outcome(Conditions { atlas, rushes, fleet, until }, weights)
     storm = reference.storm(notches, plows: plows, tons: tons, until: until, calls: calls)
     compare_storm(atlas, outcome, storm)
+    expect (blockage_of(atlas, until) is none) == storm.waits().any(wait => wait is not none)
     if until == :way_out {
       found = hold_ups(outcome.ways_out(atlas))
       expect found.map(

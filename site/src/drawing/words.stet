@@ -1,4 +1,5 @@
-// How the page writes its times.
+// How the page writes its times and waits.
+import ../county/blockage { Blockage }
 import ../county/tradeoff { Effect }
 import ../county/until { Until }
 import ../rules/wait { Wait, minute_of }
@@ -20,16 +21,14 @@ pub fn change_text(minutes: Int) -> Text {
 
 pub fn which_wait(until: Until) -> Text { "Waits are {until.phrase}." }
 
-pub const door_is_cut_off = "No plow can reach the hospital's door, so no home has a way out."
-
-table why_all_are_cut_off(until: Until) -> Str {
-  :cleared => "No plow can leave the yard."
-  :way_out => door_is_cut_off
+pub table why_all_are_cut_off(blockage: Blockage) -> Str {
+  :yard_shut_in      => "No plow can leave the yard."
+  :door_out_of_reach => "No plow can reach the hospital's door, so no home has a way out."
 }
 
 // Sums up who loses by a change of policy.
-pub fn verdict(effects: [Effect], until: Until) -> Text {
-  if effects.all(effect => effect.minutes is none) { return why_all_are_cut_off(until) }
+pub fn verdict(effects: [Effect], blockage: Blockage?) -> Text {
+  if blockage is some(cause) { return why_all_are_cut_off(cause) }
   losers = effects.map(effect => (effect.village, effect.minutes else 0)).filter(it => it.1 > 0)
   (worst, minutes) = losers.max_by(it => it.1) else return "No village waits longer."
   if losers.size == 1 {
@@ -41,7 +40,7 @@ pub fn verdict(effects: [Effect], until: Until) -> Text {
 
 test "a village whose wait is unchanged isn't counted as losing" {
   effects = [Effect { village: :tollgate, minutes: 0 }, Effect { village: :fox_run, minutes: 4 }]
-  expect verdict(effects, :cleared) == "Only Fox Run waits longer, by 4m."
+  expect verdict(effects, none) == "Only Fox Run waits longer, by 4m."
 }
 
 expect [change_text(-61), change_text(0), change_text(5)] == ["−1h 01m", "same", "+5m"]

@@ -1,6 +1,7 @@
 // What the dispatcher has set, and the storm that follows from it.
+import ../county/blockage { blockage_of }
 import ../county/conditions { Conditions }
-import ../county/county { atlas_without, door, section_named }
+import ../county/county { atlas_without, section_named }
 import ../county/hospital { hospital_stretches }
 import ../county/outcome { Outcome }
 import ../county/policy { even_handed }
@@ -36,9 +37,7 @@ pub live hospital_access = hospital_stretches(@atlas)
 pub live conditions = Conditions { fleet: @fleet, until: @until, rushes: @rushes, atlas: @atlas }
 pub live outcome = Outcome(@conditions, @weights)
 pub live ways_out = @outcome.ways_out(@atlas)
-
-// Then every home is cut off, however much is cleared.
-pub live waits_in_vain = @until == :way_out and not @atlas.reaches(door)
+pub live blockage = blockage_of(@atlas, @until)
 
 // These don't depend on the weights or the rushes, so a color keeps its meaning while a slider is
 // dragged or a road is rushed.

@@ -3,7 +3,7 @@ import worker
 import widgets/toasts
 import ../county/fairness { Search, setting_count }
 import ../county/home_waits { county_wait }
-import ../drawing/words { span, door_is_cut_off, which_wait }
+import ../drawing/words { span, which_wait, why_all_are_cut_off }
 import ../state/desk
 
 // A worker takes about a tenth of a second over this many.
@@ -38,8 +38,8 @@ action find_fairest() {
   if search.best != desk.weights {
     desk.set_weights(search.best)
     message = announcement(search.least.0, county_wait(desk.outcome).cut_off)
-  } else if desk.waits_in_vain {
-    message += " {door_is_cut_off}"
+  } else if desk.blockage == :door_out_of_reach {
+    message += " {why_all_are_cut_off(:door_out_of_reach)}"
   }
 
   toasts.show("{message} {which_wait(search.conditions.until)}", duration: 8s)

@@ -1,9 +1,10 @@
 // The stretches that keep other cleared roads from the hospital.
 import fields
 import extra/data_table
-import ../county/county { door, sections }
+import ../county/blockage { blockage_of }
+import ../county/county { sections }
 import ../county/hold_up { HoldUp, hold_ups }
-import ../drawing/words { door_is_cut_off, moment, span }
+import ../drawing/words { moment, span, why_all_are_cut_off }
 import ../state/desk
 import ./stretch_link { StretchLink }
 
@@ -27,6 +28,8 @@ const none_is_held_up =
   "Nothing is held up. Each stretch has a way out in the minute that it's cleared."
 
 pub view HoldUps() {
+  // Hold-ups are about the way out, whichever wait is chosen.
+  live blockage = blockage_of(desk.atlas, :way_out)
   live rows = hold_ups(desk.ways_out).map(row_for)
   live columns = [
     data_table.column("name", "Stretch", cell_class: "card-top"),
@@ -44,7 +47,7 @@ pub view HoldUps() {
     table={@table}
     label="Stretches that hold up others"
     class="hold-ups"
-    empty={if desk.atlas.reaches(door) { none_is_held_up } else { door_is_cut_off }}
+    empty={@blockage.map(why_all_are_cut_off) else none_is_held_up}
   >
     view cell(row, field) {
       match field {

@@ -1,7 +1,7 @@
 // Closing a road can shorten an average wait, so a report of waits says whom they leave out.
 import ../county/home_waits { wait_in }
 import ../county/roads { Village }
-import ../drawing/words { door_is_cut_off }
+import ../drawing/words { why_all_are_cut_off }
 import ../state/desk
 
 pub view LeftOut() {
@@ -12,7 +12,7 @@ pub view LeftOut() {
 
   if not @places.is_empty() {
     <p class="note left-out">
-      if desk.waits_in_vain { "{door_is_cut_off} " }
+      if desk.blockage == :door_out_of_reach { "{why_all_are_cut_off(:door_out_of_reach)} " }
       "These waits leave out the homes that are cut off: "
       <b class="danger">{@places.join(", ")}</b>
       "."

@@ -2,7 +2,7 @@
 import fields
 import extra/data_table { DataTable }
 import ../county/county { sections }
-import ../drawing/words { moment }
+import ../drawing/words { moment, why_all_are_cut_off }
 import ../rules/dispatch { Job }
 import ../rules/wait { minute_of }
 import ../state/desk
@@ -49,7 +49,12 @@ pub view Order() {
   ]
   live table = data_table.table(@rows, row => row.name, @columns, default_sort: "number")
 
-  <DataTable table={@table} label="Stretches" class="order" empty="No plow can leave the yard.">
+  <DataTable
+    table={@table}
+    label="Stretches"
+    class="order"
+    empty={why_all_are_cut_off(:yard_shut_in)}
+  >
     view cell(row, field) {
       match field {
         "name" => <StretchLink id={row.id} table="order"/>

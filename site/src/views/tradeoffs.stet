@@ -24,7 +24,7 @@ pub view Tradeoffs() {
     for at, factor in Factor.all key at {
       <section class="chart" data-factor={factor.name}>
         <h3><Icon name={icon_of(factor)}/>{factor.label}</h3>
-        <p class="note">{verdict(@charts[at], desk.until)}</p>
+        <p class="note">{verdict(@charts[at], desk.blockage)}</p>
         <ul>
           for effect in @charts[at] {
             <EffectBar effect={effect} full_scale={max(@largest, 1)}/>

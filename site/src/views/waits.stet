@@ -28,7 +28,7 @@ pub view Waits() {
         for at, policy in policies.all key at { <option value={policy.id()}>{policy.name}</option> }
       </select>
     </label>
-    <p class="verdict" role="status">{verdict(@changes, desk.until)}</p>
+    <p class="verdict" role="status">{verdict(@changes, desk.blockage)}</p>
     <ul class="waits">
       for effect in @changes {
         <VillageWait village={effect.village} change={effect.minutes}/>
