@@ -12,10 +12,25 @@ const settings_a_frame = 16
 
 var tried = 0
 
+// An answer to an old question mustn't overwrite what the person has set since, so a change calls
+// off the search. The two ways of doing that differ if a change is put straight back, and making
+// them one would change whether the search then answers.
+//
+// These are only compared after each job. If they're back as they were, the question is the same,
+// so a slider that slips a notch and returns doesn't cost the person the search.
+live compared_settings = (desk.weights, desk.fleet, desk.closed)
+
+// These call it off at once, even if they're put back before the job ends.
+task call_off {
+  restart on desk.until, desk.rushes
+
+  find_fairest.stop()
+}
+
 action find_fairest() {
   skip if running
 
-  asked = (desk.weights, desk.fleet, desk.closed)
+  asked = @compared_settings
   var search = Search(desk.conditions, desk.weights)
   var has_worker = true
   while not search.is_finished() {
@@ -30,8 +45,7 @@ action find_fairest() {
       search = so_far.after(settings_a_frame)
     }
 
-    // An answer to an old question mustn't overwrite what the person has set since.
-    if (desk.weights, desk.fleet, desk.closed) != asked { return }
+    if @compared_settings != asked { return }
   }
 
   var message: Text = "No setting of the sliders is fairer than yours."
@@ -43,13 +57,6 @@ action find_fairest() {
   }
 
   toasts.show("{message} {which_wait(search.conditions.until)}", duration: 8s)
-}
-
-// This doesn't wait for the worker, by when the choice or a rush might have been changed back.
-task call_off {
-  restart on desk.until, desk.rushes
-
-  find_fairest.stop()
 }
 
 fn announcement(longest_wait: Int, cut_off: Int) -> Text {

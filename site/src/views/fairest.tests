@@ -85,6 +85,23 @@ test "so does closing a road" {
   expect tab.is_visible("Find fairest") and tab.count(css(".toast")) == 0
 }
 
+test "a slider or a closure that's put straight back doesn't call it off" {
+  set_time_limit(10m)
+  tab = open_tab("/")
+  tab.click(stretch("Tower Road"))
+  tab.click("Find fairest")
+  for (slider, notch) in [("Traffic", "5"), ("Plows", "3"), ("Salt in a load", "4")] {
+    tab.type(slider, "7")
+    tab.type(slider, notch)
+  }
+
+  tab.click("Mark as closed")
+  tab.click("Reopen this stretch")
+  expect not tab.is_visible("Find fairest")
+  finish_search(tab)
+  expect listed(tab, ".caption b") == "1, 1, 9, 5, 3, 4 tons"
+}
+
 test "the search promises no wait to a village that's cut off" {
   set_time_limit(5m)
   tab = open_tab("/")
