@@ -1,9 +1,11 @@
 // Rushes one stretch from the minute of a call, or changes or cancels its rush.
 import icons { Icon }
+import ../county/fate { Fate }
+import ../drawing/card_words { caveat }
 import ../rules/call_minute { last_call_minute, read_call_minute }
 import ../state/desk
 
-pub view RushForm(id: Size) {
+pub view RushForm(id: Size, fate: Fate?) {
   live minute = desk.rushes[id]
   var typed = ""
   var is_refused = false
@@ -49,16 +51,9 @@ pub view RushForm(id: Size) {
     }
     if @minute is some(minute) {
       <p class="standing" role="status">
-        "Rushed from minute {minute.with_commas()}." {caveat(id)}
+        "Rushed from minute {minute.with_commas()}." {caveat(fate)}
       </p>
       <button type="button" on.click={cancel()}>"Cancel the rush"</button>
     }
   </form>
-}
-
-// Why a rush has no effect on this plan, if it hasn't. It may still change another policy's.
-fn caveat(id: Size) -> Str {
-  job = desk.outcome.plan.order.first_where(it => it.offer.stretch == id)
-    else return " That's kept in case roads reopen."
-  if job.offer.is_rushed { "" } else { " With these weights, it's claimed before then." }
 }
