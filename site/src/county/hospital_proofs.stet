@@ -22,7 +22,8 @@ pub proof fn hospital_roads_go_first(conditions: Conditions, weights: Weights) {
 }
 
 // By the time that's given for hospital access, cleared roads join the door to each end that has
-// any open drive to it.
+// any open drive to it. This needs the detours that `atlas_without` marks, so it takes the
+// closures, and puts their atlas into the conditions.
 pub proof fn the_way_in_is_clear(
   closed: [Size],
   conditions: Conditions,

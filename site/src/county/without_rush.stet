@@ -21,6 +21,8 @@ pub fn times_without_rush(conditions: Conditions, weights: Weights, id: Size) ->
       and result.way_out_at == WaysOut(conditions.atlas.network, door, canceled.plan.order).time(id)
   }
 
+  claim never panics
+
   rushes = canceling(conditions.rushes, id)
   outcome = Outcome(Conditions { ..conditions, rushes }, weights)
   Times {

@@ -9,7 +9,6 @@ import ../county/rushes { Rushes, canceling, no_rushes }
 import ../county/until { Until }
 import ../county/weights { Factor, Weight, Weights }
 import ../drawing/bands { Bands }
-import ../rules/atlas { Atlas }
 import ../rules/call_minute { CallMinute }
 import ../rules/dispatch { Fleet }
 import ../rules/network { pounds_per_ton }
