@@ -1,9 +1,20 @@
 import test_tabs { BrowserTab, css, open_tab }
 import ./county/shelf { max_name_length }
 import ./views/acting { rush, save_as, set_weights }
-import ./views/reading { stretch, waits }
+import ./views/reading { listed, opening_waits, policy_row, stretch, waits }
 
 with test_tabs
+
+test "the example in README.md runs as shown" {
+  tab = open_tab("/")
+  tab.click(css(".presets button", text: "Homes first"))
+  tab.type("Compared with", "Even-handed")
+  expect listed(tab, ".verdict") == "4 villages wait longer. Crow Hollow loses the most, at 2h 03m."
+  expect waits(tab) == "1h 38m, 1h 34m, 56m, 3h 31m, 1h 22m, 1h 00m, 2h 54m"
+  expect listed(tab, ".waits .change") == "−56m, +35m, −1h 20m, +1h 21m, +8m, −2h 44m, +2h 03m"
+  expect policy_row(tab, "Even-handed") == "{opening_waits}, 2h 12m"
+  expect policy_row(tab, "Homes first") == "{waits(tab)}, 1h 21m"
+}
 
 test "only the balance of the weights matters, as the page says" {
   tab = open_tab("/")
