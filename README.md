@@ -191,13 +191,14 @@ These are proved of the county's figures, for any conditions and weights.
 
 - Rules 6 and 7 hold, and the villages' homes add up to the county's.
 - Closing roads closes just those, and changes no stretch's ends, times or salt.
-- Every stretch that the rules call hospital access is marked as that, and those marked go first.
+- Every stretch that the rules call hospital access counts as that, and those that count go first.
 - By the time that's given for hospital access, all of it that a plow can reach is cleared, and
   cleared roads join the door to each end that has an open drive to it. It's "blocked" if no plow can
   reach the door.
 - The clearing times, the end of the shift and the trips for salt are the plan's.
 - A way-out time is exact to the second, and is missing just when there's never a way out.
-- There's a traced drive just when there's a way-out time, and it's the one that the rules describe.
+- A drive to trace is found just when there's a way-out time. It's unbroken, and is the quickest that
+  the rules allow. From a stretch that ends at the door, it's empty.
 - A stretch's times without its rush are those of the storm in which just that rush is canceled.
 - Each home's wait is the chosen one. An average is within half a minute of the exact one, and the
   longest wait is the longest of any village.
